@@ -1,0 +1,63 @@
+// Exact amounts of money, and when they're paid.
+import json { Json }
+import ./problem { Problem }
+
+type Hundredths = Decimal(2)
+
+pub type Money = Hundredths where it >= 0, "can't be negative"
+
+// Prices have no upper limit, so every sum goes through this function.
+pub fn add(a: Money, b: Money) -> Money {
+  claim fails == (a.units + b.units > Int.max_value())
+  claim if succeeds { result == a + b }
+
+  a.checked_add(b) else fail Problem.too_large
+}
+
+pub type Due = prepaid | on_arrival
+
+pub Due is Json
+
+// One thing to pay for.
+pub data Charge is Json { name: Text, amount: Money, due: Due }
+
+// A total, and how it splits by when it's paid.
+pub type Payment {
+  pub readonly prepaid: Money,
+  pub readonly on_arrival: Money,
+  pub readonly total: Money,
+}
+  claim @prepaid + @on_arrival == @total
+
+pub Payment is Json
+
+pub fn Payment.zero() -> Payment { Payment { prepaid: 0, on_arrival: 0, total: 0 } }
+
+// The payment for these charges and no others.
+pub fn Payment.of(charges: [Charge]) -> Payment {
+  claim if succeeds { result.pays_for(charges) }
+
+  var payment = Payment.zero()
+  for charge in charges { payment = payment.plus(charge.payment()) }
+  payment
+}
+
+pub spec fn Payment.pays_for(self, charges: [Charge]) -> Bool {
+  @total == charges.sum(charge => charge.amount)
+    and @prepaid == charges.sum(charge => if charge.due == :prepaid { charge.amount } else { 0 })
+}
+
+pub fn Charge.payment(self) -> Payment {
+  match @due {
+    :prepaid => Payment { prepaid: @amount, on_arrival: 0, total: @amount }
+    :on_arrival => Payment { prepaid: 0, on_arrival: @amount, total: @amount }
+  }
+}
+
+pub fn Payment.plus(self, other: Payment) -> Payment {
+  Payment {
+    prepaid: add(@prepaid, other.prepaid),
+    on_arrival: add(@on_arrival, other.on_arrival),
+    total: add(@total, other.total),
+  }
+}

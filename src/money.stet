@@ -2,7 +2,7 @@
 import json { Json }
 import ./problem { Problem }
 
-type Hundredths = Decimal(2)
+pub type Hundredths = Decimal(2)
 
 pub type Money = Hundredths where it >= 0, "can't be negative"
 
@@ -47,14 +47,26 @@ pub spec fn Payment.pays_for(self, charges: [Charge]) -> Bool {
     and @prepaid == charges.sum(charge => if charge.due == :prepaid { charge.amount } else { 0 })
 }
 
-pub fn Charge.payment(self) -> Payment {
+pub fn Payment.sum_of(parts: [Payment]) -> Payment {
+  claim if succeeds { result.is_sum_of(parts) }
+
+  var payment = Payment.zero()
+  for part in parts { payment = payment.plus(part) }
+  payment
+}
+
+pub spec fn Payment.is_sum_of(self, parts: [Payment]) -> Bool {
+  @total == parts.sum(part => part.total) and @prepaid == parts.sum(part => part.prepaid)
+}
+
+fn Charge.payment(self) -> Payment {
   match @due {
     :prepaid => Payment { prepaid: @amount, on_arrival: 0, total: @amount }
     :on_arrival => Payment { prepaid: 0, on_arrival: @amount, total: @amount }
   }
 }
 
-pub fn Payment.plus(self, other: Payment) -> Payment {
+fn Payment.plus(self, other: Payment) -> Payment {
   Payment {
     prepaid: add(@prepaid, other.prepaid),
     on_arrival: add(@on_arrival, other.on_arrival),

@@ -1,10 +1,23 @@
 // Why a booking can't be quoted.
+import time { Date }
 
-pub type Problem = | too_large
+pub type Problem =
+  | no_nights(arrival: Date, departure: Date)
+  | no_rooms
+  | room_listed_twice(room: Text)
+  | wrong_rate_count(room: Text, rates: Int, nights: Int)
+  | too_large
 
 pub Problem is Shown {
   fn text(self) -> Text {
     match self {
+      :no_nights(arrival, departure) =>
+        "the departure, {departure}, isn't after the arrival, {arrival}"
+      :no_rooms => "the booking has no rooms"
+      :room_listed_twice(room) => "two rooms are named \"{room}\""
+      :wrong_rate_count(room, rates, nights) =>
+        "room \"{room}\" has {rates.with_noun("rate", "rates")} for "
+          + nights.with_noun("night", "nights")
       :too_large => "the amounts are too large to add up"
     }
   }

@@ -1,0 +1,24 @@
+import ./samples { july, room_at, stay_in }
+
+test "the departure has to be after the arrival" {
+  booking = Booking { arrival: july(5), departure: july(each(4, 5)), rooms: [room_at([])] }
+  expect booking.validate() fails Problem.no_nights(_, _)
+}
+
+test "a booking needs a room" {
+  expect Booking { arrival: july(1), departure: july(2), rooms: [] }.validate() fails :no_rooms
+}
+
+test "rooms have different names" {
+  expect stay_in([room_at([90]), room_at([80])]).validate() fails :room_listed_twice("Garden")
+}
+
+test "every room has one rate for each night" {
+  garden = room_at([90, 90])
+  expect stay_in([garden, room_at([80], "Attic")]).validate() fails :wrong_rate_count("Attic", 1, 2)
+  expect stay_in([garden, room_at([80, 80, 80], "Attic")]).validate() fails :wrong_rate_count(
+    "Attic",
+    3,
+    2,
+  )
+}

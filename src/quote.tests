@@ -1,0 +1,21 @@
+import ./samples { july, room_at, stay_in }
+
+test "each room and night is listed, and they add up" {
+  attic = Room { ..room_at([70, 80.50], "Attic"), due: :on_arrival }
+  quote = Quote.of(stay_in([room_at([100, 120]), attic]))
+
+  expect quote.rooms.map(room => room.name) == ["Garden", "Attic"]
+  expect quote.rooms[1].nights.map(night => night.date) == [july(1), july(2)]
+  expect quote.rooms[1].nights.map(night => night.payment.total) == [70, 80.50]
+  expect quote.rooms.map(room => room.payment.total) == [220, 150.50]
+  expect (quote.payment.prepaid, quote.payment.on_arrival, quote.payment.total)
+    == (220, 150.50, 370.50)
+}
+
+test "a stay runs over a leap day" {
+  arrival = Date { year: 2028, month: 2, day: 28 }
+  departure = Date { year: 2028, month: 3, day: 2 }
+  quote = Quote.of(Booking { arrival, departure, rooms: [room_at([1, 2, 3])] })
+  expect quote.rooms[0].nights.map(night => "{night.date}")
+    == ["2028-02-28", "2028-02-29", "2028-03-01"]
+}

@@ -1,0 +1,40 @@
+// Lays a quote out as a table for people to read.
+import unicode
+import zone
+import ./money { Due, Payment }
+import ./quote { Night, Quote }
+
+// A label, and the cells under Prepaid, On arrival and Total.
+type Row = List<Text>
+
+pub fn text(quote: Quote) -> Text {
+  var rows = List<Row>()
+  for room in quote.rooms {
+    rows.push([room.name, "Prepaid", "On arrival", "Total"])
+    for night in room.nights { rows.append(night_rows(night)) }
+    rows.push(total_row("Total for {room.name}", room.payment))
+    rows.push([])
+  }
+
+  rows.push(total_row("Total for the stay", quote.payment))
+  unicode.format_table(rows, [:left, :right, :right, :right])
+}
+
+fn night_rows(night: Night) -> List<Row> {
+  var rows = List<Row>()
+  rows.push(["  {zone.format("%a %-d %b %Y", night.date.start_of_day())}"])
+  rows.push(item_row("Room rate", "{night.room.amount}", night.room.due))
+  rows.push(total_row("    Total for the night", night.payment))
+  rows
+}
+
+fn item_row(label: Str, amount: Str, due: Due) -> Row {
+  match due {
+    :prepaid => ["    {label}", amount]
+    :on_arrival => ["    {label}", "", amount]
+  }
+}
+
+fn total_row(label: Str, payment: Payment) -> Row {
+  [label, "{payment.prepaid}", "{payment.on_arrival}", "{payment.total}"]
+}

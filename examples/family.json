@@ -4,11 +4,25 @@
   "rooms": [
     {
       "name": "Garden",
-      "nightly_rates": [120, 150, 150, 130]
+      "nightly_rates": [120, 150, 150, 130],
+      "included_places": 2,
+      "extra_guest": {
+        "adult": 40,
+        "children": [{"under": 3, "price": 0}, {"under": 12, "price": 20}]
+      },
+      "guests": [
+        {"name": "Mia", "age": 2},
+        {"name": "Leo", "age": 9},
+        {"name": "Ann", "age": 41},
+        {"name": "Ben", "age": 39}
+      ]
     },
     {
       "name": "Attic",
       "nightly_rates": [80, 95, 95, 80],
+      "included_places": 2,
+      "extra_guest": {"adult": 30},
+      "guests": [{"name": "Rosa", "age": 68}, {"name": "Sam", "age": 15}],
       "due": "on_arrival"
     }
   ]

@@ -1,6 +1,8 @@
 // What the reservations desk supplies.
 import json { Json }
 import time { Date }
+import unicode
+import ./ages { Age, AgePrices }
 import ./money { Due, Money }
 import ./problem { Problem }
 
@@ -9,8 +11,16 @@ pub data Booking is Json { arrival: Date, departure: Date, rooms: List<Room> }
 pub data Room is Json {
   name: Text,
   nightly_rates: List<Money>,  // One for each night, from the night of arrival.
+  included_places: Count,      // How many guests the rate covers.
+  extra_guest: AgePrices,      // What each of the others pays.
+  guests: List<Guest>,
   due: Due = :prepaid,
 }
+
+// No two guests in a booking have the same name.
+pub data Guest is Json { name: Text, age: Age }
+
+pub type Count = Int where it >= 0, "can't be negative"
 
 pub fn Booking.night_count(self) -> Int { time.days_between(@arrival, @departure) }
 
@@ -29,6 +39,19 @@ pub fn Booking.validate(self) {
     if not room_names.add(room.name) { fail Problem.room_listed_twice(room.name) }
     if room.nightly_rates.size != nights {
       fail Problem.wrong_rate_count(room.name, room.nightly_rates.size, nights)
+    }
+  }
+
+  @validate_guests()
+}
+
+// A guest who's listed twice would be charged twice, and one who's left out wouldn't be taxed.
+fn Booking.validate_guests(self) {
+  var names = Set<Text>()
+  for room in @rooms {
+    if room.guests.is_empty() { fail Problem.no_guests(room.name) }
+    for guest in room.guests {
+      if not names.add(unicode.name_key(guest.name)) { fail Problem.guest_listed_twice(guest.name) }
     }
   }
 }

@@ -22,3 +22,14 @@ test "every room has one rate for each night" {
     2,
   )
 }
+
+test "a room needs a guest" {
+  expect stay_in([Room { ..room_at([90]), guests: [] }]).validate() fails :no_guests("Garden")
+}
+
+test "a guest can't be in two rooms, however their name is typed" {
+  name = each("Zoë", " ZOË")
+  garden = Room { ..room_at([90]), guests: [Guest { name: "Zoë", age: 9 }] }
+  attic = Room { ..room_at([80], "Attic"), guests: [Guest { name, age: 9 }] }
+  expect stay_in([garden, attic]).validate() fails :guest_listed_twice(_)
+}

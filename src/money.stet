@@ -14,6 +14,14 @@ pub fn add(a: Money, b: Money) -> Money {
   a.checked_add(b) else fail Problem.too_large
 }
 
+pub fn sum(amounts: [Money]) -> Money {
+  claim if succeeds { result == amounts.sum() }
+
+  var total: Money = 0
+  for amount in amounts { total = add(total, amount) }
+  total
+}
+
 pub type Due = prepaid | on_arrival
 
 pub Due is Json

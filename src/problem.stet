@@ -6,6 +6,8 @@ pub type Problem =
   | no_rooms
   | room_listed_twice(room: Text)
   | wrong_rate_count(room: Text, rates: Int, nights: Int)
+  | no_guests(room: Text)
+  | guest_listed_twice(guest: Text)
   | too_large
 
 pub Problem is Shown {
@@ -18,6 +20,8 @@ pub Problem is Shown {
       :wrong_rate_count(room, rates, nights) =>
         "room \"{room}\" has {rates.with_noun("rate", "rates")} for "
           + nights.with_noun("night", "nights")
+      :no_guests(room) => "room \"{room}\" has no guests"
+      :guest_listed_twice(guest) => "guest \"{guest}\" is listed twice"
       :too_large => "the amounts are too large to add up"
     }
   }

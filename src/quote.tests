@@ -1,4 +1,4 @@
-import ./samples { july, room_at, stay_in }
+import ./samples { family_room, july, room_at, stay_in }
 
 test "each room and night is listed, and they add up" {
   attic = Room { ..room_at([70, 80.50], "Attic"), due: :on_arrival }
@@ -18,4 +18,10 @@ test "a stay runs over a leap day" {
   quote = Quote.of(Booking { arrival, departure, rooms: [room_at([1, 2, 3])] })
   expect quote.rooms[0].nights.map(night => "{night.date}")
     == ["2028-02-28", "2028-02-29", "2028-03-01"]
+}
+
+test "extra guests are charged on every night" {
+  nights = Quote.of(stay_in([family_room([100, 120])])).rooms[0].nights
+  expect nights.map(night => night.places.size) == [4, 4]
+  expect nights.map(night => night.room.amount) == [120, 140]
 }

@@ -2,6 +2,7 @@
 import unicode
 import zone
 import ./money { Due, Payment }
+import ./occupancy { Place }
 import ./quote { Night, Quote }
 
 // A label, and the cells under Prepaid, On arrival and Total.
@@ -23,9 +24,15 @@ pub fn text(quote: Quote) -> Text {
 fn night_rows(night: Night) -> List<Row> {
   var rows = List<Row>()
   rows.push(["  {zone.format("%a %-d %b %Y", night.date.start_of_day())}"])
-  rows.push(item_row("Room rate", "{night.room.amount}", night.room.due))
+  rows.push(item_row("Room rate", "{night.rate}", night.room.due))
+  for place in night.places { rows.push(place_row(place, night.room.due)) }
   rows.push(total_row("    Total for the night", night.payment))
   rows
+}
+
+fn place_row(place: Place, due: Due) -> Row {
+  amount = if place.is_included { "included" } else { "{place.extra_charge}" }
+  item_row("{place.guest.name}, aged {place.guest.age}", amount, due)
 }
 
 fn item_row(label: Str, amount: Str, due: Due) -> Row {

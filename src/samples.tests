@@ -1,12 +1,32 @@
 // Small bookings for the tests to start from.
 import time { Date }
-import ./booking { Booking, Room }
+import ./ages { AgePrices, ChildPrice }
+import ./booking { Booking, Guest, Room }
 import ./money { Money }
 
 pub fn july(day: Int) -> Date { Date.of(2027, 7, day) else panic("July has no such day") }
 
+// A room for one adult, who pays just the rate.
 pub fn room_at(nightly_rates: [Money], name: Str = "Garden") -> Room {
-  Room { name, nightly_rates }
+  guests: List<Guest> = [Guest { name: "Guest in {name}", age: 40 }]
+  Room { name, nightly_rates, included_places: 2, extra_guest: by_age(40, 20), guests }
+}
+
+// Two adults, a child who pays 20 extra, and an infant who pays nothing.
+pub fn family_room(nightly_rates: [Money]) -> Room {
+  Room { ..room_at(nightly_rates), guests: guests_aged([41, 39, 9, 2]) }
+}
+
+pub fn guests_aged(years: [Int]) -> List<Guest> {
+  List.filled_by(years.size, at => Guest { name: "Guest {at + 1}", age: years[at] })
+}
+
+// Children are under 12, and are free under 3.
+pub fn by_age(adult: Money, child: Money) -> AgePrices {
+  AgePrices {
+    adult,
+    children: [ChildPrice { under: 3, price: 0 }, ChildPrice { under: 12, price: child }],
+  }
 }
 
 // A stay from 1 July, with as many nights as the first room has rates.

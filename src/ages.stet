@@ -1,0 +1,37 @@
+// Prices that depend on a guest's age. Extra places, meals and per-person taxes each have their
+// own, since a hotel and a town seldom agree on when a child starts to pay.
+import json { Json }
+import ./money { Money }
+
+// In whole years, on the day of arrival.
+pub type Age = Int where it >= 0, "can't be negative"
+
+// The price for each guest and night.
+pub data AgePrices is Json { adult: Money, children: List<ChildPrice> = [] }
+  where has_distinct_ages(children), "has two children's prices for the same age"
+
+pub data ChildPrice is Json { under: Age, price: Money }
+
+pub const no_charge = AgePrices { adult: 0 }
+
+fn has_distinct_ages(children: [ChildPrice]) -> Bool {
+  Set.of(children.map(child => child.under)).size == children.size
+}
+
+pub fn AgePrices.at(self, age: Age) -> Money {
+  claim @is_price_at(age, result)
+
+  band = @children.filter(child => age < child.under).min_by(child => child.under)
+  band?.price else @adult
+}
+
+// A guest pays the price of the youngest band that they're in, or else the adult price.
+pub spec fn AgePrices.is_price_at(self, age: Int, price: Money) -> Bool {
+  if every band in @children { age >= band.under } { return price == @adult }
+
+  any band in @children {
+    age < band.under
+      and price == band.price
+      and every other in @children { age >= other.under or band.under <= other.under }
+  }
+}

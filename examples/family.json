@@ -15,7 +15,11 @@
         {"name": "Leo", "age": 9},
         {"name": "Ann", "age": 41},
         {"name": "Ben", "age": 39}
-      ]
+      ],
+      "meal_plan": {
+        "name": "Breakfast",
+        "prices": {"adult": 14, "children": [{"under": 3, "price": 0}, {"under": 12, "price": 7}]}
+      }
     },
     {
       "name": "Attic",

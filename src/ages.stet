@@ -6,13 +6,14 @@ import ./money { Money }
 // In whole years, on the day of arrival.
 pub type Age = Int where it >= 0, "can't be negative"
 
+// No two guests in a booking have the same name.
+pub data Guest is Json { name: Text, age: Age }
+
 // The price for each guest and night.
 pub data AgePrices is Json { adult: Money, children: List<ChildPrice> = [] }
   where has_distinct_ages(children), "has two children's prices for the same age"
 
 pub data ChildPrice is Json { under: Age, price: Money }
-
-pub const no_charge = AgePrices { adult: 0 }
 
 fn has_distinct_ages(children: [ChildPrice]) -> Bool {
   Set.of(children.map(child => child.under)).size == children.size
@@ -23,6 +24,13 @@ pub fn AgePrices.at(self, age: Age) -> Money {
 
   band = @children.filter(child => age < child.under).min_by(child => child.under)
   band?.price else @adult
+}
+
+// What these guests pay together for one night.
+pub fn AgePrices.total_for(self, guests: [Guest]) -> Money {
+  claim if succeeds { result == guests.sum(guest => @at(guest.age)) }
+
+  money.sum(guests.map(guest => @at(guest.age)))
 }
 
 // A guest pays the price of the youngest band that they're in, or else the adult price.

@@ -2,7 +2,7 @@
 import json { Json }
 import time { Date }
 import unicode
-import ./ages { Age, AgePrices }
+import ./ages { AgePrices, Guest }
 import ./money { Due, Money }
 import ./problem { Problem }
 
@@ -15,10 +15,11 @@ pub data Room is Json {
   extra_guest: AgePrices,      // What each of the others pays.
   guests: List<Guest>,
   due: Due = :prepaid,
+  meal_plan: MealPlan? = none,
 }
 
-// No two guests in a booking have the same name.
-pub data Guest is Json { name: Text, age: Age }
+// Everyone in the room takes the plan on every night, whether or not they have an included place.
+pub data MealPlan is Json { name: Text, prices: AgePrices, due: Due = :prepaid }
 
 pub type Count = Int where it >= 0, "can't be negative"
 

@@ -1,6 +1,7 @@
 // Decides which guests fill the places that a room's rate includes, and what the others pay.
 import json { Json }
-import ./booking { Guest, Room }
+import ./ages { Guest }
+import ./booking { Room }
 import ./money { Money }
 
 // A guest's place in a room, and what they pay each night on top of the rate.

@@ -2,6 +2,7 @@
 import json { Json }
 import time { Date }
 import ./booking { Booking, Room }
+import ./charges
 import ./money { Charge, Money, Payment }
 import ./occupancy { Place }
 
@@ -15,11 +16,14 @@ pub data Night is Json {
   rate: Money,
   places: List<Place>,
   room: Charge,  // The rate and the extra-guest charges.
+  meals: Charge?,
   payment: Payment,
 }
 
-// Everything that's paid for this night.
-pub fn Night.charges(self) -> List<Charge> { [@room] }
+// Everything that's paid for this night apart from the room charge.
+pub fn Night.other_charges(self) -> List<Charge> {
+  if @meals is some(meals) { [meals] } else { [] }
+}
 
 pub fn Quote.of(booking: Booking) -> Quote {
   booking.validate()
@@ -31,12 +35,15 @@ pub fn Quote.of(booking: Booking) -> Quote {
 fn price_room(booking: Booking, room: Room) -> RoomQuote {
   places = occupancy.assign_places(room)
   extra_charges = money.sum(places.map(place => place.extra_charge))
+  meals = charges.for_meals(room)
 
   var nights = List<Night>()
   for index, rate in room.nightly_rates {
     date = booking.arrival.plus_days(index) else panic("each night is before the departure")
     charge = Charge { name: "Room", amount: money.add(rate, extra_charges), due: room.due }
-    nights.push(Night { date, rate, places, room: charge, payment: Payment.of([charge]) })
+    var night = Night { date, rate, places, room: charge, meals, payment: Payment.zero() }
+    night.payment = Payment.of([night.room] + night.other_charges())
+    nights.push(night)
   }
 
   RoomQuote { name: room.name, nights, payment: Payment.sum_of(nights.map(night => night.payment)) }

@@ -1,4 +1,5 @@
-import ./samples { family_room, july, room_at, stay_in }
+import ./booking { MealPlan }
+import ./samples { breakfast, family_room, july, room_at, stay_in }
 
 test "each room and night is listed, and they add up" {
   attic = Room { ..room_at([70, 80.50], "Attic"), due: :on_arrival }
@@ -24,4 +25,12 @@ test "extra guests are charged on every night" {
   nights = Quote.of(stay_in([family_room([100, 120])])).rooms[0].nights
   expect nights.map(night => night.places.size) == [4, 4]
   expect nights.map(night => night.room.amount) == [120, 140]
+}
+
+test "meals are charged for every guest by age, and may be due apart from the room" {
+  room = Room { ..family_room([100, 120]), meal_plan: MealPlan { ..breakfast(), due: :on_arrival } }
+  quote = Quote.of(stay_in([room]))
+  expect quote.rooms[0].nights[1].meals
+    == Charge { name: "Breakfast", amount: 35, due: :on_arrival }
+  expect (quote.payment.prepaid, quote.payment.on_arrival) == (260, 70)
 }

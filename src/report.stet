@@ -26,6 +26,10 @@ fn night_rows(night: Night) -> List<Row> {
   rows.push(["  {zone.format("%a %-d %b %Y", night.date.start_of_day())}"])
   rows.push(item_row("Room rate", "{night.rate}", night.room.due))
   for place in night.places { rows.push(place_row(place, night.room.due)) }
+  for charge in night.other_charges() {
+    rows.push(item_row(charge.name, "{charge.amount}", charge.due))
+  }
+
   rows.push(total_row("    Total for the night", night.payment))
   rows
 }

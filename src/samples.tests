@@ -1,7 +1,7 @@
 // Small bookings for the tests to start from.
 import time { Date }
-import ./ages { AgePrices, ChildPrice }
-import ./booking { Booking, Guest, Room }
+import ./ages { AgePrices, ChildPrice, Guest }
+import ./booking { Booking, MealPlan, Room }
 import ./money { Money }
 
 pub fn july(day: Int) -> Date { Date.of(2027, 7, day) else panic("July has no such day") }
@@ -33,3 +33,6 @@ pub fn by_age(adult: Money, child: Money) -> AgePrices {
 pub fn stay_in(rooms: [Room]) -> Booking {
   Booking { arrival: july(1), departure: july(1 + rooms[0].nightly_rates.size), rooms }
 }
+
+// It costs 35 a night in `family_room`.
+pub fn breakfast() -> MealPlan { MealPlan { name: "Breakfast", prices: by_age(14, 7) } }

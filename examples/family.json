@@ -29,5 +29,8 @@
       "guests": [{"name": "Rosa", "age": 68}, {"name": "Sam", "age": 15}],
       "due": "on_arrival"
     }
+  ],
+  "offers": [
+    {"name": "Fourth night free", "deal": {"free_night": {"one_in": 4}}, "rooms": ["Garden"]}
   ]
 }

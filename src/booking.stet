@@ -4,9 +4,15 @@ import time { Date }
 import unicode
 import ./ages { AgePrices, Guest }
 import ./money { Due, Money }
+import ./offers { Offer }
 import ./problem { Problem }
 
-pub data Booking is Json { arrival: Date, departure: Date, rooms: List<Room> }
+pub data Booking is Json {
+  arrival: Date,
+  departure: Date,
+  rooms: List<Room>,
+  offers: List<Offer> = [],
+}
 
 pub data Room is Json {
   name: Text,
@@ -40,6 +46,14 @@ pub fn Booking.validate(self) {
     if not room_names.add(room.name) { fail Problem.room_listed_twice(room.name) }
     if room.nightly_rates.size != nights {
       fail Problem.wrong_rate_count(room.name, room.nightly_rates.size, nights)
+    }
+  }
+
+  // A misspelled name would silently cost the guests their offer.
+  for offer in @offers {
+    names = offer.rooms else continue
+    for name in names {
+      if not room_names.has(name) { fail Problem.unknown_room(offer.name, name) }
     }
   }
 

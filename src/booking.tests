@@ -1,4 +1,4 @@
-import ./samples { july, room_at, stay_in }
+import ./samples { fourth_night_free, july, room_at, stay_in }
 
 test "the departure has to be after the arrival" {
   booking = Booking { arrival: july(5), departure: july(each(4, 5)), rooms: [room_at([])] }
@@ -32,4 +32,12 @@ test "a guest can't be in two rooms, however their name is typed" {
   garden = Room { ..room_at([90]), guests: [Guest { name: "Zoë", age: 9 }] }
   attic = Room { ..room_at([80], "Attic"), guests: [Guest { name, age: 9 }] }
   expect stay_in([garden, attic]).validate() fails :guest_listed_twice(_)
+}
+
+test "an offer can't name a room that isn't booked" {
+  offer = Offer { ..fourth_night_free(), rooms: Set.of<Text>(["Garden", "Gardn"]) }
+  expect Booking { ..stay_in([room_at([90])]), offers: [offer] }.validate() fails :unknown_room(
+    "Fourth night free",
+    "Gardn",
+  )
 }

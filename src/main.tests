@@ -41,7 +41,7 @@ test "a mistake in a booking is named" with scenarios {
     expect_refusal(
       `"departure"`,
       `"offer": [], "departure"`,
-      `line 3: the name at column 3 isn't allowed here`,
+      `line 3: offer isn't allowed here. Did you mean offers?`,
     )
     expect_refusal("[120, ", "[", `room "Garden" has 3 rates for 4 nights`)
     expect_refusal(`"Attic"`, `"Garden"`, `two rooms are named "Garden"`)

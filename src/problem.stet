@@ -8,6 +8,7 @@ pub type Problem =
   | wrong_rate_count(room: Text, rates: Int, nights: Int)
   | no_guests(room: Text)
   | guest_listed_twice(guest: Text)
+  | unknown_room(offer: Text, room: Text)
   | too_large
 
 pub Problem is Shown {
@@ -22,6 +23,8 @@ pub Problem is Shown {
           + nights.with_noun("night", "nights")
       :no_guests(room) => "room \"{room}\" has no guests"
       :guest_listed_twice(guest) => "guest \"{guest}\" is listed twice"
+      :unknown_room(offer, room) =>
+        "offer \"{offer}\" is for room \"{room}\", which isn't in the booking"
       :too_large => "the amounts are too large to add up"
     }
   }

@@ -5,17 +5,19 @@ import ./booking { Booking, Room }
 import ./charges
 import ./money { Charge, Money, Payment }
 import ./occupancy { Place }
+import ./offers { Discounts, RoomCharge }
 
 pub data Quote is Json { rooms: List<RoomQuote>, payment: Payment }
 
-pub data RoomQuote is Json { name: Text, nights: List<Night>, payment: Payment }
+pub data RoomQuote is Json { name: Text, offer: Text?, nights: List<Night>, payment: Payment }
 
 // One night in one room.
 pub data Night is Json {
   date: Date,
   rate: Money,
   places: List<Place>,
-  room: Charge,  // The rate and the extra-guest charges.
+  discount: Money?,  // What the room's offer takes off this night.
+  room: Charge,      // The rate and the extra-guest charges, less the discount.
   meals: Charge?,
   payment: Payment,
 }
@@ -34,17 +36,43 @@ pub fn Quote.of(booking: Booking) -> Quote {
 
 fn price_room(booking: Booking, room: Room) -> RoomQuote {
   places = occupancy.assign_places(room)
-  extra_charges = money.sum(places.map(place => place.extra_charge))
-  meals = charges.for_meals(room)
+  before_offer = room_charges(booking.arrival, room.nightly_rates, places)
+  offer = offers.best(booking.offers, room.name, before_offer)
+  discounts: Discounts = if offer is some(chosen) {
+    chosen.discounts(room.name, before_offer)
+  } else {
+    List.filled(before_offer.size, none)
+  }
 
   var nights = List<Night>()
-  for index, rate in room.nightly_rates {
-    date = booking.arrival.plus_days(index) else panic("each night is before the departure")
-    charge = Charge { name: "Room", amount: money.add(rate, extra_charges), due: room.due }
-    var night = Night { date, rate, places, room: charge, meals, payment: Payment.zero() }
+  for index, full in before_offer {
+    discount = discounts[index]
+    var night = Night {
+      date: full.date,
+      rate: room.nightly_rates[index],
+      places,
+      discount,
+      room: Charge { name: "Room", amount: full.amount - (discount else 0), due: room.due },
+      meals: charges.for_meals(room),
+      payment: Payment.zero(),
+    }
+
     night.payment = Payment.of([night.room] + night.other_charges())
     nights.push(night)
   }
 
-  RoomQuote { name: room.name, nights, payment: Payment.sum_of(nights.map(night => night.payment)) }
+  payment = Payment.sum_of(nights.map(night => night.payment))
+  RoomQuote { name: room.name, offer: offer?.name, nights, payment }
+}
+
+fn room_charges(arrival: Date, rates: [Money], places: [Place]) -> List<RoomCharge> {
+  extra_charges = money.sum(places.map(place => place.extra_charge))
+
+  var nights = List<RoomCharge>()
+  for index, rate in rates {
+    date = arrival.plus_days(index) else panic("each night is before the departure")
+    nights.push(RoomCharge { date, amount: money.add(rate, extra_charges) })
+  }
+
+  nights
 }

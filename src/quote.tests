@@ -1,5 +1,5 @@
 import ./booking { MealPlan }
-import ./samples { breakfast, family_room, july, room_at, stay_in }
+import ./samples { breakfast, family_room, fourth_night_free, july, room_at, stay_in }
 
 test "each room and night is listed, and they add up" {
   attic = Room { ..room_at([70, 80.50], "Attic"), due: :on_arrival }
@@ -33,4 +33,23 @@ test "meals are charged for every guest by age, and may be due apart from the ro
   expect quote.rooms[0].nights[1].meals
     == Charge { name: "Breakfast", amount: 35, due: :on_arrival }
   expect (quote.payment.prepaid, quote.payment.on_arrival) == (260, 70)
+}
+
+test "a free night removes the rate and the extra-guest charges, and leaves the meals" {
+  room = Room { ..family_room([120, 90, 150, 130]), meal_plan: breakfast() }
+  quote = Quote.of(Booking { ..stay_in([room]), offers: [fourth_night_free()] })
+  expect quote.rooms[0].offer == "Fourth night free"
+  expect quote.rooms[0].nights.map(night => night.discount) == [none, 110, none, none]
+  expect quote.rooms[0].nights.map(night => night.payment.total) == [175, 35, 205, 185]
+}
+
+test "each room earns its own free night" {
+  rooms = [room_at([120, 90, 150, 130]), room_at([80, 80, 70, 80], "Attic")]
+  quote = Quote.of(Booking { ..stay_in(rooms), offers: [fourth_night_free()] })
+  expect quote.rooms.map(room => room.payment.total) == [400, 240]
+}
+
+test "two rooms for two nights don't make a fourth night" {
+  rooms = [room_at([100, 100]), room_at([100, 100], "Attic")]
+  expect Quote.of(Booking { ..stay_in(rooms), offers: [fourth_night_free()] }).payment.total == 400
 }

@@ -12,7 +12,7 @@ pub fn text(quote: Quote) -> Text {
   var rows = List<Row>()
   for room in quote.rooms {
     rows.push([room.name, "Prepaid", "On arrival", "Total"])
-    for night in room.nights { rows.append(night_rows(night)) }
+    for night in room.nights { rows.append(night_rows(night, room.offer)) }
     rows.push(total_row("Total for {room.name}", room.payment))
     rows.push([])
   }
@@ -21,11 +21,15 @@ pub fn text(quote: Quote) -> Text {
   unicode.format_table(rows, [:left, :right, :right, :right])
 }
 
-fn night_rows(night: Night) -> List<Row> {
+fn night_rows(night: Night, offer: Text?) -> List<Row> {
   var rows = List<Row>()
   rows.push(["  {zone.format("%a %-d %b %Y", night.date.start_of_day())}"])
   rows.push(item_row("Room rate", "{night.rate}", night.room.due))
   for place in night.places { rows.push(place_row(place, night.room.due)) }
+  if offer is some(name) and night.discount is some(discount) {
+    rows.push(item_row(name, "{-discount}", night.room.due))
+  }
+
   for charge in night.other_charges() {
     rows.push(item_row(charge.name, "{charge.amount}", charge.due))
   }

@@ -3,6 +3,7 @@ import time { Date }
 import ./ages { AgePrices, ChildPrice, Guest }
 import ./booking { Booking, MealPlan, Room }
 import ./money { Money }
+import ./offers { FreeNight, Offer }
 
 pub fn july(day: Int) -> Date { Date.of(2027, 7, day) else panic("July has no such day") }
 
@@ -36,3 +37,7 @@ pub fn stay_in(rooms: [Room]) -> Booking {
 
 // It costs 35 a night in `family_room`.
 pub fn breakfast() -> MealPlan { MealPlan { name: "Breakfast", prices: by_age(14, 7) } }
+
+pub fn fourth_night_free() -> Offer {
+  Offer { name: "Fourth night free", deal: :free_night(FreeNight { one_in: 4 }) }
+}

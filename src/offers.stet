@@ -1,0 +1,160 @@
+// Offers, and what they take off a room's charges. Nothing here sees meals or taxes.
+import json { Json }
+import time { Date }
+import ./money { Money }
+
+// A night is eligible if it's in one of the rooms and within the dates. None means any.
+pub data Offer is Json {
+  name: Text,
+  deal: Deal,
+  rooms: Set<Text>? = none,
+  first_night: Date? = none,
+  last_night: Date? = none,
+} where is_in_order(first_night, last_night), "has its last night before its first"
+
+pub type Deal = | free_night(FreeNight)
+
+// "Fourth night free" is `one_in: 4`. It repeats, up to `at_most` free nights for each room.
+pub data FreeNight { one_in: Positive, at_most: Positive? = none }
+
+pub type Positive = Int where it >= 1, "must be at least 1"
+
+// One night's rate and extra-guest charges, before any offer.
+pub data RoomCharge { date: Date, amount: Money }
+
+// What comes off each night's room charge, or none on a night that the offer doesn't touch.
+pub type Discounts = List<Money?>
+
+fn is_in_order(first: Date?, last: Date?) -> Bool {
+  not (first is some(from) and last is some(to) and to < from)
+}
+
+// Offers don't combine. Returns the one that saves this room the most, or the first of several
+// that do. Returns none if no offer saves anything.
+pub fn best(offers: [Offer], room: Str, nights: [RoomCharge]) -> Offer? {
+  claim if succeeds { is_best(result, offers, room, nights) }
+
+  var chosen: Offer? = none, most: Money = 0
+  for at, offer in offers {
+    invariant if chosen is some(leader) {
+      offers.has(leader) and most == leader.saving(room, nights)
+    } else {
+      most == 0
+    }
+
+    invariant every other in offers[..at] { other.saving(room, nights) <= most }
+
+    saving = offer.saving(room, nights)
+    if saving > most {
+      chosen = offer
+      most = saving
+    }
+  }
+
+  chosen
+}
+
+pub spec fn is_best(chosen: Offer?, offers: [Offer], room: Str, nights: [RoomCharge]) -> Bool {
+  offer = chosen else return every other in offers { other.saving(room, nights) == 0 }
+  offers.has(offer)
+    and every other in offers { other.saving(room, nights) <= offer.saving(room, nights) }
+}
+
+pub fn Offer.saving(self, room: Str, nights: [RoomCharge]) -> Money {
+  money.sum(@discounts(room, nights).map(discount => discount else 0))
+}
+
+pub fn Offer.discounts(self, room: Str, nights: [RoomCharge]) -> Discounts {
+  claim @gives(room, nights, result)
+
+  eligible = nights.map(night => if @covers(room, night.date) { some(night.amount) } else { none })
+  match @deal {
+    :free_night(deal) => deal.discounts(eligible)
+  }
+}
+
+pub spec fn Offer.gives(self, room: Str, nights: [RoomCharge], discounts: [Money?]) -> Bool {
+  eligible = nights.map(night => if @covers(room, night.date) { some(night.amount) } else { none })
+  match @deal {
+    :free_night(deal) => deal.gives(eligible, discounts)
+  }
+}
+
+fn Offer.covers(self, room: Str, date: Date) -> Bool {
+  claim result
+    == ((if @rooms is some(names) { names.has(room) } else { true })
+      and (if @first_night is some(first) { date >= first } else { true })
+      and (if @last_night is some(last) { date <= last } else { true }))
+
+  if @rooms is some(names) and not names.has(room) { return false }
+  is_in_order(@first_night, date) and is_in_order(date, @last_night)
+}
+
+// `eligible` has each night's room charge, or none if that night isn't eligible.
+fn FreeNight.discounts(self, eligible: [Money?]) -> Discounts {
+  claim @gives(eligible, result)
+
+  order = cheapest_first(eligible)
+  earned = @earned(order.size)
+
+  var discounts: Discounts = List.filled(eligible.size, none)
+  for rank in 0..earned {
+    invariant discounts.size == eligible.size
+    invariant discounts.count(discount => discount is not none) == rank
+    invariant every night, discount in discounts { discount is none or discount == eligible[night] }
+    invariant every at, night in order { (discounts[night] is not none) == (at < rank) }
+
+    discounts[order[rank]] = eligible[order[rank]]
+  }
+
+  discounts
+}
+
+// Lists the positions of the eligible nights. Of two that cost the same, the later comes first, so
+// that at a flat rate "fourth night free" does make the fourth night free.
+fn cheapest_first(eligible: [Money?]) -> List<Int> {
+  claim result.size == eligible.count(charge => charge is not none)
+  claim every night in result { 0 <= night < eligible.size and eligible[night] is not none }
+  claim every night, charge in eligible { charge is none or result.has(night) }
+  claim every i in 0..result.size {
+    every j in 0..i { result[j] != result[i] }
+  }
+
+  claim every i in 0..result.size {
+    every j in 0..i { (eligible[result[j]] else 0) <= (eligible[result[i]] else 0) }
+  }
+
+  var nights = List<Int>()
+  for night, charge in eligible {
+    invariant nights.size == eligible[..night].count(each => each is not none)
+    invariant every seen in nights { 0 <= seen < night and eligible[seen] is not none }
+    invariant every seen in 0..night { eligible[seen] is none or nights.has(seen) }
+    invariant every i in 0..nights.size {
+      every j in 0..i { nights[j] < nights[i] }
+    }
+
+    if charge is not none { nights.push(night) }
+  }
+
+  nights.sorted_by(night => (eligible[night] else 0, -night))
+}
+
+fn FreeNight.earned(self, eligible_nights: Size) -> Size {
+  earned = eligible_nights / @one_in
+  min(earned, @at_most else earned)
+}
+
+spec fn FreeNight.gives(self, eligible: [Money?], discounts: [Money?]) -> Bool {
+  earned = eligible.count(charge => charge is not none) / @one_in
+
+  discounts.size == eligible.size
+    and discounts.count(discount => discount is not none) == min(earned, @at_most else earned)
+    and every night, discount in discounts { discount is none or discount == eligible[night] }
+    and every free in discounts {
+      every night, paid in eligible {
+        if free is some(removed) and paid is some(kept) and discounts[night] is none {
+          removed <= kept
+        }
+      }
+    }
+}

@@ -1,0 +1,57 @@
+import ./samples { fourth_night_free, july }
+
+fn from_july_1(amounts: [Money]) -> List<RoomCharge> {
+  List.filled_by(amounts.size, night => RoomCharge {
+    date: july(1 + night),
+    amount: amounts[night],
+  })
+}
+
+// The days of July that the offer makes free in the Garden room.
+fn free_days(offer: Offer, amounts: [Money]) -> List<Int> {
+  var days = List<Int>()
+  for night, discount in offer.discounts("Garden", from_july_1(amounts)) {
+    if discount == amounts[night] { days.push(1 + night) }
+  }
+
+  days
+}
+
+test "the cheapest night is free, and not the fourth" {
+  expect free_days(fourth_night_free(), [120, 90, 150, 130]) == [2]
+}
+
+test "of nights that cost the same, the last is free" {
+  expect free_days(fourth_night_free(), [100, 100, 100, 100]) == [4]
+}
+
+test "three nights earn nothing, and seven earn one" {
+  expect free_days(fourth_night_free(), [100, 100, 100]) == []
+  expect free_days(fourth_night_free(), [1, 2, 3, 4, 5, 6, 7]) == [1]
+}
+
+test "eight nights earn the two cheapest of the stay, unless the offer has a limit" {
+  amounts: List<Money> = [2, 1, 3, 4, 5, 6, 7, 8]
+  once = Offer { ..fourth_night_free(), deal: :free_night(FreeNight { one_in: 4, at_most: 1 }) }
+  expect free_days(fourth_night_free(), amounts) == [1, 2]
+  expect free_days(once, amounts) == [2]
+}
+
+test "a night outside the offer's dates is never free, and doesn't count toward one" {
+  offer = Offer { ..fourth_night_free(), first_night: july(2), last_night: july(5) }
+  expect free_days(offer, [10, 80, 70, 90, 95, 10]) == [3]
+  expect free_days(offer, [10, 80, 70, 90]) == []
+}
+
+test "an offer may be for some rooms only" {
+  offer = Offer { ..fourth_night_free(), rooms: Set.of<Text>(["Attic"]) }
+  nights = from_july_1([90, 90, 90, 90])
+  expect (offer.saving("Attic", nights), offer.saving("Garden", nights)) == (90, 0)
+}
+
+test "the offer that saves the most is chosen, in whatever order they're listed" {
+  week = Offer { name: "Week", deal: :free_night(FreeNight { one_in: 7 }), first_night: july(2) }
+  offers = each([week, fourth_night_free()], [fourth_night_free(), week])
+  expect best(offers, "Garden", from_july_1([1, 90, 90, 90, 90, 90, 90, 90])) == fourth_night_free()
+  expect best(offers, "Garden", from_july_1([90, 90, 90])) is none
+}

@@ -39,12 +39,14 @@ Attic                     Prepaid  On arrival   Total
     Room rate                           80.00
     Rosa, aged 68                    included
     Sam, aged 15                     included
-    Total for the night      0.00       80.00   80.00
+    Early bird                          -8.00
+    Total for the night      0.00       72.00   72.00
   Fri 2 Jul 2027
     Room rate                           95.00
     Rosa, aged 68                    included
     Sam, aged 15                     included
-    Total for the night      0.00       95.00   95.00
+    Early bird                          -9.50
+    Total for the night      0.00       85.50   85.50
   Sat 3 Jul 2027
     Room rate                           95.00
     Rosa, aged 68                    included
@@ -55,6 +57,6 @@ Attic                     Prepaid  On arrival   Total
     Rosa, aged 68                    included
     Sam, aged 15                     included
     Total for the night      0.00       80.00   80.00
-Total for Attic              0.00      350.00  350.00
+Total for Attic              0.00      332.50  332.50
 
-Total for the stay         630.00      350.00  980.00
+Total for the stay         630.00      332.50  962.50

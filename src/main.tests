@@ -43,6 +43,16 @@ test "a mistake in a booking is named" with scenarios {
       `"offer": [], "departure"`,
       `line 3: offer isn't allowed here. Did you mean offers?`,
     )
+    expect_refusal(
+      `"percent_off": 10`,
+      `"percent_off": 101`,
+      `"offers[1].deal.percent_off": must be from 0 to 100`,
+    )
+    expect_refusal(
+      `"one_in": 4`,
+      `"one_in": 0`,
+      `"offers[0].deal.free_night.one_in": must be at least 1`,
+    )
     expect_refusal("[120, ", "[", `room "Garden" has 3 rates for 4 nights`)
     expect_refusal(`"Attic"`, `"Garden"`, `two rooms are named "Garden"`)
     expect_refusal("[120,", "[92233720368547758.07,", "the amounts are too large to add up")

@@ -17,3 +17,10 @@ test "a total that's too large is refused, even if each part fits" {
   expect Payment.of([room]).total == largest
   expect Payment.of([room, tax]) fails Problem.too_large
 }
+
+test "a percentage is rounded to the nearest hundredth, and a half goes up" {
+  expect percent_of(100, 8.875) == 8.88
+  expect percent_of(0.04, 10) == 0
+  expect percent_of(0.05, 10) == 0.01
+  expect percent_of(largest, 100) == largest
+}

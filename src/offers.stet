@@ -1,7 +1,7 @@
 // Offers, and what they take off a room's charges. Nothing here sees meals or taxes.
 import json { Json }
 import time { Date }
-import ./money { Money }
+import ./money { Money, Percent }
 
 // A night is eligible if it's in one of the rooms and within the dates. None means any.
 pub data Offer is Json {
@@ -12,7 +12,7 @@ pub data Offer is Json {
   last_night: Date? = none,
 } where is_in_order(first_night, last_night), "has its last night before its first"
 
-pub type Deal = | free_night(FreeNight)
+pub type Deal = free_night(FreeNight) | percent_off(Percent)
 
 // "Fourth night free" is `one_in: 4`. It repeats, up to `at_most` free nights for each room.
 pub data FreeNight { one_in: Positive, at_most: Positive? = none }
@@ -67,9 +67,15 @@ pub fn Offer.saving(self, room: Str, nights: [RoomCharge]) -> Money {
 pub fn Offer.discounts(self, room: Str, nights: [RoomCharge]) -> Discounts {
   claim @gives(room, nights, result)
 
+  // Whatever the deal, the hotel never pays a guest to stay.
+  claim result.size == nights.size
+  claim every at, night in nights { (result[at] else 0) <= night.amount }
+
   eligible = nights.map(night => if @covers(room, night.date) { some(night.amount) } else { none })
   match @deal {
     :free_night(deal) => deal.discounts(eligible)
+    :percent_off(percent) =>
+      eligible.map(charge => charge.map(full => money.percent_of(full, percent)))
   }
 }
 
@@ -77,6 +83,16 @@ pub spec fn Offer.gives(self, room: Str, nights: [RoomCharge], discounts: [Money
   eligible = nights.map(night => if @covers(room, night.date) { some(night.amount) } else { none })
   match @deal {
     :free_night(deal) => deal.gives(eligible, discounts)
+    :percent_off(percent) => are_percent_off(percent, eligible, discounts)
+  }
+}
+
+spec fn are_percent_off(percent: Percent, eligible: [Money?], discounts: [Money?]) -> Bool {
+  discounts.size == eligible.size and every night, charge in eligible {
+    match charge {
+      some(full) => discounts[night] is some(off) and money.is_percent_of(off, full, percent)
+      none => discounts[night] is none
+    }
   }
 }
 

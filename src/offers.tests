@@ -55,3 +55,16 @@ test "the offer that saves the most is chosen, in whatever order they're listed"
   expect best(offers, "Garden", from_july_1([1, 90, 90, 90, 90, 90, 90, 90])) == fourth_night_free()
   expect best(offers, "Garden", from_july_1([90, 90, 90])) is none
 }
+
+test "a percentage comes off each eligible night" {
+  offer = Offer { name: "Early bird", deal: :percent_off(15), last_night: july(2) }
+  expect offer.discounts("Garden", from_july_1([100, 99.99, 100])) == [15, 15, none]
+}
+
+test "a percentage and a free night don't combine, and the first wins a tie" {
+  quarter_off = Offer { name: "Sale", deal: :percent_off(25) }
+  offers = [quarter_off, fourth_night_free()]
+  expect best(offers, "Garden", from_july_1([100, 100, 100, 100])) == quarter_off
+  expect best(offers.reversed(), "Garden", from_july_1([100, 100, 100, 100])) == fourth_night_free()
+  expect best(offers.reversed(), "Garden", from_july_1([100, 100, 100, 99])) == quarter_off
+}

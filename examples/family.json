@@ -33,5 +33,6 @@
   "offers": [
     {"name": "Fourth night free", "deal": {"free_night": {"one_in": 4}}, "rooms": ["Garden"]},
     {"name": "Early bird", "deal": {"percent_off": 10}, "last_night": "2027-07-02"}
-  ]
+  ],
+  "service": {"percent": 10}
 }

@@ -1,4 +1,4 @@
-Garden                    Prepaid  On arrival   Total
+Garden                    Prepaid  On arrival    Total
   Thu 1 Jul 2027
     Room rate              120.00
     Ann, aged 41         included
@@ -7,7 +7,8 @@ Garden                    Prepaid  On arrival   Total
     Mia, aged 2              0.00
     Fourth night free     -140.00
     Breakfast               35.00
-    Total for the night     35.00        0.00   35.00
+    Service                  3.50
+    Total for the night     38.50        0.00    38.50
   Fri 2 Jul 2027
     Room rate              150.00
     Ann, aged 41         included
@@ -15,7 +16,8 @@ Garden                    Prepaid  On arrival   Total
     Leo, aged 9             20.00
     Mia, aged 2              0.00
     Breakfast               35.00
-    Total for the night    205.00        0.00  205.00
+    Service                 20.50
+    Total for the night    225.50        0.00   225.50
   Sat 3 Jul 2027
     Room rate              150.00
     Ann, aged 41         included
@@ -23,7 +25,8 @@ Garden                    Prepaid  On arrival   Total
     Leo, aged 9             20.00
     Mia, aged 2              0.00
     Breakfast               35.00
-    Total for the night    205.00        0.00  205.00
+    Service                 20.50
+    Total for the night    225.50        0.00   225.50
   Sun 4 Jul 2027
     Room rate              130.00
     Ann, aged 41         included
@@ -31,32 +34,37 @@ Garden                    Prepaid  On arrival   Total
     Leo, aged 9             20.00
     Mia, aged 2              0.00
     Breakfast               35.00
-    Total for the night    185.00        0.00  185.00
-Total for Garden           630.00        0.00  630.00
+    Service                 18.50
+    Total for the night    203.50        0.00   203.50
+Total for Garden           693.00        0.00   693.00
 
-Attic                     Prepaid  On arrival   Total
+Attic                     Prepaid  On arrival    Total
   Thu 1 Jul 2027
     Room rate                           80.00
     Rosa, aged 68                    included
     Sam, aged 15                     included
     Early bird                          -8.00
-    Total for the night      0.00       72.00   72.00
+    Service                  7.20
+    Total for the night      7.20       72.00    79.20
   Fri 2 Jul 2027
     Room rate                           95.00
     Rosa, aged 68                    included
     Sam, aged 15                     included
     Early bird                          -9.50
-    Total for the night      0.00       85.50   85.50
+    Service                  8.55
+    Total for the night      8.55       85.50    94.05
   Sat 3 Jul 2027
     Room rate                           95.00
     Rosa, aged 68                    included
     Sam, aged 15                     included
-    Total for the night      0.00       95.00   95.00
+    Service                  9.50
+    Total for the night      9.50       95.00   104.50
   Sun 4 Jul 2027
     Room rate                           80.00
     Rosa, aged 68                    included
     Sam, aged 15                     included
-    Total for the night      0.00       80.00   80.00
-Total for Attic              0.00      332.50  332.50
+    Service                  8.00
+    Total for the night      8.00       80.00    88.00
+Total for Attic             33.25      332.50   365.75
 
-Total for the stay         630.00      332.50  962.50
+Total for the stay         726.25      332.50  1058.75

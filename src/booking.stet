@@ -3,7 +3,7 @@ import json { Json }
 import time { Date }
 import unicode
 import ./ages { AgePrices, Guest }
-import ./money { Due, Money }
+import ./money { Due, Money, Percent }
 import ./offers { Offer }
 import ./problem { Problem }
 
@@ -12,6 +12,7 @@ pub data Booking is Json {
   departure: Date,
   rooms: List<Room>,
   offers: List<Offer> = [],
+  service: Service? = none,
 }
 
 pub data Room is Json {
@@ -26,6 +27,9 @@ pub data Room is Json {
 
 // Everyone in the room takes the plan on every night, whether or not they have an included place.
 pub data MealPlan is Json { name: Text, prices: AgePrices, due: Due = :prepaid }
+
+// A share of each night's room charge, after offers, and of its meals.
+pub data Service is Json { percent: Percent, due: Due = :prepaid }
 
 pub type Count = Int where it >= 0, "can't be negative"
 

@@ -29,14 +29,14 @@ pub type Percent = TenThousandths where 0 <= it <= 100, "must be from 0 to 100"
 
 // Rounds to the nearest hundredth, with a half going up.
 pub fn percent_of(amount: Money, percent: Percent) -> Money {
-  claim is_percent_of(result, amount, percent)
+  claim is_percent_of(result, amount.units, percent)
   claim result <= amount
 
   amount.mul_div(percent.units, 1_000_000, :half_up) else panic("a share is no more than the whole")
 }
 
-pub spec fn is_percent_of(share: Money, amount: Money, percent: Percent) -> Bool {
-  share.units == (amount.units * percent.units + 500_000) / 1_000_000
+pub spec fn is_percent_of(share: Money, hundredths: Int, percent: Percent) -> Bool {
+  share.units == (hundredths * percent.units + 500_000) / 1_000_000
 }
 
 pub type Due = prepaid | on_arrival

@@ -90,7 +90,7 @@ pub spec fn Offer.gives(self, room: Str, nights: [RoomCharge], discounts: [Money
 spec fn are_percent_off(percent: Percent, eligible: [Money?], discounts: [Money?]) -> Bool {
   discounts.size == eligible.size and every night, charge in eligible {
     match charge {
-      some(full) => discounts[night] is some(off) and money.is_percent_of(off, full, percent)
+      some(full) => discounts[night] is some(off) and money.is_percent_of(off, full.units, percent)
       none => discounts[night] is none
     }
   }

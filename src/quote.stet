@@ -19,12 +19,16 @@ pub data Night is Json {
   discount: Money?,  // What the room's offer takes off this night.
   room: Charge,      // The rate and the extra-guest charges, less the discount.
   meals: Charge?,
+  service: Charge?,
   payment: Payment,
 }
 
 // Everything that's paid for this night apart from the room charge.
 pub fn Night.other_charges(self) -> List<Charge> {
-  if @meals is some(meals) { [meals] } else { [] }
+  var others = List<Charge>()
+  if @meals is some(meals) { others.push(meals) }
+  if @service is some(service) { others.push(service) }
+  others
 }
 
 pub fn Quote.of(booking: Booking) -> Quote {
@@ -44,16 +48,19 @@ fn price_room(booking: Booking, room: Room) -> RoomQuote {
     List.filled(before_offer.size, none)
   }
 
+  meals = charges.for_meals(room)
   var nights = List<Night>()
   for index, full in before_offer {
     discount = discounts[index]
+    room_charge = full.amount - (discount else 0)
     var night = Night {
       date: full.date,
       rate: room.nightly_rates[index],
       places,
       discount,
-      room: Charge { name: "Room", amount: full.amount - (discount else 0), due: room.due },
-      meals: charges.for_meals(room),
+      room: Charge { name: "Room", amount: room_charge, due: room.due },
+      meals,
+      service: charges.for_service(booking.service, room_charge, meals),
       payment: Payment.zero(),
     }
 

@@ -1,4 +1,4 @@
-import ./booking { MealPlan }
+import ./booking { MealPlan, Service }
 import ./samples { breakfast, family_room, fourth_night_free, july, room_at, stay_in }
 
 test "each room and night is listed, and they add up" {
@@ -52,4 +52,12 @@ test "each room earns its own free night" {
 test "two rooms for two nights don't make a fourth night" {
   rooms = [room_at([100, 100]), room_at([100, 100], "Attic")]
   expect Quote.of(Booking { ..stay_in(rooms), offers: [fourth_night_free()] }).payment.total == 400
+}
+
+test "service is charged on what the offer leaves, and on meals" {
+  room = Room { ..family_room([120, 90, 150, 130]), meal_plan: breakfast() }
+  service = Service { percent: 12.5, due: :on_arrival }
+  quote = Quote.of(Booking { ..stay_in([room]), offers: [fourth_night_free()], service })
+  expect quote.rooms[0].nights.map(night => night.service?.amount) == [21.88, 4.38, 25.63, 23.13]
+  expect (quote.payment.prepaid, quote.payment.on_arrival) == (600, 75.02)
 }

@@ -34,5 +34,12 @@
     {"name": "Fourth night free", "deal": {"free_night": {"one_in": 4}}, "rooms": ["Garden"]},
     {"name": "Early bird", "deal": {"percent_off": 10}, "last_night": "2027-07-02"}
   ],
-  "service": {"percent": 10}
+  "service": {"percent": 10},
+  "visitor_taxes": [
+    {
+      "name": "City tax",
+      "levy": {"per_person": {"adult": 2.50, "children": [{"under": 16, "price": 0}]}},
+      "max_nights": 7
+    }
+  ]
 }

@@ -8,7 +8,8 @@ Garden                    Prepaid  On arrival    Total
     Fourth night free     -140.00
     Breakfast               35.00
     Service                  3.50
-    Total for the night     38.50        0.00    38.50
+    City tax                             5.00
+    Total for the night     38.50        5.00    43.50
   Fri 2 Jul 2027
     Room rate              150.00
     Ann, aged 41         included
@@ -17,7 +18,8 @@ Garden                    Prepaid  On arrival    Total
     Mia, aged 2              0.00
     Breakfast               35.00
     Service                 20.50
-    Total for the night    225.50        0.00   225.50
+    City tax                             5.00
+    Total for the night    225.50        5.00   230.50
   Sat 3 Jul 2027
     Room rate              150.00
     Ann, aged 41         included
@@ -26,7 +28,8 @@ Garden                    Prepaid  On arrival    Total
     Mia, aged 2              0.00
     Breakfast               35.00
     Service                 20.50
-    Total for the night    225.50        0.00   225.50
+    City tax                             5.00
+    Total for the night    225.50        5.00   230.50
   Sun 4 Jul 2027
     Room rate              130.00
     Ann, aged 41         included
@@ -35,8 +38,9 @@ Garden                    Prepaid  On arrival    Total
     Mia, aged 2              0.00
     Breakfast               35.00
     Service                 18.50
-    Total for the night    203.50        0.00   203.50
-Total for Garden           693.00        0.00   693.00
+    City tax                             5.00
+    Total for the night    203.50        5.00   208.50
+Total for Garden           693.00       20.00   713.00
 
 Attic                     Prepaid  On arrival    Total
   Thu 1 Jul 2027
@@ -45,26 +49,30 @@ Attic                     Prepaid  On arrival    Total
     Sam, aged 15                     included
     Early bird                          -8.00
     Service                  7.20
-    Total for the night      7.20       72.00    79.20
+    City tax                             2.50
+    Total for the night      7.20       74.50    81.70
   Fri 2 Jul 2027
     Room rate                           95.00
     Rosa, aged 68                    included
     Sam, aged 15                     included
     Early bird                          -9.50
     Service                  8.55
-    Total for the night      8.55       85.50    94.05
+    City tax                             2.50
+    Total for the night      8.55       88.00    96.55
   Sat 3 Jul 2027
     Room rate                           95.00
     Rosa, aged 68                    included
     Sam, aged 15                     included
     Service                  9.50
-    Total for the night      9.50       95.00   104.50
+    City tax                             2.50
+    Total for the night      9.50       97.50   107.00
   Sun 4 Jul 2027
     Room rate                           80.00
     Rosa, aged 68                    included
     Sam, aged 15                     included
     Service                  8.00
-    Total for the night      8.00       80.00    88.00
-Total for Attic             33.25      332.50   365.75
+    City tax                             2.50
+    Total for the night      8.00       82.50    90.50
+Total for Attic             33.25      342.50   375.75
 
-Total for the stay         726.25      332.50  1058.75
+Total for the stay         726.25      362.50  1088.75

@@ -13,6 +13,7 @@ pub data Booking is Json {
   rooms: List<Room>,
   offers: List<Offer> = [],
   service: Service? = none,
+  visitor_taxes: List<Tax> = [],
 }
 
 pub data Room is Json {
@@ -30,6 +31,17 @@ pub data MealPlan is Json { name: Text, prices: AgePrices, due: Due = :prepaid }
 
 // A share of each night's room charge, after offers, and of its meals.
 pub data Service is Json { percent: Percent, due: Due = :prepaid }
+
+pub data Tax is Json {
+  name: Text,
+  levy: Levy,
+  max_nights: Count? = none,  // Many towns tax only the first nights of a stay.
+  due: Due = :on_arrival,
+}
+
+pub type Levy =
+  | per_person(AgePrices)
+  | percent_of_room(Percent)  // A share of the room charge after offers.
 
 pub type Count = Int where it >= 0, "can't be negative"
 

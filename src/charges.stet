@@ -1,5 +1,6 @@
 // What's charged for a night beside the room itself.
-import ./booking { Room, Service }
+import ./ages { Guest }
+import ./booking { Room, Service, Tax }
 import ./money { Charge, Money }
 
 pub fn for_meals(room: Room) -> Charge? {
@@ -40,4 +41,34 @@ pub spec fn is_for_service(
       terms.percent,
     )
     and charge.due == terms.due
+}
+
+// `night` counts from 0, and `room_charge` is what's left after the offer.
+pub fn for_tax(tax: Tax, guests: [Guest], night: Int, room_charge: Money) -> Charge {
+  claim if succeeds { is_for_tax(tax, guests, night, room_charge, result) }
+
+  amount: Money = match tax.levy {
+    _ if tax.max_nights is some(taxed_nights) and night >= taxed_nights => 0
+    :per_person(prices) => prices.total_for(guests)
+    :percent_of_room(percent) => money.percent_of(room_charge, percent)
+  }
+
+  Charge { name: tax.name, amount, due: tax.due }
+}
+
+// A per-person tax doesn't look at the room charge, so no offer can change it.
+pub spec fn is_for_tax(
+  tax: Tax,
+  guests: [Guest],
+  night: Int,
+  room_charge: Money,
+  charge: Charge,
+) -> Bool {
+  if charge.due != tax.due { return false }
+  if tax.max_nights is some(limit) and night + 1 > limit { return charge.amount == 0 }
+
+  match tax.levy {
+    :per_person(prices) => charge.amount == guests.sum(guest => prices.at(guest.age))
+    :percent_of_room(percent) => money.is_percent_of(charge.amount, room_charge.units, percent)
+  }
 }

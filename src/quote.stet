@@ -20,6 +20,7 @@ pub data Night is Json {
   room: Charge,      // The rate and the extra-guest charges, less the discount.
   meals: Charge?,
   service: Charge?,
+  taxes: List<Charge>,  // One for each of the booking's taxes, even if it comes to 0.
   payment: Payment,
 }
 
@@ -28,7 +29,7 @@ pub fn Night.other_charges(self) -> List<Charge> {
   var others = List<Charge>()
   if @meals is some(meals) { others.push(meals) }
   if @service is some(service) { others.push(service) }
-  others
+  others + @taxes
 }
 
 pub fn Quote.of(booking: Booking) -> Quote {
@@ -61,6 +62,9 @@ fn price_room(booking: Booking, room: Room) -> RoomQuote {
       room: Charge { name: "Room", amount: room_charge, due: room.due },
       meals,
       service: charges.for_service(booking.service, room_charge, meals),
+      taxes: booking.visitor_taxes.map(
+        tax => charges.for_tax(tax, room.guests, index, room_charge)
+      ),
       payment: Payment.zero(),
     }
 

@@ -1,5 +1,5 @@
-import ./booking { MealPlan, Service }
-import ./samples { breakfast, family_room, fourth_night_free, july, room_at, stay_in }
+import ./booking { MealPlan, Service, Tax }
+import ./samples { breakfast, by_age, family_room, fourth_night_free, july, room_at, stay_in }
 
 test "each room and night is listed, and they add up" {
   attic = Room { ..room_at([70, 80.50], "Attic"), due: :on_arrival }
@@ -60,4 +60,25 @@ test "service is charged on what the offer leaves, and on meals" {
   quote = Quote.of(Booking { ..stay_in([room]), offers: [fourth_night_free()], service })
   expect quote.rooms[0].nights.map(night => night.service?.amount) == [21.88, 4.38, 25.63, 23.13]
   expect (quote.payment.prepaid, quote.payment.on_arrival) == (600, 75.02)
+}
+
+// What the tax comes to on each of four nights, of which the second is free.
+fn nightly_tax(tax: Tax) -> List<Money> {
+  stay = stay_in([family_room([120, 90, 150, 130])])
+  quote = Quote.of(Booking { ..stay, offers: [fourth_night_free()], visitor_taxes: [tax] })
+  expect quote.payment.prepaid == 460
+  quote.rooms[0].nights.map(night => night.payment.on_arrival)
+}
+
+test "a per-person tax is charged by age, on a free night too" {
+  expect nightly_tax(Tax { name: "City tax", levy: :per_person(by_age(3, 1)) }) == [7, 7, 7, 7]
+}
+
+test "a percentage tax is charged on what the offer leaves" {
+  expect nightly_tax(Tax { name: "Bed tax", levy: :percent_of_room(5) }) == [7, 0, 8.50, 7.50]
+}
+
+test "a tax may stop after some nights, and a free night is one of them" {
+  expect nightly_tax(Tax { name: "City tax", levy: :per_person(by_age(3, 1)), max_nights: 3 })
+    == [7, 7, 7, 0]
 }

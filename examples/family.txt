@@ -48,31 +48,31 @@ Attic                     Prepaid  On arrival    Total
     Rosa, aged 68                    included
     Sam, aged 15                     included
     Early bird                          -8.00
-    Service                  7.20
+    Service                              7.20
     City tax                             2.50
-    Total for the night      7.20       74.50    81.70
+    Total for the night      0.00       81.70    81.70
   Fri 2 Jul 2027
     Room rate                           95.00
     Rosa, aged 68                    included
     Sam, aged 15                     included
     Early bird                          -9.50
-    Service                  8.55
+    Service                              8.55
     City tax                             2.50
-    Total for the night      8.55       88.00    96.55
+    Total for the night      0.00       96.55    96.55
   Sat 3 Jul 2027
     Room rate                           95.00
     Rosa, aged 68                    included
     Sam, aged 15                     included
-    Service                  9.50
+    Service                              9.50
     City tax                             2.50
-    Total for the night      9.50       97.50   107.00
+    Total for the night      0.00      107.00   107.00
   Sun 4 Jul 2027
     Room rate                           80.00
     Rosa, aged 68                    included
     Sam, aged 15                     included
-    Service                  8.00
+    Service                              8.00
     City tax                             2.50
-    Total for the night      8.00       82.50    90.50
-Total for Attic             33.25      342.50   375.75
+    Total for the night      0.00       90.50    90.50
+Total for Attic              0.00      375.75   375.75
 
-Total for the stay         726.25      362.50  1088.75
+Total for the stay         693.00      395.75  1088.75

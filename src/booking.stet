@@ -27,10 +27,17 @@ pub data Room is Json {
 }
 
 // Everyone in the room takes the plan on every night, whether or not they have an included place.
-pub data MealPlan is Json { name: Text, prices: AgePrices, due: Due = :prepaid }
+pub data MealPlan is Json {
+  name: Text,
+  prices: AgePrices,
+  due: Due? = none,  // None means when the room is.
+}
 
 // A share of each night's room charge, after offers, and of its meals.
-pub data Service is Json { percent: Percent, due: Due = :prepaid }
+pub data Service is Json {
+  percent: Percent,
+  due: Due? = none,  // None means when each room is.
+}
 
 pub data Tax is Json {
   name: Text,

@@ -53,17 +53,17 @@ fn price_room(booking: Booking, room: Room) -> RoomQuote {
   var nights = List<Night>()
   for index, full in before_offer {
     discount = discounts[index]
-    room_charge = full.amount - (discount else 0)
+    charge = Charge { name: "Room", amount: full.amount - (discount else 0), due: room.due }
     var night = Night {
       date: full.date,
       rate: room.nightly_rates[index],
       places,
       discount,
-      room: Charge { name: "Room", amount: room_charge, due: room.due },
+      room: charge,
       meals,
-      service: charges.for_service(booking.service, room_charge, meals),
+      service: charges.for_service(booking.service, charge, meals),
       taxes: booking.visitor_taxes.map(
-        tax => charges.for_tax(tax, room.guests, index, room_charge)
+        tax => charges.for_tax(tax, room.guests, index, charge.amount)
       ),
       payment: Payment.zero(),
     }

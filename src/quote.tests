@@ -82,3 +82,9 @@ test "a tax may stop after some nights, and a free night is one of them" {
   expect nightly_tax(Tax { name: "City tax", levy: :per_person(by_age(3, 1)), max_nights: 3 })
     == [7, 7, 7, 0]
 }
+
+test "a room that's paid on arrival needs no prepayment for its meals or service" {
+  room = Room { ..family_room([100]), meal_plan: breakfast(), due: :on_arrival }
+  quote = Quote.of(Booking { ..stay_in([room]), service: Service { percent: 10 } })
+  expect (quote.payment.prepaid, quote.payment.on_arrival) == (0, 170.50)
+}

@@ -37,7 +37,7 @@ pub fn best(offers: [Offer], room: Str, nights: [RoomCharge]) -> Offer? {
   var chosen: Offer? = none, most: Money = 0
   for at, offer in offers {
     invariant if chosen is some(leader) {
-      offers.has(leader) and most == leader.saving(room, nights)
+      is_among(leader, offers) and most == leader.saving(room, nights)
     } else {
       most == 0
     }
@@ -55,12 +55,37 @@ pub fn best(offers: [Offer], room: Str, nights: [RoomCharge]) -> Offer? {
 }
 
 pub spec fn is_best(chosen: Offer?, offers: [Offer], room: Str, nights: [RoomCharge]) -> Bool {
+  if any other in offers { other.saving(room, nights) fails } { return false }
+
   offer = chosen else return every other in offers { other.saving(room, nights) == 0 }
-  offers.has(offer)
+  is_among(offer, offers)
     and every other in offers { other.saving(room, nights) <= offer.saving(room, nights) }
 }
 
+spec fn is_among(offer: Offer, offers: [Offer]) -> Bool {
+  any other in offers { identical(other, offer) }
+}
+
+// The best offer has this name, and gives these discounts.
+pub spec fn is_applied(
+  name: Str,
+  offers: [Offer],
+  room: Str,
+  nights: [RoomCharge],
+  discounts: [Money?],
+) -> Bool {
+  any offer in offers {
+    offer.name == name
+      and is_best(offer, offers, room, nights)
+      and offer.gives(room, nights, discounts)
+  }
+}
+
 pub fn Offer.saving(self, room: Str, nights: [RoomCharge]) -> Money {
+  claim if succeeds {
+    result == @discounts(room, nights).sum(discount => discount else 0)
+  }
+
   money.sum(@discounts(room, nights).map(discount => discount else 0))
 }
 

@@ -5,7 +5,9 @@ import ./booking { Booking, Room }
 import ./charges
 import ./money { Charge, Money, Payment }
 import ./occupancy { Place }
-import ./offers { Discounts, RoomCharge }
+import ./offers { Discounts, Offer, RoomCharge }
+
+part promises
 
 pub data Quote is Json { rooms: List<RoomQuote>, payment: Payment }
 
@@ -16,8 +18,9 @@ pub data Night is Json {
   date: Date,
   rate: Money,
   places: List<Place>,
-  discount: Money?,  // What the room's offer takes off this night.
-  room: Charge,      // The rate and the extra-guest charges, less the discount.
+  before_offer: Money,  // The rate and the extra-guest charges.
+  discount: Money?,     // What the room's offer takes off this night.
+  room: Charge,         // What's left to pay for the room.
   meals: Charge?,
   service: Charge?,
   taxes: List<Charge>,  // One for each of the booking's taxes, even if it comes to 0.
@@ -33,6 +36,8 @@ pub fn Night.other_charges(self) -> List<Charge> {
 }
 
 pub fn Quote.of(booking: Booking) -> Quote {
+  claim if succeeds { result.is_for(booking) }
+
   booking.validate()
 
   rooms = booking.rooms.map(room => price_room(booking, room))
@@ -40,43 +45,89 @@ pub fn Quote.of(booking: Booking) -> Quote {
 }
 
 fn price_room(booking: Booking, room: Room) -> RoomQuote {
+  proved require room.nightly_rates.size == booking.night_count()
+  claim if succeeds { result.is_for(booking, room) }
+
   places = occupancy.assign_places(room)
-  before_offer = room_charges(booking.arrival, room.nightly_rates, places)
-  offer = offers.best(booking.offers, room.name, before_offer)
+  full_charges = room_charges(booking.arrival, room.nightly_rates, places)
+  offer = offers.best(booking.offers, room.name, full_charges)
   discounts: Discounts = if offer is some(chosen) {
-    chosen.discounts(room.name, before_offer)
+    chosen.discounts(room.name, full_charges)
   } else {
-    List.filled(before_offer.size, none)
+    List.filled(full_charges.size, none)
   }
 
-  meals = charges.for_meals(room)
   var nights = List<Night>()
-  for index, full in before_offer {
-    discount = discounts[index]
-    charge = Charge { name: "Room", amount: full.amount - (discount else 0), due: room.due }
-    var night = Night {
-      date: full.date,
-      rate: room.nightly_rates[index],
-      places,
-      discount,
-      room: charge,
-      meals,
-      service: charges.for_service(booking.service, charge, meals),
-      taxes: booking.visitor_taxes.map(
-        tax => charges.for_tax(tax, room.guests, index, charge.amount)
-      ),
-      payment: Payment.zero(),
+  for index, full in full_charges {
+    invariant nights.size == index
+    invariant every at, night in nights {
+      night.is_for(booking, room, at)
+        and night.discount == discounts[at]
+        and night.date == full_charges[at].date
+        and night.before_offer == full_charges[at].amount
     }
 
-    night.payment = Payment.of([night.room] + night.other_charges())
-    nights.push(night)
+    nights.push(price_night(booking, room, places, index, full, discounts[index]))
+  }
+
+  prove nights.map(night => RoomCharge { date: night.date, amount: night.before_offer })
+    == full_charges
+  prove nights.map(night => night.discount) == discounts
+  prove if offer is some(chosen) {
+    offers.is_applied(chosen.name, booking.offers, room.name, full_charges, discounts)
   }
 
   payment = Payment.sum_of(nights.map(night => night.payment))
   RoomQuote { name: room.name, offer: offer?.name, nights, payment }
 }
 
+// Everything that's a share of the room charge is worked out once the discount has come off.
+fn price_night(
+  booking: Booking,
+  room: Room,
+  places: [Place],
+  index: Int,
+  full: RoomCharge,
+  discount: Money?,
+) -> Night {
+  proved require 0 <= index < room.nightly_rates.size
+  proved require occupancy.are_places_for(room, places)
+  proved require is_room_charge(full, booking.arrival, index, room.nightly_rates[index], places)
+  proved require (discount else 0) <= full.amount
+  claim if succeeds {
+    result.is_for(booking, room, index)
+      and result.date == full.date
+      and result.before_offer == full.amount
+      and result.discount == discount
+  }
+
+  charge = Charge { name: "Room", amount: full.amount - (discount else 0), due: room.due }
+  meals = charges.for_meals(room)
+  var night = Night {
+    date: full.date,
+    rate: room.nightly_rates[index],
+    places,
+    before_offer: full.amount,
+    discount,
+    room: charge,
+    meals,
+    service: charges.for_service(booking.service, charge, meals),
+    taxes: booking.visitor_taxes.map(
+      tax => charges.for_tax(tax, room.guests, index, charge.amount)
+    ),
+    payment: Payment.zero(),
+  }
+
+  night.payment = Payment.of([night.room] + night.other_charges())
+  night
+}
+
 fn room_charges(arrival: Date, rates: [Money], places: [Place]) -> List<RoomCharge> {
+  claim if succeeds {
+    result.size == rates.size
+      and every index, full in result { is_room_charge(full, arrival, index, rates[index], places) }
+  }
+
   extra_charges = money.sum(places.map(place => place.extra_charge))
 
   var nights = List<RoomCharge>()
@@ -86,4 +137,15 @@ fn room_charges(arrival: Date, rates: [Money], places: [Place]) -> List<RoomChar
   }
 
   nights
+}
+
+spec fn is_room_charge(
+  full: RoomCharge,
+  arrival: Date,
+  index: Int,
+  rate: Money,
+  places: [Place],
+) -> Bool {
+  time.days_between(arrival, full.date) == index
+    and full.amount == rate + places.sum(place => place.extra_charge)
 }

@@ -49,3 +49,41 @@ pub spec fn Night.is_paid_in_full(self) -> Bool {
 spec fn listed(charge: Charge?) -> [Charge] {
   if charge is some(present) { [present] } else { [] }
 }
+
+// The rest are harms that a guest must never meet, whatever the rules above say.
+
+// Offers never change what anyone pays for meals or in per-person tax.
+pub proof fn offers_leave_meals_and_personal_taxes_alone(
+  a: Booking,
+  b: Booking,
+  room: Size,
+  night: Size,
+) {
+  require identical(b, Booking { ..a, offers: b.offers })
+  require room < a.rooms.size and night < a.night_count()
+
+  claim if Quote.of(a) succeeds and Quote.of(b) succeeds {
+    one = Quote.of(a).rooms[room].nights[night]
+    other = Quote.of(b).rooms[room].nights[night]
+    one.meals?.amount == other.meals?.amount and every at, tax in a.visitor_taxes {
+      if tax.levy is :per_person(_) { one.taxes[at].amount == other.taxes[at].amount }
+    }
+  }
+}
+
+// A night whose whole room charge was taken off bears no tax on the room, and if it has no meals
+// it bears no service either.
+pub proof fn nothing_is_added_to_a_free_room(
+  booking: Booking,
+  room: Room,
+  index: Int,
+  night: Night,
+) {
+  require night.is_for(booking, room, index) and night.discount == night.before_offer
+
+  claim night.room.amount == 0
+  claim if night.meals is none { (night.service?.amount else 0) == 0 }
+  claim every at, tax in booking.visitor_taxes {
+    if tax.levy is :percent_of_room(_) { night.taxes[at].amount == 0 }
+  }
+}

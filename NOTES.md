@@ -21,3 +21,24 @@ SPEC.md is a short brief. These are the places where another reading would chang
 5. Offers come off before service and taxes are worked out, and never take off more than the room
    charge.
 6. What's prepaid and what's due on arrival add up to the total, and the total is just what's listed.
+
+## Other rules
+- A booking is in one currency, with two decimal places. A price with more is refused, not rounded.
+- A percentage is from 0 to 100, with up to four places. Each share is rounded for its own room and
+  night, to the nearest hundredth, and a half goes up.
+- The desk decides who sleeps in which room. Everyone stays for the whole booking, and an empty place
+  in one room doesn't cover a guest in another.
+- A guest's age on arrival holds for the whole stay. `under: 12` ends on the twelfth birthday.
+- Of guests of the same age, the one who's listed first gets the included place.
+- Of eligible nights that cost the same, the later is free. A night that already costs nothing can be
+  the cheapest, and then uses up a free night.
+- Free nights are the cheapest of the whole stay's eligible nights, not of each run of four. An offer's
+  first and last nights are both eligible, and a night outside them doesn't count toward a free one.
+- Of offers that save the same, the one that's listed first applies. One that saves nothing isn't shown.
+- A tax's `max_nights` counts from arrival, free nights included. Later nights list the tax as 0.00.
+  No tax is charged on meals, service or another tax.
+- A booking is refused if it has no nights or no rooms, a room has no guests or the wrong number of
+  rates, two rooms have the same name, two children's prices are for the same age, an offer names a
+  room that isn't booked or ends before it starts, or the JSON has an unknown field.
+- It's also refused if two guests have the same name, ignoring case and spaces at either end. Give
+  namesakes different labels, such as "Ann" and "Ann Jr".

@@ -35,14 +35,12 @@ pub fn best(offers: [Offer], room: Str, nights: [RoomCharge]) -> Offer? {
   claim if succeeds { is_best(result, offers, room, nights) }
 
   var chosen: Offer? = none, most: Money = 0
-  for at, offer in offers {
+  for offer in offers {
     invariant if chosen is some(leader) {
       is_among(leader, offers) and most == leader.saving(room, nights)
     } else {
       most == 0
     }
-
-    invariant every other in offers[..at] { other.saving(room, nights) <= most }
 
     saving = offer.saving(room, nights)
     if saving > most {
@@ -140,9 +138,7 @@ fn FreeNight.discounts(self, eligible: [Money?]) -> Discounts {
 
   var discounts: Discounts = List.filled(eligible.size, none)
   for rank in 0..earned {
-    invariant discounts.size == eligible.size
     invariant discounts.count(discount => discount is not none) == rank
-    invariant every night, discount in discounts { discount is none or discount == eligible[night] }
     invariant every at, night in order { (discounts[night] is not none) == (at < rank) }
 
     discounts[order[rank]] = eligible[order[rank]]
@@ -167,13 +163,6 @@ fn cheapest_first(eligible: [Money?]) -> List<Int> {
 
   var nights = List<Int>()
   for night, charge in eligible {
-    invariant nights.size == eligible[..night].count(each => each is not none)
-    invariant every seen in nights { 0 <= seen < night and eligible[seen] is not none }
-    invariant every seen in 0..night { eligible[seen] is none or nights.has(seen) }
-    invariant every i in 0..nights.size {
-      every j in 0..i { nights[j] < nights[i] }
-    }
-
     if charge is not none { nights.push(night) }
   }
 

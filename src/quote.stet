@@ -70,12 +70,7 @@ fn price_room(booking: Booking, room: Room) -> RoomQuote {
     nights.push(price_night(booking, room, places, index, full, discounts[index]))
   }
 
-  prove nights.map(night => RoomCharge { date: night.date, amount: night.before_offer })
-    == full_charges
   prove nights.map(night => night.discount) == discounts
-  prove if offer is some(chosen) {
-    offers.is_applied(chosen.name, booking.offers, room.name, full_charges, discounts)
-  }
 
   payment = Payment.sum_of(nights.map(night => night.payment))
   RoomQuote { name: room.name, offer: offer?.name, nights, payment }

@@ -53,6 +53,13 @@ test "a mistake in a booking is named" with scenarios {
       `"one_in": 0`,
       `"offers[0].deal.free_night.one_in": must be at least 1`,
     )
+    expect_refusal(`"age": 2}`, `"age": -2}`, `"rooms[0].guests[0].age": can't be negative`)
+    expect_refusal(`"Sam"`, `"leo"`, `guest "leo" is listed twice`)
+    expect_refusal(
+      `"last_night"`,
+      `"first_night": "2027-07-03", "last_night"`,
+      `"offers[1]": has its last night before its first`,
+    )
     expect_refusal("[120, ", "[", `room "Garden" has 3 rates for 4 nights`)
     expect_refusal(`"Attic"`, `"Garden"`, `two rooms are named "Garden"`)
     expect_refusal("[120,", "[92233720368547758.07,", "the amounts are too large to add up")

@@ -40,5 +40,5 @@ SPEC.md is a short brief. These are the places where another reading would chang
 - A booking is refused if it has no nights or no rooms, a room has no guests or the wrong number of
   rates, two rooms have the same name, two children's prices are for the same age, an offer names a
   room that isn't booked or ends before it starts, or the JSON has an unknown field.
-- It's also refused if two guests have the same name, ignoring case and spaces at either end. Give
-  namesakes different labels, such as "Ann" and "Ann Jr".
+- It's also refused if two guests have the same name, ignoring case, spaces at either end, and whether
+  an accent was typed apart from its letter. Give namesakes different labels, such as "Ann" and "Ann Jr".

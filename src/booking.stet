@@ -56,16 +56,17 @@ pub fn Booking.night_count(self) -> Int { time.days_between(@arrival, @departure
 
 // Refuses a booking whose parts don't fit together.
 pub fn Booking.validate(self) {
-  claim if succeeds {
-    every room in @rooms { room.nightly_rates.size == @night_count() }
-  }
+  claim succeeds == @is_sound()
 
   nights = @night_count()
   if nights < 1 { fail Problem.no_nights(@arrival, @departure) }
   if @rooms.is_empty() { fail Problem.no_rooms }
 
   var room_names = Set<Text>()
-  for room in @rooms {
+  for at, room in @rooms {
+    invariant room_names.keys() == @rooms[..at].map(each => each.name)
+    invariant @rooms[..at].all_distinct(each => each.name)
+
     if not room_names.add(room.name) { fail Problem.room_listed_twice(room.name) }
     if room.nightly_rates.size != nights {
       fail Problem.wrong_rate_count(room.name, room.nightly_rates.size, nights)
@@ -85,11 +86,52 @@ pub fn Booking.validate(self) {
 
 // A guest who's listed twice would be charged twice, and one who's left out wouldn't be taxed.
 fn Booking.validate_guests(self) {
+  claim succeeds == (@rooms.all(room => room.guests.size >= 1) and @lists_nobody_twice())
+
   var names = Set<Text>()
-  for room in @rooms {
+  for at, room in @rooms {
+    invariant are_names_of(names, @rooms[..at].flat_map(each => each.guests))
+
+    spec earlier = @rooms[..at].flat_map(each => each.guests)
+    prove (earlier + room.guests).is_prefix_of(@party())
+
     if room.guests.is_empty() { fail Problem.no_guests(room.name) }
-    for guest in room.guests {
+    for listed, guest in room.guests {
+      invariant are_names_of(names, earlier + room.guests[..listed])
+
       if not names.add(unicode.name_key(guest.name)) { fail Problem.guest_listed_twice(guest.name) }
     }
   }
+}
+
+// The booking has none of the mistakes that NOTES.md lists. Its types rule out the others.
+pub spec fn Booking.is_sound(self) -> Bool {
+  nights = time.days_between(@arrival, @departure)
+
+  nights >= 1
+    and @rooms.size >= 1
+    and @rooms.all_distinct(room => room.name)
+    and @lists_nobody_twice()
+    and every room in @rooms { room.nightly_rates.size == nights and room.guests.size >= 1 }
+    and every offer in @offers { @has_rooms_for(offer) }
+}
+
+// Everyone who's staying, in all of the rooms.
+pub spec fn Booking.party(self) -> [Guest] { @rooms.flat_map(room => room.guests) }
+
+pub spec fn Booking.lists_nobody_twice(self) -> Bool {
+  @party().all_distinct(guest => unicode.name_key(guest.name))
+}
+
+spec fn Booking.has_rooms_for(self, offer: Offer) -> Bool {
+  names = offer.rooms else return true
+  every name in names {
+    any room in @rooms { room.name == name }
+  }
+}
+
+// The set has one name for each of these guests, so no two of them share one.
+spec fn are_names_of(names: Set<Text>, guests: [Guest]) -> Bool {
+  names.size == guests.size
+    and every at, guest in guests { names.keys()[at] == unicode.name_key(guest.name) }
 }

@@ -28,10 +28,35 @@ test "a room needs a guest" {
 }
 
 test "a guest can't be in two rooms, however their name is typed" {
-  name = each("Zoë", " ZOË")
+  name = each("Zoë", " ZOË", "zoë\t", "Zoe\u{308}")
   garden = Room { ..room_at([90]), guests: [Guest { name: "Zoë", age: 9 }] }
   attic = Room { ..room_at([80], "Attic"), guests: [Guest { name, age: 9 }] }
   expect stay_in([garden, attic]).validate() fails :guest_listed_twice(_)
+}
+
+test "any two places in a party can't go to one name, even at different ages" {
+  first = each(0..6)
+  second = each(0..6)
+  var rooms = ["Garden", "Attic", "Lodge"].map(name => Room {
+    ..room_at([90], name),
+    guests: [
+      Guest { name: "Parent in {name}", age: 40 },
+      Guest { name: "Child in {name}", age: 9 },
+    ],
+  })
+
+  rooms[first / 2].guests[first % 2].name = "Ann"
+  rooms[second / 2].guests[second % 2].name = "Ann"
+  if first == second {
+    expect stay_in(rooms).validate() succeeds
+  } else {
+    expect stay_in(rooms).validate() fails :guest_listed_twice("Ann")
+  }
+}
+
+test "guests whose names are only alike are different people" {
+  guests = ["Zoë", "Zoe", "Zoë Jr", "Zo ë"].map(name => Guest { name, age: 9 })
+  expect stay_in([Room { ..room_at([90]), guests }]).validate() succeeds
 }
 
 test "an offer can't name a room that isn't booked" {

@@ -69,6 +69,25 @@ pub proof fn offers_leave_meals_and_personal_taxes_alone(
       if tax.levy is :per_person(_) { one.taxes[at].amount == other.taxes[at].amount }
     }
   }
+
+  if Quote.of(a) succeeds and Quote.of(b) succeeds {
+    covers_night(Quote.of(a), a, room, night)
+    covers_night(Quote.of(b), b, room, night)
+  }
+}
+
+// What the promise about a whole quote says of one night's meals and taxes.
+proof fn covers_night(quote: Quote, booking: Booking, room: Size, night: Size) {
+  require quote.is_for(booking) and room < booking.rooms.size and night < booking.night_count()
+
+  spec booked = booking.rooms[room]
+  claim room < quote.rooms.size and night < quote.rooms[room].nights.size
+  claim charges.is_for_meals(booked, quote.rooms[room].nights[night].meals)
+  claim quote.rooms[room].nights[night].taxes.size == booking.visitor_taxes.size
+  claim every at, tax in booking.visitor_taxes {
+    priced = quote.rooms[room].nights[night]
+    charges.is_for_tax(tax, booked.guests, night, priced.room.amount, priced.taxes[at])
+  }
 }
 
 // A night whose whole room charge was taken off bears no tax on the room, and if it has no meals

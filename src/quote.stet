@@ -36,7 +36,7 @@ pub fn Night.other_charges(self) -> List<Charge> {
 }
 
 pub fn Quote.of(booking: Booking) -> Quote {
-  claim if succeeds { result.is_for(booking) }
+  claim if succeeds { booking.is_sound() and result.is_for(booking) }
 
   booking.validate()
 

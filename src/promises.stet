@@ -52,6 +52,32 @@ spec fn listed(charge: Charge?) -> [Charge] {
 
 // The rest are harms that a guest must never meet, whatever the rules above say.
 
+// Whichever rooms they're in, each of the party is listed once on each night, and nobody else is.
+pub proof fn each_guest_is_counted_once(booking: Booking, night: Size) {
+  require night < time.days_between(booking.arrival, booking.departure)
+
+  claim if Quote.of(booking) succeeds {
+    counted = Quote.of(booking).guests_on(night)
+    is_permutation(counted, booking.party()) and every guest in booking.party() {
+      counted.count(other => unicode.name_key(other.name) == unicode.name_key(guest.name)) == 1
+    }
+  }
+
+  if Quote.of(booking) succeeds {
+    lists_the_party(Quote.of(booking), booking, night)
+    has_each_name_once(Quote.of(booking).guests_on(night), booking)
+  }
+}
+
+// The guests that the quote lists for this night, in all of its rooms.
+spec fn Quote.guests_on(self, night: Int) -> [Guest] {
+  @rooms.flat_map(room => room.guests_on(night))
+}
+
+spec fn RoomQuote.guests_on(self, night: Int) -> [Guest] {
+  if 0 <= night < @nights.size { @nights[night].places.map(place => place.guest) } else { [] }
+}
+
 // Offers never change what anyone pays for meals or in per-person tax.
 pub proof fn offers_leave_meals_and_personal_taxes_alone(
   a: Booking,
@@ -73,20 +99,6 @@ pub proof fn offers_leave_meals_and_personal_taxes_alone(
   if Quote.of(a) succeeds and Quote.of(b) succeeds {
     covers_night(Quote.of(a), a, room, night)
     covers_night(Quote.of(b), b, room, night)
-  }
-}
-
-// What the promise about a whole quote says of one night's meals and taxes.
-proof fn covers_night(quote: Quote, booking: Booking, room: Size, night: Size) {
-  require quote.is_for(booking) and room < booking.rooms.size and night < booking.night_count()
-
-  spec booked = booking.rooms[room]
-  claim room < quote.rooms.size and night < quote.rooms[room].nights.size
-  claim charges.is_for_meals(booked, quote.rooms[room].nights[night].meals)
-  claim quote.rooms[room].nights[night].taxes.size == booking.visitor_taxes.size
-  claim every at, tax in booking.visitor_taxes {
-    priced = quote.rooms[room].nights[night]
-    charges.is_for_tax(tax, booked.guests, night, priced.room.amount, priced.taxes[at])
   }
 }
 

@@ -1,13 +1,15 @@
 // Prices a booking, room by room and night by night. `Quote.of` is the library's entry point.
 import json { Json }
 import time { Date }
+import unicode
+import ./ages { Guest }
 import ./booking { Booking, Room }
 import ./charges
 import ./money { Charge, Money, Payment }
 import ./occupancy { Place }
 import ./offers { Discounts, Offer, RoomCharge }
 
-part promises
+part promises, lemmas
 
 pub data Quote is Json { rooms: List<RoomQuote>, payment: Payment }
 

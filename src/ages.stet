@@ -16,6 +16,8 @@ pub data AgePrices is Json { adult: Money, children: List<ChildPrice> = [] }
 pub data ChildPrice is Json { under: Age, price: Money }
 
 fn has_distinct_ages(children: [ChildPrice]) -> Bool {
+  claim result == children.all_distinct(child => child.under)
+
   Set.of(children.map(child => child.under)).size == children.size
 }
 
@@ -28,9 +30,16 @@ pub fn AgePrices.at(self, age: Age) -> Money {
 
 // What these guests pay together for one night.
 pub fn AgePrices.total_for(self, guests: [Guest]) -> Money {
+  claim succeeds == money.fits(@hundredths_for(guests))
   claim if succeeds { result == guests.sum(guest => @at(guest.age)) }
 
   money.sum(guests.map(guest => @at(guest.age)))
+}
+
+pub spec fn AgePrices.hundredths_for(self, guests: [Guest]) -> Int {
+  claim result >= 0
+
+  guests.sum(guest => @at(guest.age).units)
 }
 
 // A guest pays the price of the youngest band that they're in, or else the adult price.

@@ -65,7 +65,6 @@ pub fn Booking.validate(self) {
   var room_names = Set<Text>()
   for at, room in @rooms {
     invariant room_names.keys() == @rooms[..at].map(each => each.name)
-    invariant @rooms[..at].all_distinct(each => each.name)
 
     if not room_names.add(room.name) { fail Problem.room_listed_twice(room.name) }
     if room.nightly_rates.size != nights {

@@ -4,6 +4,7 @@ import ./booking { Room, Service, Tax }
 import ./money { Charge, Money }
 
 pub fn for_meals(room: Room) -> Charge? {
+  claim succeeds == money.fits(meals_cost(room))
   claim if succeeds { is_for_meals(room, result) }
 
   plan = try room.meal_plan
@@ -12,6 +13,11 @@ pub fn for_meals(room: Room) -> Charge? {
     amount: plan.prices.total_for(room.guests),
     due: plan.due else room.due,
   }
+}
+
+// In hundredths, for one night.
+pub spec fn meals_cost(room: Room) -> Int {
+  if room.meal_plan is some(plan) { plan.prices.hundredths_for(room.guests) } else { 0 }
 }
 
 // This looks at the room's guests and plan alone, so no offer can change it.
@@ -24,6 +30,7 @@ pub spec fn is_for_meals(room: Room, meals: Charge?) -> Bool {
 
 // `room` is what's left of the room charge after the offer.
 pub fn for_service(service: Service?, room: Charge, meals: Charge?) -> Charge? {
+  claim if money.fits(room.amount.units + (meals?.amount else 0).units) { succeeds }
   claim if succeeds { is_for_service(service, room, meals, result) }
 
   terms = try service
@@ -49,6 +56,7 @@ pub spec fn is_for_service(
 
 // `night` counts from 0, and `room_charge` is what's left after the offer.
 pub fn for_tax(tax: Tax, guests: [Guest], night: Int, room_charge: Money) -> Charge {
+  claim if money.fits(tax_ceiling(tax, guests, room_charge.units)) { succeeds }
   claim if succeeds { is_for_tax(tax, guests, night, room_charge, result) }
 
   amount: Money = match tax.levy {
@@ -58,6 +66,14 @@ pub fn for_tax(tax: Tax, guests: [Guest], night: Int, room_charge: Money) -> Cha
   }
 
   Charge { name: tax.name, amount, due: tax.due }
+}
+
+// The most that a tax can come to for one night, in hundredths. A percentage is at most 100.
+pub spec fn tax_ceiling(tax: Tax, guests: [Guest], room_charge: Int) -> Int {
+  match tax.levy {
+    :per_person(prices) => prices.hundredths_for(guests)
+    :percent_of_room(_) => room_charge
+  }
 }
 
 // A per-person tax doesn't look at the room charge, so no offer can change it.

@@ -22,16 +22,7 @@ proof fn lists_the_party(quote: Quote, booking: Booking, night: Size) {
 
   quoted = quote.rooms.map(room => room.guests_on(night))
   booked = booking.rooms.map(room => room.guests[..])
-  prove every at in 0..quoted.size { is_permutation(quoted[at], booked[at]) }
   permutation_flat_map(quoted, booked, guests => guests)
   flat_map_same(quoted, guests => guests, quote.rooms, room => room.guests_on(night))
   flat_map_same(booked, guests => guests, booking.rooms, room => room.guests)
-}
-
-proof fn has_each_name_once(counted: [Guest], booking: Booking) {
-  require booking.lists_nobody_twice() and is_permutation(counted, booking.party())
-
-  claim every guest in booking.party() {
-    counted.count(other => unicode.name_key(other.name) == unicode.name_key(guest.name)) == 1
-  }
 }

@@ -6,15 +6,19 @@ pub type Hundredths = Decimal(2)
 
 pub type Money = Hundredths where it >= 0, "can't be negative"
 
+// Whether this many hundredths can be held as Money, which goes up to 92,233,720,368,547,758.07.
+pub spec fn fits(hundredths: Int) -> Bool { hundredths <= Int.max_value() }
+
 // Prices have no upper limit, so every sum goes through this function.
 pub fn add(a: Money, b: Money) -> Money {
-  claim fails == (a.units + b.units > Int.max_value())
+  claim succeeds == fits(a.units + b.units)
   claim if succeeds { result == a + b }
 
   a.checked_add(b) else fail Problem.too_large
 }
 
 pub fn sum(amounts: [Money]) -> Money {
+  claim succeeds == fits(amounts.sum(amount => amount.units))
   claim if succeeds { result == amounts.sum() }
 
   var total: Money = 0
@@ -60,6 +64,7 @@ pub fn Payment.zero() -> Payment { Payment { prepaid: 0, on_arrival: 0, total: 0
 
 // The payment for these charges and no others.
 pub fn Payment.of(charges: [Charge]) -> Payment {
+  claim succeeds == fits(charges.sum(charge => charge.amount.units))
   claim if succeeds { result.pays_for(charges) }
 
   var payment = Payment.zero()
@@ -73,6 +78,7 @@ pub spec fn Payment.pays_for(self, charges: [Charge]) -> Bool {
 }
 
 pub fn Payment.sum_of(parts: [Payment]) -> Payment {
+  claim succeeds == fits(parts.sum(part => part.total.units))
   claim if succeeds { result.is_sum_of(parts) }
 
   var payment = Payment.zero()

@@ -32,6 +32,7 @@ fn is_in_order(first: Date?, last: Date?) -> Bool {
 // Offers don't combine. Returns the one that saves this room the most, or the first of several
 // that do. Returns none if no offer saves anything.
 pub fn best(offers: [Offer], room: Str, nights: [RoomCharge]) -> Offer? {
+  claim if money.fits(nights.sum(night => night.amount.units)) { succeeds }
   claim if succeeds { is_best(result, offers, room, nights) }
 
   var chosen: Offer? = none, most: Money = 0
@@ -80,6 +81,7 @@ pub spec fn is_applied(
 }
 
 pub fn Offer.saving(self, room: Str, nights: [RoomCharge]) -> Money {
+  claim if money.fits(nights.sum(night => night.amount.units)) { succeeds }
   claim if succeeds {
     result == @discounts(room, nights).sum(discount => discount else 0)
   }

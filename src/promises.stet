@@ -63,10 +63,7 @@ pub proof fn each_guest_is_counted_once(booking: Booking, night: Size) {
     }
   }
 
-  if Quote.of(booking) succeeds {
-    lists_the_party(Quote.of(booking), booking, night)
-    has_each_name_once(Quote.of(booking).guests_on(night), booking)
-  }
+  if Quote.of(booking) succeeds { lists_the_party(Quote.of(booking), booking, night) }
 }
 
 // The guests that the quote lists for this night, in all of its rooms.

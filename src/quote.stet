@@ -9,7 +9,7 @@ import ./money { Charge, Money, Payment }
 import ./occupancy { Place }
 import ./offers { Discounts, Offer, RoomCharge }
 
-part promises, lemmas
+part promises, ceiling, lemmas
 
 pub data Quote is Json { rooms: List<RoomQuote>, payment: Payment }
 
@@ -38,20 +38,27 @@ pub fn Night.other_charges(self) -> List<Charge> {
 }
 
 pub fn Quote.of(booking: Booking) -> Quote {
+  claim if booking.is_sound() and money.fits(stay_ceiling(booking)) { succeeds }
   claim if succeeds { booking.is_sound() and result.is_for(booking) }
 
   booking.validate()
 
   rooms = booking.rooms.map(room => price_room(booking, room))
+  proof total_is_within_ceiling(booking, rooms)
   Quote { rooms, payment: Payment.sum_of(rooms.map(room => room.payment)) }
 }
 
 fn price_room(booking: Booking, room: Room) -> RoomQuote {
-  proved require room.nightly_rates.size == booking.night_count()
+  proved require room.nightly_rates.size == booking.night_count() >= 1
+  claim if money.fits(room_ceiling(booking, room)) { succeeds }
+  claim if succeeds { result.payment.total.units <= room_ceiling(booking, room) }
   claim if succeeds { result.is_for(booking, room) }
 
   places = occupancy.assign_places(room)
+  proof extras_are_within_ceiling(room, places)
+  proof nights_are_within_ceiling(booking, room)
   full_charges = room_charges(booking.arrival, room.nightly_rates, places)
+  proof room_charges_are_within_ceiling(booking, room, full_charges)
   offer = offers.best(booking.offers, room.name, full_charges)
   discounts: Discounts = if offer is some(chosen) {
     chosen.discounts(room.name, full_charges)
@@ -67,12 +74,14 @@ fn price_room(booking: Booking, room: Room) -> RoomQuote {
         and night.discount == discounts[at]
         and night.date == full_charges[at].date
         and night.before_offer == full_charges[at].amount
+        and night.payment.total.units <= night_ceiling(booking, room, room.nightly_rates[at])
     }
 
     nights.push(price_night(booking, room, places, index, full, discounts[index]))
   }
 
   prove nights.map(night => night.discount) == discounts
+  proof room_total_is_within_ceiling(booking, room, nights)
 
   payment = Payment.sum_of(nights.map(night => night.payment))
   RoomQuote { name: room.name, offer: offer?.name, nights, payment }
@@ -91,6 +100,11 @@ fn price_night(
   proved require occupancy.are_places_for(room, places)
   proved require is_room_charge(full, booking.arrival, index, room.nightly_rates[index], places)
   proved require (discount else 0) <= full.amount
+  claim if money.fits(night_ceiling(booking, room, room.nightly_rates[index])) { succeeds }
+  claim if succeeds {
+    result.payment.total.units <= night_ceiling(booking, room, room.nightly_rates[index])
+  }
+
   claim if succeeds {
     result.is_for(booking, room, index)
       and result.date == full.date
@@ -99,7 +113,10 @@ fn price_night(
   }
 
   charge = Charge { name: "Room", amount: full.amount - (discount else 0), due: room.due }
+  proof extras_are_within_ceiling(room, places)
+  proof taxes_are_within_ceiling(booking, room, room.nightly_rates[index], charge.amount)
   meals = charges.for_meals(room)
+  prove (meals?.amount else 0).units == charges.meals_cost(room)
   var night = Night {
     date: full.date,
     rate: room.nightly_rates[index],
@@ -115,11 +132,14 @@ fn price_night(
     payment: Payment.zero(),
   }
 
+  proof charges_are_within_ceiling(booking, room, index, night)
   night.payment = Payment.of([night.room] + night.other_charges())
   night
 }
 
 fn room_charges(arrival: Date, rates: [Money], places: [Place]) -> List<RoomCharge> {
+  spec extras = places.sum(place => place.extra_charge.units)
+  claim if money.fits(extras) and rates.all(rate => money.fits(rate.units + extras)) { succeeds }
   claim if succeeds {
     result.size == rates.size
       and every index, full in result { is_room_charge(full, arrival, index, rates[index], places) }

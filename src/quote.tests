@@ -21,6 +21,12 @@ test "a stay runs over a leap day" {
     == ["2028-02-28", "2028-02-29", "2028-03-01"]
 }
 
+test "the largest total is quoted, and a hundredth more is refused" {
+  suite = room_at([92_233_720_368_547_758])
+  expect Quote.of(stay_in([suite, room_at([0.07], "Attic")])).payment.total.units == Int.max_value()
+  expect Quote.of(stay_in([suite, room_at([0.08], "Attic")])) fails :too_large
+}
+
 test "extra guests are charged on every night" {
   nights = Quote.of(stay_in([family_room([100, 120])])).rooms[0].nights
   expect nights.map(night => night.places.size) == [4, 4]

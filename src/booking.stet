@@ -52,7 +52,11 @@ pub type Levy =
 
 pub type Count = Int where it >= 0, "can't be negative"
 
-pub fn Booking.night_count(self) -> Int { time.days_between(@arrival, @departure) }
+pub fn Booking.night_count(self) -> Int {
+  claim result == @departure.day_number() - @arrival.day_number()
+
+  time.days_between(@arrival, @departure)
+}
 
 // Refuses a booking whose parts don't fit together.
 pub fn Booking.validate(self) {

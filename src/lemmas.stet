@@ -26,3 +26,51 @@ proof fn lists_the_party(quote: Quote, booking: Booking, night: Size) {
   flat_map_same(quoted, guests => guests, quote.rooms, room => room.guests_on(night))
   flat_map_same(booked, guests => guests, booking.rooms, room => room.guests)
 }
+
+proof fn realistic_ceiling_fits(booking: Booking) {
+  require is_realistic(booking)
+
+  claim money.fits(stay_ceiling(booking))
+
+  prove every room in booking.rooms { room_ceiling(booking, room) <= 2_000_000_000_000_000 } by {
+    prove every rate in room.nightly_rates {
+      night_ceiling(booking, room, rate) <= 2_000_000_000_000
+    } by {
+      realistic_night(booking, room, rate)
+    }
+
+    sum_bounds(room.nightly_rates, rate => night_ceiling(booking, room, rate), 0, 2_000_000_000_000)
+  }
+
+  sum_bounds(booking.rooms, room => room_ceiling(booking, room), 0, 2_000_000_000_000_000)
+}
+
+proof fn realistic_night(booking: Booking, room: Room, rate: Money) {
+  require is_realistic(booking) and is_realistic_room(room) and rate <= realistic_price
+
+  claim night_ceiling(booking, room, rate) <= 2_000_000_000_000
+
+  realistic_prices(room.extra_guest, room.guests)
+  if room.meal_plan is some(plan) { realistic_prices(plan.prices, room.guests) }
+  most = room_charge_ceiling(room, rate)
+  prove every tax in booking.visitor_taxes {
+    0 <= charges.tax_ceiling(tax, room.guests, most) <= 100_100_000_000
+  } by {
+    if tax.levy is :per_person(prices) { realistic_prices(prices, room.guests) }
+  }
+
+  sum_bounds(
+    booking.visitor_taxes,
+    tax => charges.tax_ceiling(tax, room.guests, most),
+    0,
+    100_100_000_000,
+  )
+}
+
+proof fn realistic_prices(prices: AgePrices, guests: [Guest]) {
+  require are_realistic(prices)
+
+  claim prices.hundredths_for(guests) <= guests.size * realistic_price.units
+
+  sum_bounds(guests, guest => prices.at(guest.age).units, 0, realistic_price.units)
+}

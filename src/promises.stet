@@ -52,6 +52,39 @@ spec fn listed(charge: Charge?) -> [Charge] {
 
 // The rest are harms that a guest must never meet, whatever the rules above say.
 
+// A sound booking is never turned away, at sizes and prices well past any hotel's. This says in
+// plain numbers what `stay_ceiling` allows, so that a slip there can't excuse a refusal.
+pub proof fn a_realistic_booking_is_quoted(booking: Booking) {
+  require booking.is_sound() and is_realistic(booking)
+
+  claim Quote.of(booking) succeeds
+
+  realistic_ceiling_fits(booking)
+}
+
+const realistic_price: Money = 1_000_000
+
+spec fn is_realistic(booking: Booking) -> Bool {
+  booking.rooms.size <= 1000
+    and booking.visitor_taxes.size <= 10
+    and every room in booking.rooms { is_realistic_room(room) }
+    and every tax in booking.visitor_taxes {
+      if tax.levy is :per_person(prices) { are_realistic(prices) }
+    }
+}
+
+spec fn is_realistic_room(room: Room) -> Bool {
+  room.nightly_rates.size <= 1000
+    and room.guests.size <= 1000
+    and room.nightly_rates.all(rate => rate <= realistic_price)
+    and are_realistic(room.extra_guest)
+    and if room.meal_plan is some(plan) { are_realistic(plan.prices) }
+}
+
+spec fn are_realistic(prices: AgePrices) -> Bool {
+  prices.adult <= realistic_price and prices.children.all(child => child.price <= realistic_price)
+}
+
 // Whichever rooms they're in, each of the party is listed once on each night, and nobody else is.
 pub proof fn each_guest_is_counted_once(booking: Booking, night: Size) {
   require night < time.days_between(booking.arrival, booking.departure)

@@ -2,7 +2,7 @@
 import json { Json }
 import time { Date }
 import unicode
-import ./ages { Guest }
+import ./ages { AgePrices, Guest }
 import ./booking { Booking, Room }
 import ./charges
 import ./money { Charge, Money, Payment }
@@ -38,6 +38,8 @@ pub fn Night.other_charges(self) -> List<Charge> {
 }
 
 pub fn Quote.of(booking: Booking) -> Quote {
+  claim never panics
+  claim terminates
   claim if booking.is_sound() and money.fits(stay_ceiling(booking)) { succeeds }
   claim if succeeds { booking.is_sound() and result.is_for(booking) }
 

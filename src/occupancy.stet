@@ -26,6 +26,7 @@ pub spec fn are_places_for(room: Room, places: [Place]) -> Bool {
   counts_each_guest_once(room, places)
     and fills_included_places(room, places)
     and includes_oldest_first(places)
+    and includes_first_listed_of_an_age(room, places)
     and every place in places { is_charged_for_place(room, place) }
 }
 
@@ -41,6 +42,16 @@ spec fn includes_oldest_first(places: [Place]) -> Bool {
   every older in places {
     every younger in places {
       if younger.is_included and older.guest.age > younger.guest.age { older.is_included }
+    }
+  }
+}
+
+spec fn includes_first_listed_of_an_age(room: Room, places: [Place]) -> Bool {
+  every included in places {
+    every extra in places {
+      if included.is_included and not extra.is_included and included.guest.age == extra.guest.age {
+        appears_before(room.guests, included.guest, extra.guest)
+      }
     }
   }
 }

@@ -36,9 +36,13 @@ pub fn best(offers: [Offer], room: Str, nights: [RoomCharge]) -> Offer? {
   claim if succeeds { is_best(result, offers, room, nights) }
 
   var chosen: Offer? = none, most: Money = 0
-  for offer in offers {
+  for at, offer in offers {
+    invariant every earlier in 0..at {
+      offers[earlier].saving(room, nights) returns saved and saved <= most
+    }
+
     invariant if chosen is some(leader) {
-      is_among(leader, offers) and most == leader.saving(room, nights)
+      is_ahead_of_earlier(leader, offers, room, nights) and most == leader.saving(room, nights)
     } else {
       most == 0
     }
@@ -57,12 +61,22 @@ pub spec fn is_best(chosen: Offer?, offers: [Offer], room: Str, nights: [RoomCha
   if any other in offers { other.saving(room, nights) fails } { return false }
 
   offer = chosen else return every other in offers { other.saving(room, nights) == 0 }
-  is_among(offer, offers)
+  is_ahead_of_earlier(offer, offers, room, nights)
     and every other in offers { other.saving(room, nights) <= offer.saving(room, nights) }
 }
 
-spec fn is_among(offer: Offer, offers: [Offer]) -> Bool {
-  any other in offers { identical(other, offer) }
+// The offer is in the list, saves something, and saves more than each one that's listed before it.
+spec fn is_ahead_of_earlier(
+  offer: Offer,
+  offers: [Offer],
+  room: Str,
+  nights: [RoomCharge],
+) -> Bool {
+  any at, listed in offers {
+    identical(listed, offer) and offer.saving(room, nights) > 0 and every earlier in 0..at {
+      offers[earlier].saving(room, nights) returns saved and saved < offer.saving(room, nights)
+    }
+  }
 }
 
 // The best offer has this name, and gives these discounts.
@@ -160,7 +174,9 @@ fn cheapest_first(eligible: [Money?]) -> List<Int> {
   }
 
   claim every i in 0..result.size {
-    every j in 0..i { (eligible[result[j]] else 0) <= (eligible[result[i]] else 0) }
+    every j in 0..i {
+      is_free_before(result[j], eligible[result[j]] else 0, result[i], eligible[result[i]] else 0)
+    }
   }
 
   var nights = List<Int>()
@@ -182,11 +198,16 @@ spec fn FreeNight.gives(self, eligible: [Money?], discounts: [Money?]) -> Bool {
   discounts.size == eligible.size
     and discounts.count(discount => discount is not none) == min(earned, @at_most else earned)
     and every night, discount in discounts { discount is none or discount == eligible[night] }
-    and every free in discounts {
-      every night, paid in eligible {
-        if free is some(removed) and paid is some(kept) and discounts[night] is none {
-          removed <= kept
+    and every free_night, free in discounts {
+      every paid_night, paid in eligible {
+        if free is some(removed) and paid is some(kept) and discounts[paid_night] is none {
+          is_free_before(free_night, removed, paid_night, kept)
         }
       }
     }
+}
+
+// The cheaper night is free first, or the later of two that cost the same.
+spec fn is_free_before(night: Int, charge: Money, other_night: Int, other_charge: Money) -> Bool {
+  charge < other_charge or (charge == other_charge and night > other_night)
 }

@@ -24,6 +24,7 @@ pub spec fn meals_cost(room: Room) -> Int {
 pub spec fn is_for_meals(room: Room, meals: Charge?) -> Bool {
   plan = room.meal_plan else return meals is none
   meals is some(charge)
+    and charge.name == plan.name
     and charge.amount == room.guests.sum(guest => plan.prices.at(guest.age))
     and charge.due == (plan.due else room.due)
 }
@@ -84,7 +85,7 @@ pub spec fn is_for_tax(
   room_charge: Money,
   charge: Charge,
 ) -> Bool {
-  if charge.due != tax.due { return false }
+  if charge.name != tax.name or charge.due != tax.due { return false }
   if tax.max_nights is some(limit) and night + 1 > limit { return charge.amount == 0 }
 
   match tax.levy {

@@ -1,107 +1,12 @@
 // Compares the library with a slow, plain model on generated bookings. The model counts in whole
 // cents, sorts nothing, and calls none of the library's functions.
-import ./ages { AgePrices, ChildPrice, Guest }
-import ./booking { Booking, MealPlan, Room, Service, Tax }
-import ./money { Due, Money, Percent }
-import ./offers { FreeNight, Offer }
+import time { Date }
+import ./ages { AgePrices }
+import ./booking { Booking, Room }
+import ./money { Due, Percent }
+import ./offers { Offer }
+import ./plans { Plan }
 import ./quote { Quote }
-import ./samples { july }
-
-// The ranges are small, so that ages, rates and dates often tie.
-type Few = Int where 0 <= it <= 4
-type Years = Int where 0 <= it <= 20
-type Day = Int where 1 <= it <= 9
-
-data Plan {
-  nights: Day,
-  first_room: RoomPlan,
-  second_room: RoomPlan?,
-  offers: List<OfferPlan>,
-  service: Service?,
-  taxes: List<TaxPlan>,
-}
-
-data RoomPlan {
-  rates: [Few; 9],
-  included_places: Few,
-  first_age: Years,
-  other_ages: List<Years>,
-  extra_guest: PricesPlan,
-  meals: (PricesPlan, Due?)?,
-  due: Due,
-}
-
-data PricesPlan { adult: Few, bands: List<(Years, Few)> }
-
-data OfferPlan {
-  percent: Percent?,
-  one_in: Few,
-  at_most: Few?,
-  first_day: Day?,
-  last_day: Day?,
-  is_for_first_room: Bool,
-}
-
-data TaxPlan { percent: Percent?, prices: PricesPlan, max_nights: Few?, due: Due }
-
-// An odd step, so that percentages have to round.
-fn price(steps: Few) -> Money { Money.units(steps * 3335) }
-
-fn PricesPlan.prices(self) -> AgePrices {
-  children = Map.of_pairs(@bands).map((under, steps) => ChildPrice { under, price: price(steps) })
-  AgePrices { adult: price(@adult), children }
-}
-
-fn RoomPlan.room(self, name: Str, nights: Int) -> Room {
-  years = [@first_age] + @other_ages
-  Room {
-    name,
-    nightly_rates: @rates[..nights].map(steps => price(steps)),
-    included_places: @included_places,
-    extra_guest: @extra_guest.prices(),
-    guests: List.filled_by(years.size, at => Guest { name: "{name} {at}", age: years[at] }),
-    due: @due,
-    meal_plan: @meals.map(((plan, due)) => MealPlan { name: "Meals", prices: plan.prices(), due }),
-  }
-}
-
-fn OfferPlan.offer(self) -> Offer {
-  free_night = FreeNight { one_in: @one_in + 1, at_most: @at_most.map(most => most + 1) }
-  Offer {
-    name: "Offer",
-    deal: if @percent is some(percent) { :percent_off(percent) } else { :free_night(free_night) },
-    rooms: if @is_for_first_room { Set.of<Text>(["First"]) } else { none },
-    first_night: @first_day.map(day => july(day)),
-    last_night: @last_day.map(day => july(max(day, @first_day else day))),
-  }
-}
-
-fn TaxPlan.tax(self) -> Tax {
-  Tax {
-    name: "Tax",
-    levy: if @percent is some(percent) {
-      :percent_of_room(percent)
-    } else {
-      :per_person(@prices.prices())
-    },
-    max_nights: @max_nights,
-    due: @due,
-  }
-}
-
-fn Plan.booking(self) -> Booking {
-  var rooms: List<Room> = [@first_room.room("First", @nights)]
-  if @second_room is some(second) { rooms.push(second.room("Second", @nights)) }
-
-  Booking {
-    arrival: july(1),
-    departure: july(1 + @nights),
-    rooms,
-    offers: @offers.map(plan => plan.offer()),
-    service: @service,
-    visitor_taxes: @taxes.map(plan => plan.tax()),
-  }
-}
 
 fn cents_at(prices: AgePrices, age: Int) -> Int {
   for birthday in age + 1..=20 {
@@ -127,12 +32,13 @@ fn extra_cents(room: Room) -> Int {
   cents
 }
 
-fn after_offer(offer: Offer, room: Room, full: [Int]) -> List<Int> {
+fn after_offer(offer: Offer, room: Room, dates: [Date], full: [Int]) -> List<Int> {
   var left = copy full, eligible = List<Int>()
   if offer.rooms is some(names) and not names.has(room.name) { return left }
 
   for night in 0..full.size {
-    if (offer.first_night?.day else 1) <= night + 1 <= (offer.last_night?.day else 31) {
+    date = dates[night]
+    if (offer.first_night else date) <= date <= (offer.last_night else date) {
       eligible.push(night)
     }
   }
@@ -157,7 +63,7 @@ fn model(stay: Booking, room: Room) -> List<(Int, Int)> {
   full = room.nightly_rates.map(rate => rate.units + extra_cents(room))
   var lowest = copy full
   for offer in stay.offers {
-    left = after_offer(offer, room, full)
+    left = after_offer(offer, room, stay.arrival.through(stay.departure), full)
     if left.sum() < lowest.sum() { lowest = left }
   }
 

@@ -1,0 +1,121 @@
+// Sound bookings for the tests to generate. A test takes a Plan, and calls its `booking`.
+import time { Date }
+import ./ages { AgePrices, ChildPrice, Guest }
+import ./booking { Booking, MealPlan, Room, Service, Tax }
+import ./money { Due, Money, Percent }
+import ./offers { FreeNight, Offer }
+
+const most_nights = 35
+
+// The ranges are small, so that ages, rates and dates often tie.
+type Few = Int where 0 <= it <= 4
+type Years = Int where 0 <= it <= 20
+type Nights = Int where 1 <= it <= most_nights
+
+// Days from the arrival. An offer may begin before the stay, or after it.
+type Offset = Int where -2 <= it <= most_nights + 2
+
+pub data Plan {
+  departure: Date,
+  nights: Nights,
+  first_room: RoomPlan,
+  other_rooms: List<RoomPlan>,
+  offers: List<OfferPlan>,
+  service: Service?,
+  taxes: List<TaxPlan>,
+}
+
+pub data RoomPlan {
+  rates: [Few; most_nights],
+  included_places: Few,
+  first_age: Years,
+  other_ages: List<Years>,
+  extra_guest: PricesPlan,
+  meals: (PricesPlan, Due?)?,
+  due: Due,
+}
+
+pub data PricesPlan { adult: Few, bands: List<(Years, Few)> }
+
+pub data OfferPlan {
+  percent: Percent?,
+  one_in: Few,
+  at_most: Few?,
+  first_night: Offset?,
+  last_night: Offset?,
+  rooms: List<Few>?,
+}
+
+pub data TaxPlan { percent: Percent?, prices: PricesPlan, max_nights: Few?, due: Due }
+
+// An odd step, so that percentages have to round.
+fn price(steps: Few) -> Money { Money.units(steps * 3335) }
+
+fn PricesPlan.prices(self) -> AgePrices {
+  children = Map.of_pairs(@bands).map((under, steps) => ChildPrice { under, price: price(steps) })
+  AgePrices { adult: price(@adult), children }
+}
+
+fn RoomPlan.room(self, number: Int, nights: Int) -> Room {
+  years = [@first_age] + @other_ages
+  Room {
+    name: "Room {number}",
+    nightly_rates: @rates[..nights].map(steps => price(steps)),
+    included_places: @included_places,
+    extra_guest: @extra_guest.prices(),
+    guests: List.filled_by(years.size, at => Guest { name: "Guest {number}.{at}", age: years[at] }),
+    due: @due,
+    meal_plan: @meals.map(((plan, due)) => MealPlan {
+      name: "Meals {number}",
+      prices: plan.prices(),
+      due,
+    }),
+  }
+}
+
+fn OfferPlan.offer(self, number: Int, arrival: Date, rooms: [Room]) -> Offer {
+  free_night = FreeNight { one_in: @one_in + 1, at_most: @at_most.map(most => most + 1) }
+  Offer {
+    name: "Offer {number}",
+    deal: if @percent is some(percent) { :percent_off(percent) } else { :free_night(free_night) },
+    rooms: @rooms.map(picks => Set.of<Text>(picks.map(pick => rooms[pick % rooms.size].name))),
+    first_night: @first_night.map(days => days_after(arrival, days)),
+    last_night: @last_night.map(days => days_after(arrival, max(days, @first_night else days))),
+  }
+}
+
+fn TaxPlan.tax(self, number: Int) -> Tax {
+  Tax {
+    name: "Tax {number}",
+    levy: if @percent is some(percent) {
+      :percent_of_room(percent)
+    } else {
+      :per_person(@prices.prices())
+    },
+    max_nights: @max_nights,
+    due: @due,
+  }
+}
+
+// Stops at either end of the calendar.
+fn days_after(date: Date, days: Int) -> Date {
+  first = Date { year: 0, month: 1, day: 1 }
+  last = Date { year: 9999, month: 12, day: 31 }
+  date.plus_days(days) else if days < 0 { first } else { last }
+}
+
+// No two rooms, guests, meal plans, offers or taxes have the same name, so a mix-up shows.
+pub fn Plan.booking(self) -> Booking {
+  arrival = days_after(@departure, -@nights)
+  plans = [@first_room] + @other_rooms
+  rooms = List.filled_by(plans.size, at => plans[at].room(at, @nights))
+
+  Booking {
+    arrival,
+    departure: days_after(arrival, @nights),
+    rooms,
+    offers: List.filled_by(@offers.size, at => @offers[at].offer(at, arrival, rooms)),
+    service: @service,
+    visitor_taxes: List.filled_by(@taxes.size, at => @taxes[at].tax(at)),
+  }
+}

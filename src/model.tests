@@ -3,10 +3,28 @@
 import time { Date }
 import ./ages { AgePrices }
 import ./booking { Booking, Room }
-import ./money { Due, Percent }
+import ./money { Due, Payment, Percent }
 import ./offers { Offer }
 import ./plans { Plan }
-import ./quote { Quote }
+import ./quote { Night, Quote, RoomQuote }
+
+data PlainRoom { name: Text, offer: Text?, nights: List<PlainNight>, totals: Totals }
+
+data PlainNight {
+  date: Date,
+  rate: Int,
+  places: List<PlainPlace>,
+  before_offer: Int,
+  discount: Int?,
+  bill: List<Line>,
+  totals: Totals,
+}
+
+// `extra` is none for a guest who has an included place.
+data PlainPlace { name: Text, age: Int, extra: Int? }
+
+data Line { name: Text, cents: Int, due: Due }
+data Totals { prepaid: Int, on_arrival: Int, total: Int }
 
 fn cents_at(prices: AgePrices, age: Int) -> Int {
   for birthday in age + 1..=20 {
@@ -20,21 +38,28 @@ fn cents_at(prices: AgePrices, age: Int) -> Int {
 
 fn share(cents: Int, percent: Percent) -> Int { (cents * percent.units + 500_000) / 1_000_000 }
 
-// A guest pays extra if there are enough guests ahead of them to fill the included places.
-fn extra_cents(room: Room) -> Int {
-  var cents = 0
+// Each guest's rank is the number of guests who are older, or the same age and listed earlier.
+fn model_places(room: Room) -> List<PlainPlace> {
+  var places = List.filled(room.guests.size, PlainPlace { name: "", age: 0, extra: none })
   for at, guest in room.guests {
-    ahead = room.guests.count(other => other.age > guest.age)
+    rank = room.guests.count(other => other.age > guest.age)
       + room.guests[..at].count(other => other.age == guest.age)
-    if ahead >= room.included_places { cents += cents_at(room.extra_guest, guest.age) }
+    extra = if rank < room.included_places {
+      none
+    } else {
+      some(cents_at(room.extra_guest, guest.age))
+    }
+
+    places[rank] = PlainPlace { name: guest.name, age: guest.age, extra }
   }
 
-  cents
+  places
 }
 
-fn after_offer(offer: Offer, room: Room, dates: [Date], full: [Int]) -> List<Int> {
-  var left = copy full, eligible = List<Int>()
-  if offer.rooms is some(names) and not names.has(room.name) { return left }
+// What the offer takes off each night's room charge.
+fn model_discounts(offer: Offer, room: Room, dates: [Date], full: [Int]) -> List<Int?> {
+  var discounts: List<Int?> = List.filled(full.size, none), eligible = List<Int>()
+  if offer.rooms is some(names) and not names.has(room.name) { return discounts }
 
   for night in 0..full.size {
     date = dates[night]
@@ -44,69 +69,127 @@ fn after_offer(offer: Offer, room: Room, dates: [Date], full: [Int]) -> List<Int
   }
 
   match offer.deal {
-    :percent_off(percent) => for night in eligible { left[night] -= share(full[night], percent) }
+    :percent_off(percent) => for night in eligible {
+      discounts[night] = share(full[night], percent)
+    }
     :free_night(deal) => for _ in 0..min(eligible.size / deal.one_in, deal.at_most else 99) {
       var cheapest = 0
       for at, night in eligible {
         if full[night] <= full[eligible[cheapest]] { cheapest = at }
       }
 
-      left[eligible.remove(cheapest)] = 0
+      free = eligible.remove(cheapest)
+      discounts[free] = full[free]
     }
   }
 
-  left
+  discounts
 }
 
-// The cents that are prepaid and due on arrival, for each night.
-fn model(stay: Booking, room: Room) -> List<(Int, Int)> {
-  full = room.nightly_rates.map(rate => rate.units + extra_cents(room))
-  var lowest = copy full
+// A night's charges, given what the offer leaves of its room charge.
+fn model_bill(stay: Booking, room: Room, night: Int, left: Int) -> List<Line> {
+  var bill: List<Line> = [Line { name: "Room", cents: left, due: room.due }]
+  if room.meal_plan is some(plan) {
+    cents = room.guests.sum(guest => cents_at(plan.prices, guest.age))
+    bill.push(Line { name: plan.name, cents, due: plan.due else room.due })
+  }
+
+  if stay.service is some(service) {
+    cents = share(bill.sum(line => line.cents), service.percent)
+    bill.push(Line { name: "Service", cents, due: service.due else room.due })
+  }
+
+  for tax in stay.visitor_taxes {
+    cents = match tax.levy {
+      :percent_of_room(percent) => share(left, percent)
+      :per_person(prices) => room.guests.sum(guest => cents_at(prices, guest.age))
+    }
+
+    is_taxed = night < (tax.max_nights else 99)
+    bill.push(Line { name: tax.name, cents: if is_taxed { cents } else { 0 }, due: tax.due })
+  }
+
+  bill
+}
+
+fn model_totals(bill: [Line]) -> Totals {
+  Totals {
+    prepaid: bill.filter(line => line.due == :prepaid).sum(line => line.cents),
+    on_arrival: bill.filter(line => line.due == :on_arrival).sum(line => line.cents),
+    total: bill.sum(line => line.cents),
+  }
+}
+
+fn model_room(stay: Booking, room: Room) -> PlainRoom {
+  dates = stay.arrival.through(stay.departure)
+  places = model_places(room)
+  full = room.nightly_rates.map(rate => rate.units + places.sum(place => place.extra else 0))
+
+  var chosen: Text? = none, discounts: List<Int?> = List.filled(full.size, none)
   for offer in stay.offers {
-    left = after_offer(offer, room, stay.arrival.through(stay.departure), full)
-    if left.sum() < lowest.sum() { lowest = left }
+    offered = model_discounts(offer, room, dates, full)
+    if offered.sum(cents => cents else 0) > discounts.sum(cents => cents else 0) {
+      chosen = offer.name
+      discounts = offered
+    }
   }
 
-  var nights = List<(Int, Int)>()
-  for night, cents in lowest {
-    var bill: List<(Int, Due)> = [(cents, room.due)]
-    if room.meal_plan is some(plan) {
-      for guest in room.guests {
-        bill.push((cents_at(plan.prices, guest.age), plan.due else room.due))
-      }
+  nights = List.filled_by(full.size, night => {
+    bill = model_bill(stay, room, night, full[night] - (discounts[night] else 0))
+    PlainNight {
+      date: dates[night],
+      rate: room.nightly_rates[night].units,
+      places,
+      before_offer: full[night],
+      discount: discounts[night],
+      bill,
+      totals: model_totals(bill),
     }
-
-    if stay.service is some(service) {
-      bill.push((share(bill.sum(line => line.0), service.percent), service.due else room.due))
-    }
-
-    for tax in stay.visitor_taxes.filter(tax => night < (tax.max_nights else 99)) {
-      match tax.levy {
-        :percent_of_room(percent) => bill.push((share(cents, percent), tax.due))
-        :per_person(prices) => for guest in room.guests {
-          bill.push((cents_at(prices, guest.age), tax.due))
-        }
-      }
-    }
-
-    prepaid = bill.filter(line => line.1 == :prepaid).sum(line => line.0)
-    on_arrival = bill.filter(line => line.1 == :on_arrival).sum(line => line.0)
-    nights.push((prepaid, on_arrival))
-  }
-
-  nights
-}
-
-test "every night costs what the model says" (plan: Plan) {
-  stay = plan.booking()
-  quoted = Quote.of(stay)
-  expected = stay.rooms.map(room => model(stay, room))
-
-  expect expected == quoted.rooms.map(room => {
-    room.nights.map(night => (night.payment.prepaid.units, night.payment.on_arrival.units))
   })
 
-  expect quoted.payment.total.units == expected.sum(room => room.sum(night => night.0 + night.1))
+  totals = model_totals(nights.flat_map(night => night.bill))
+  PlainRoom { name: room.name, offer: chosen, nights, totals }
+}
+
+// The next three put what the library returns in the model's terms.
+fn plain_room(room: RoomQuote) -> PlainRoom {
+  nights = room.nights.map(night => plain_night(night))
+  PlainRoom { name: room.name, offer: room.offer, nights, totals: plain_totals(room.payment) }
+}
+
+fn plain_night(night: Night) -> PlainNight {
+  charges = [some(night.room), night.meals, night.service].filter_map(each => each) + night.taxes
+  PlainNight {
+    date: night.date,
+    rate: night.rate.units,
+    places: night.places.map(place => {
+      if place.is_included { expect place.extra_charge == 0 }
+      extra = if place.is_included { none } else { some(place.extra_charge.units) }
+      PlainPlace { name: place.guest.name, age: place.guest.age, extra }
+    }),
+    before_offer: night.before_offer.units,
+    discount: night.discount?.units,
+    bill: charges.map(each => Line { name: each.name, cents: each.amount.units, due: each.due }),
+    totals: plain_totals(night.payment),
+  }
+}
+
+fn plain_totals(payment: Payment) -> Totals {
+  Totals {
+    prepaid: payment.prepaid.units,
+    on_arrival: payment.on_arrival.units,
+    total: payment.total.units,
+  }
+}
+
+test "every part of a quote is what the model says" (plan: Plan) {
+  stay = plan.booking()
+  quoted = Quote.of(stay)
+  expected = stay.rooms.map(room => model_room(stay, room))
+
+  expect quoted.rooms.map(room => plain_room(room)) == expected
+  expect plain_totals(quoted.payment)
+    == model_totals(expected.flat_map(room => room.nights).flat_map(night => night.bill))
 }
 
 test "the order of the guests and the rooms doesn't change the price" (plan: Plan) {

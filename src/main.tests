@@ -1,8 +1,24 @@
 // These tests run the real main on a simulated machine.
 import server/scenarios { CommandResult, run_command, start_command }
+import ./plans { Plan }
 
 const family: Str = embed "../examples/family.json"
 const family_quote: Str = embed "../examples/family.txt"
+
+const first_night_as_json = `
+  { "rooms": [ { "name": "Garden", "offer": "Fourth night free",
+  "nights": [ { "date": "2027-07-01", "rate": 120.00, "places": [
+    { "guest": { "name": "Ann", "age": 41 }, "is_included": true, "extra_charge": 0.00 },
+    { "guest": { "name": "Ben", "age": 39 }, "is_included": true, "extra_charge": 0.00 },
+    { "guest": { "name": "Leo", "age": 9 }, "is_included": false, "extra_charge": 20.00 },
+    { "guest": { "name": "Mia", "age": 2 }, "is_included": false, "extra_charge": 0.00 } ],
+  "before_offer": 140.00, "discount": 140.00,
+  "room": { "name": "Room", "amount": 0.00, "due": "prepaid" },
+  "meals": { "name": "Breakfast", "amount": 35.00, "due": "prepaid" },
+  "service": { "name": "Service", "amount": 3.50, "due": "prepaid" },
+  "taxes": [ { "name": "City tax", "amount": 5.00, "due": "on_arrival" } ],
+  "payment": { "prepaid": 38.50, "on_arrival": 5.00, "total": 43.50 } },
+  `
 
 fn with_tool(scene: fn()) {
   scenarios.run(main, autostart: false, files: [("family.json", family)], scene)
@@ -30,6 +46,36 @@ test "--json prints the quote that the library returns" with scenarios {
   })
 }
 
+// Reading it back can't show a renamed field, which would break the programs that use this output.
+test "--json names each part of a night" with scenarios {
+  with_tool(() => {
+    printed = run_command("--json family.json").stdout.words().list().join(" ")
+    expect printed.starts_with(first_night_as_json.words().list().join(" "))
+  })
+}
+
+test "the command prints the library's quote for any sound booking" (plan: Plan) with scenarios {
+  booking = plan.booking()
+  input = json.encode(booking)
+  with_tool(() => {
+    expect run_command("", input) == CommandResult { stdout: report.text(Quote.of(booking)) }
+
+    printed = run_command("--json", input)
+    expect printed.exit_code == 0
+    expect json.decode_strict<Quote>(printed.stdout) == Quote.of(booking)
+  })
+}
+
+test "a field that's given twice is refused, since one of them would be lost" with scenarios {
+  with_tool(() => {
+    expect_refusal(
+      `"due": "on_arrival"`,
+      `"guests": [{"name": "Tom", "age": 3}]`,
+      `"rooms[1].guests": appears twice`,
+    )
+  })
+}
+
 test "a mistake in a booking is named" with scenarios {
   with_tool(() => {
     expect_refusal("[120,", "[-120,", `"rooms[0].nightly_rates[0]": can't be negative`)
@@ -54,6 +100,27 @@ test "a mistake in a booking is named" with scenarios {
       `"offers[0].deal.free_night.one_in": must be at least 1`,
     )
     expect_refusal(`"age": 2}`, `"age": -2}`, `"rooms[0].guests[0].age": can't be negative`)
+    expect_refusal(
+      `"max_nights": 7`,
+      `"max_nights": -1`,
+      `"visitor_taxes[0].max_nights": can't be negative`,
+    )
+    expect_refusal(
+      `"included_places": 2`,
+      `"included_places": -1`,
+      `"rooms[0].included_places": can't be negative`,
+    )
+    expect_refusal(`"percent": 10`, `"percent": -1`, `"service.percent": must be from 0 to 100`)
+    expect_refusal(
+      `"percent": 10`,
+      `"percent": 10.00001`,
+      `"service.percent": must have at most 4 digits after the point`,
+    )
+    expect_refusal(
+      `["Garden"]`,
+      `["Gardn"]`,
+      `offer "Fourth night free" is for room "Gardn", which isn't in the booking`,
+    )
     expect_refusal(`"Sam"`, `"leo"`, `guest "leo" is listed twice`)
     expect_refusal(
       `"last_night"`,

@@ -138,6 +138,27 @@ test "a mistake in a booking is named" with scenarios {
   })
 }
 
+test "a booking with no rooms, or a room with no guests, is named" with scenarios {
+  with_tool(() => {
+    expect run_command(
+      "",
+      input: `{"arrival": "2027-07-01", "departure": "2027-07-02", "rooms": []}`,
+    ) == CommandResult { exit_code: 1, stderr: "stay-quote: the booking has no rooms\n" }
+    expect_refusal(
+      `{"name": "Rosa", "age": 68}, {"name": "Sam", "age": 15}`,
+      "",
+      `room "Attic" has no guests`,
+    )
+  })
+}
+
+test "a wrong option ends the command with 2, and prints no quote" with scenarios {
+  with_tool(() => {
+    printed = run_command("--jsn family.json")
+    expect (printed.exit_code, printed.stdout) == (2, "") and printed.stderr.contains("--jsn")
+  })
+}
+
 test "a missing file ends the command with 2" with scenarios {
   with_tool(() => {
     expect run_command("x")

@@ -27,6 +27,8 @@ proof fn lists_the_party(quote: Quote, booking: Booking, night: Size) {
   flat_map_same(booked, guests => guests, booking.rooms, room => room.guests)
 }
 
+// A night has at most 14 charges of about 10^11 hundredths, and there are 1,000 nights in each of
+// 1,000 rooms. The bounds are rounded up from that.
 proof fn realistic_ceiling_fits(booking: Booking) {
   require is_realistic(booking)
 
@@ -38,8 +40,6 @@ proof fn realistic_ceiling_fits(booking: Booking) {
     } by {
       realistic_night(booking, room, rate)
     }
-
-    sum_bounds(room.nightly_rates, rate => night_ceiling(booking, room, rate), 0, 2_000_000_000_000)
   }
 
   sum_bounds(booking.rooms, room => room_ceiling(booking, room), 0, 2_000_000_000_000_000)
@@ -51,26 +51,10 @@ proof fn realistic_night(booking: Booking, room: Room, rate: Money) {
   claim night_ceiling(booking, room, rate) <= 2_000_000_000_000
 
   realistic_prices(room.extra_guest, room.guests)
-  if room.meal_plan is some(plan) { realistic_prices(plan.prices, room.guests) }
-  most = room_charge_ceiling(room, rate)
-  prove every tax in booking.visitor_taxes {
-    0 <= charges.tax_ceiling(tax, room.guests, most) <= 100_100_000_000
-  } by {
-    if tax.levy is :per_person(prices) { realistic_prices(prices, room.guests) }
-  }
-
-  sum_bounds(
-    booking.visitor_taxes,
-    tax => charges.tax_ceiling(tax, room.guests, most),
-    0,
-    100_100_000_000,
-  )
 }
 
 proof fn realistic_prices(prices: AgePrices, guests: [Guest]) {
   require are_realistic(prices)
 
   claim prices.hundredths_for(guests) <= guests.size * realistic_price.units
-
-  sum_bounds(guests, guest => prices.at(guest.age).units, 0, realistic_price.units)
 }

@@ -35,10 +35,11 @@ SPEC.md is a short brief. These are the places where another reading would chang
 - Free nights are the cheapest of the whole stay's eligible nights, not of each run of four. An offer's
   first and last nights are both eligible, and a night outside them doesn't count toward a free one.
 - Of offers that save the same, the one that's listed first applies. One that saves nothing isn't shown.
+- An offer whose `rooms` is an empty list applies to no room.
 - A tax's `max_nights` counts from arrival, free nights included. Later nights list the tax as 0.00.
   No tax is charged on meals, service or another tax.
 - A booking is refused if it has no nights or no rooms, a room has no guests or the wrong number of
   rates, two rooms have the same name, two children's prices are for the same age, an offer names a
-  room that isn't booked or ends before it starts, or the JSON has an unknown field.
+  room that isn't booked or ends before it starts, or the JSON has a field that's unknown or given twice.
 - It's also refused if two guests have the same name, ignoring case, spaces at either end, and whether
   an accent was typed apart from its letter. Give namesakes different labels, such as "Ann" and "Ann Jr".

@@ -66,20 +66,49 @@ The library's types and the JSON have the same fields. Those in brackets may be 
 
 ## What's proved, and what's tested
 
-These are proved of every quote that `Quote.of` returns (src/promises.stet):
+It's proved which bookings `Quote.of` accepts:
 
-- It has every room and every night, and each night lists each of the room's guests exactly once.
+- It refuses a booking that has no nights or no rooms, a room with no guests or the wrong number of
+  rates, two rooms or two guests with the same name, or an offer for a room that isn't booked.
+- It quotes every other booking of up to 1,000 rooms, 1,000 nights, 1,000 guests in a room and 10 taxes,
+  with prices of up to 1,000,000. It quotes a larger one too, if that would come to no more than
+  92,233,720,368,547,758.07 with no offers, no included places and service and every percentage tax at
+  100% (src/ceiling.stet). Past that, sums are checked as they're made, and one that overflows is refused.
+- It always ends, and never panics.
+
+These are proved of every quote that it returns (src/promises.stet):
+
+- It has every room and every night. Each night lists each of the party exactly once, in their own
+  room, and lists nobody else.
 - No guest has an included place while an older one in the room goes without, and nobody pays extra
   while a place is empty. The others pay the price for their age.
 - A free-night offer removes as many room charges as were earned, each whole and on an eligible night,
-  and no eligible night that's still charged is cheaper than a free one.
+  and no eligible night that's still charged is cheaper than a free one. A percentage offer takes its
+  share off each eligible night.
 - No other offer would take more off a room, and no offer takes off more than a night's room charge.
+  The offer that's named is the one that was applied, and it saves something.
+- Ties go to the guest who's listed first, the later night, and the offer that's listed first.
 - Changing the offers never changes the meals or the per-person taxes.
 - Service and percentage taxes are the right share of what the offer leaves.
 - Each charge counts once, as prepaid or as due on arrival, as the booking says. Those two add up to
   the total, for each night, each room and the stay.
 
-These are only tested: that a sound booking is quoted and a mistaken one is refused (as when one guest
-is listed in two rooms), how ties are broken, reading and writing JSON, and the printed table. The tests
-also compare generated bookings with a separate, plain model, and run a year's stay for 200 rooms.
-Sums are checked as they're made, and a booking whose amounts overflow is refused.
+The proofs start at a `Booking` and stop at the `Quote`. They trust Stet's libraries, and assume that
+memory doesn't run out. Guests are told apart by `unicode.name_key`, so one person who's listed under two
+different names counts as two.
+
+Rules about a single value are checked at run time: no price, age or count is negative, a percentage is
+from 0 to 100, `one_in` and `at_most` are at least 1, no two children's prices are for the same age, and
+an offer doesn't end before it starts. The command refuses JSON that breaks one. Stet code that builds
+such a value panics, before it gets to `Quote.of`.
+
+These are only tested:
+
+- Which `Problem` a refusal names, and which spellings are the same name.
+- The printed table. For generated bookings it's read back, to see that every guest and charge has its
+  line, and that each column adds up to the totals printed under it.
+- Reading and writing JSON, and the command's exit codes.
+- The order of the guests in a night's list, which is oldest first.
+
+The tests also compare every part of a quote with a separate, plain model, and run a year's stay for 200
+rooms. Their generated bookings have several rooms and up to 35 nights, on any date (src/plans.tests).

@@ -30,10 +30,13 @@ if the output was lost.
 
 ## The library
 
-Build a `Booking` (src/booking.stet), and pass it to `Quote.of` (src/quote.stet). That returns a
-`Quote`, or fails with a `Problem` (src/problem.stet). It touches no files and reads no clock.
-`report.text` lays a quote out as above. [examples/weekend.stet](examples/weekend.stet) is a whole
-program to start from.
+In your own project, run `stet add DIR hotel/stay_quote`, where DIR is this folder, and then write
+`import hotel/stay_quote`. [stay_quote.stet](stay_quote.stet) lists what that gives you.
+
+Build a `Booking`, and pass it to `Quote.of`. That returns a `Quote`, or fails with a `Problem`. It
+touches no files and reads no clock. `stay_quote.format_table` lays a quote out as above.
+[examples/weekend.stet](examples/weekend.stet) is a whole program to start from, once you add `hotel/`
+to its import.
 
 ## A booking
 

@@ -1,8 +1,6 @@
 // Calls the library directly, to price a weekend for a parent and two children.
+import stay_quote { AgePrices, Booking, ChildPrice, Guest, Quote, Room }
 import time { Date }
-import /src/ages { AgePrices, ChildPrice, Guest }
-import /src/booking { Booking, Room }
-import /src/quote { Quote }
 
 fn main() {
   room = Room {

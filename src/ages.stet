@@ -29,7 +29,7 @@ pub fn AgePrices.at(self, age: Age) -> Money {
 }
 
 // What these guests pay together for one night.
-pub fn AgePrices.total_for(self, guests: [Guest]) -> Money {
+internal fn AgePrices.total_for(self, guests: [Guest]) -> Money {
   claim succeeds == money.fits(@hundredths_for(guests))
   claim if succeeds { result == guests.sum(guest => @at(guest.age)) }
 

@@ -59,7 +59,7 @@ pub fn Booking.night_count(self) -> Int {
 }
 
 // Refuses a booking whose parts don't fit together.
-pub fn Booking.validate(self) {
+pub fn Booking.validate(self) fails Problem {
   claim succeeds == @is_sound()
 
   nights = @night_count()

@@ -63,7 +63,7 @@ pub Payment is Json
 pub fn Payment.zero() -> Payment { Payment { prepaid: 0, on_arrival: 0, total: 0 } }
 
 // The payment for these charges and no others.
-pub fn Payment.of(charges: [Charge]) -> Payment {
+internal fn Payment.of(charges: [Charge]) -> Payment {
   claim succeeds == fits(charges.sum(charge => charge.amount.units))
   claim if succeeds { result.pays_for(charges) }
 
@@ -77,7 +77,7 @@ pub spec fn Payment.pays_for(self, charges: [Charge]) -> Bool {
     and @prepaid == charges.sum(charge => if charge.due == :prepaid { charge.amount } else { 0 })
 }
 
-pub fn Payment.sum_of(parts: [Payment]) -> Payment {
+internal fn Payment.sum_of(parts: [Payment]) -> Payment {
   claim succeeds == fits(parts.sum(part => part.total.units))
   claim if succeeds { result.is_sum_of(parts) }
 

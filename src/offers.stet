@@ -94,7 +94,7 @@ pub spec fn is_applied(
   }
 }
 
-pub fn Offer.saving(self, room: Str, nights: [RoomCharge]) -> Money {
+internal fn Offer.saving(self, room: Str, nights: [RoomCharge]) -> Money {
   claim if money.fits(nights.sum(night => night.amount.units)) { succeeds }
   claim if succeeds {
     result == @discounts(room, nights).sum(discount => discount else 0)
@@ -103,7 +103,7 @@ pub fn Offer.saving(self, room: Str, nights: [RoomCharge]) -> Money {
   money.sum(@discounts(room, nights).map(discount => discount else 0))
 }
 
-pub fn Offer.discounts(self, room: Str, nights: [RoomCharge]) -> Discounts {
+internal fn Offer.discounts(self, room: Str, nights: [RoomCharge]) -> Discounts {
   claim @gives(room, nights, result)
 
   // Whatever the deal, the hotel never pays a guest to stay.
@@ -118,7 +118,7 @@ pub fn Offer.discounts(self, room: Str, nights: [RoomCharge]) -> Discounts {
   }
 }
 
-pub spec fn Offer.gives(self, room: Str, nights: [RoomCharge], discounts: [Money?]) -> Bool {
+internal spec fn Offer.gives(self, room: Str, nights: [RoomCharge], discounts: [Money?]) -> Bool {
   eligible = nights.map(night => if @covers(room, night.date) { some(night.amount) } else { none })
   match @deal {
     :free_night(deal) => deal.gives(eligible, discounts)

@@ -8,6 +8,7 @@ import ./charges
 import ./money { Charge, Money, Payment }
 import ./occupancy { Place }
 import ./offers { Discounts, Offer, RoomCharge }
+import ./problem { Problem }
 
 part promises, ceiling, lemmas
 
@@ -37,7 +38,7 @@ pub fn Night.other_charges(self) -> List<Charge> {
   others + @taxes
 }
 
-pub fn Quote.of(booking: Booking) -> Quote {
+pub fn Quote.of(booking: Booking) -> Quote fails Problem {
   claim never panics
   claim terminates
   claim if booking.is_sound() and money.fits(stay_ceiling(booking)) { succeeds }

@@ -89,7 +89,8 @@ These are proved of every quote that it returns (src/promises.stet):
   and no eligible night that's still charged is cheaper than a free one. A percentage offer takes its
   share off each eligible night.
 - No other offer would take more off a room, and no offer takes off more than a night's room charge.
-  The offer that's named is the one that was applied, and it saves something.
+  The offer that's named is the one that was applied, and it saves something. That isn't always the
+  lowest total: where a percentage tax stops after some nights, another offer may save more tax.
 - Ties go to the guest who's listed first, the later night, and the offer that's listed first.
 - Changing the offers never changes the meals or the per-person taxes.
 - Service and percentage taxes are the right share of what the offer leaves.
@@ -97,8 +98,9 @@ These are proved of every quote that it returns (src/promises.stet):
   the total, for each night, each room and the stay.
 
 The proofs start at a `Booking` and stop at the `Quote`. They trust Stet's libraries, and assume that
-memory doesn't run out. Guests are told apart by `unicode.name_key`, so one person who's listed under two
-different names counts as two.
+memory doesn't run out. It would at all of the limits together: the command needs 2 to 3.5 GB for 1,000
+rooms of four guests over 1,000 nights. Guests are told apart by name, so one person who's listed under
+two spellings counts as two.
 
 Rules about a single value are checked at run time: no price, age or count is negative, a percentage is
 from 0 to 100, `one_in` and `at_most` are at least 1, no two children's prices are for the same age, and
@@ -112,6 +114,7 @@ These are only tested:
   line, and that each column adds up to the totals printed under it.
 - Reading and writing JSON, and the command's exit codes.
 - The order of the guests in a night's list, which is oldest first.
+- That another project can add the library, build a booking and read its quote.
 
 The tests also compare every part of a quote with a separate, plain model, and run a year's stay for 200
 rooms. Their generated bookings have several rooms and up to 35 nights, on any date (src/plans.tests).

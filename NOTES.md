@@ -1,25 +1,14 @@
 # Notes
 
 ## Open questions
-SPEC.md is a short brief. These are the places where another reading would change a total.
+The ticket settles these too. Each leaves this list with the commit that changes the program.
 
-1. **Does a free night also remove that night's extra-guest charges?** Here it does. The spec spares
-   only meals and per-person taxes, so the *room charge* is the rate plus the extra-guest charges.
-2. **Does a party with several rooms get one free night, or one for each room?** Here each room earns
-   its own. An offer can name the rooms that it's for.
-3. **Do offers combine?** Here they don't. Each room gets just one.
-4. **Which child takes an included place that the adults leave?** Here the oldest does, even if a
-   younger one's extra charge is higher, as it may be for a cot.
-5. **What is the service charge a share of?** Here it's the room charge after offers, plus meals. So a
-   free night still has service on its meals.
 6. **Is the best offer the one that takes the most off the room, or the one with the lowest total?** Here
    it's the first, so another offer can raise the total. Eight nights at 100, with a 10% tax on the first
    seven, cost 765.60 with 12% off, but 770.00 once "eighth night free" is on offer too.
 7. **Does a night that already costs nothing use up a free night?** Here it does, as the cheapest. So
    "fourth night free" saves nothing on rates of 90, 0, 90 and 90.
-8. **Is a name enough to tell guests apart?** Here it's all that's used. A father and son who are both
-   "John Smith" are refused. One person who's entered as both "Yılmaz" and "YILMAZ", or again with a
-   doubled or invisible space, is charged twice. A blank name is accepted.
+8. **Should a blank name be refused?** Here it's accepted.
 9. **Should a tax that's listed twice be refused, as a room or a guest is?** Here it's charged twice, on
    two lines, since one tax may have both a per-person part and a percentage.
 10. **Should an offer whose `rooms` is an empty list be refused?** Here it applies to no room, without a
@@ -41,18 +30,24 @@ SPEC.md is a short brief. These are the places where another reading would chang
 - The desk decides who sleeps in which room. Everyone stays for the whole booking, and an empty place
   in one room doesn't cover a guest in another.
 - A guest's age on arrival holds for the whole stay. `under: 12` ends on the twelfth birthday.
+- The oldest child takes an included place that the adults leave, even if a younger one's extra charge
+  is higher, as it may be for a cot.
 - Of guests of the same age, the one who's listed first gets the included place.
+- A night's *room charge* is its rate plus its extra-guest charges, so a free night removes both.
+- Each room earns its own free nights, and gets one offer. Offers don't combine.
 - Of eligible nights that cost the same, the later is free.
 - Free nights are the cheapest of the whole stay's eligible nights, not of each run of four. An offer's
   first and last nights are both eligible, and a night outside them doesn't count toward a free one.
 - Of offers that take the same off a room, the one that's listed first applies. One that saves nothing
   isn't shown.
+- Service is a share of the room charge after the offer, plus meals. So a free night still has service
+  on its meals.
 - A tax's `max_nights` counts from arrival, free nights included. Later nights list the tax as 0.00.
   No tax is charged on meals, service or another tax.
 - A booking is refused if it has no nights or no rooms, a room has no guests or the wrong number of
   rates, two rooms have the same name, two children's prices are for the same age, an offer names a
   room that isn't booked or ends before it starts, or the JSON has a field that's unknown or given twice.
   Rooms' names are compared exactly.
-- It's also refused if two guests have the same name, ignoring case, spaces at either end, and whether
-  an accent was typed apart from its letter. Give namesakes different labels, such as "Ann" and "Ann Jr".
-  The Turkish ı and İ don't match I and i.
+- Guests are told apart by name alone. A booking is refused if two have the same name, ignoring case,
+  spaces at either end, and whether an accent was typed apart from its letter. The Turkish ı and İ don't
+  match I and i, and a doubled or invisible space makes another name.

@@ -56,6 +56,10 @@ The library's types and the JSON have the same fields. Those in brackets may be 
 | Tax | `name`, `levy`, [`max_nights`], [`due`, on arrival by default] |
 | Levy | `{"per_person": PRICES}` or `{"percent_of_room": 5}` |
 
+Guests are told apart by name alone, ignoring case and spaces at either end. Two with the same name are
+refused, so label namesakes differently, as in "John Smith" and "John Smith Jr". One person who's listed
+under two spellings counts as two, and is charged twice.
+
 `due` is `"prepaid"` or `"on_arrival"`. Each room is priced in this order:
 
 1. Its guests fill the included places, oldest first, and the others pay by age. The rate and those
@@ -99,8 +103,7 @@ These are proved of every quote that it returns (src/promises.stet):
 
 The proofs start at a `Booking` and stop at the `Quote`. They trust Stet's libraries, and assume that
 memory doesn't run out. It would at all of the limits together: the command needs 2 to 3.5 GB for 1,000
-rooms of four guests over 1,000 nights. Guests are told apart by name, so one person who's listed under
-two spellings counts as two.
+rooms of four guests over 1,000 nights.
 
 Rules about a single value are checked at run time: no price, age or count is negative, a percentage is
 from 0 to 100, `one_in` and `at_most` are at least 1, no two children's prices are for the same age, and

@@ -1,5 +1,8 @@
 import ./booking { MealPlan, Service, Tax }
-import ./samples { breakfast, by_age, family_room, fourth_night_free, july, room_at, stay_in }
+import ./offers { FreeNight }
+import ./samples {
+  breakfast, by_age, family_room, fourth_night_free, july, percent_off, room_at, stay_in,
+}
 
 test "each room and night is listed, and they add up" {
   attic = Room { ..room_at([70, 80.50], "Attic"), due: :on_arrival }
@@ -93,4 +96,30 @@ test "a room that's paid on arrival needs no prepayment for its meals or service
   room = Room { ..family_room([100]), meal_plan: breakfast(), due: :on_arrival }
   quote = Quote.of(Booking { ..stay_in([room]), service: Service { percent: 10 } })
   expect (quote.payment.prepaid, quote.payment.on_arrival) == (0, 170.50)
+}
+
+// The first room's offer, and what's prepaid, due on arrival and due in all.
+fn outcome(booking: Booking) -> (Text?, Money, Money, Money) {
+  quote = Quote.of(booking)
+  (quote.rooms[0].offer, quote.payment.prepaid, quote.payment.on_arrival, quote.payment.total)
+}
+
+test "the offer with the lowest total applies, though another takes more off the room" {
+  sale = percent_off("Sale", 12)
+  eighth = Offer { name: "Eighth night free", deal: :free_night(FreeNight { one_in: 8 }) }
+  stay = Booking { ..stay_in([room_at([100; 8])]), offers: each([sale, eighth], [eighth, sale]) }
+  tax = Tax { name: "City tax", levy: :percent_of_room(10), max_nights: 7 }
+
+  expect outcome(Booking { ..stay, visitor_taxes: [tax] }) == ("Sale", 704, 61.60, 765.60)
+  expect outcome(stay) == ("Eighth night free", 700, 0, 700)
+}
+
+test "of offers that give the same total, the first listed applies" {
+  a = Offer { ..percent_off("A", 20), last_night: july(1) }
+  b = Offer { ..percent_off("B", 25), first_night: july(2) }
+  tax = Tax { name: "City tax", levy: :percent_of_room(25), max_nights: 1 }
+  stay = Booking { ..stay_in([room_at([100, 100])]), visitor_taxes: [tax] }
+
+  expect outcome(Booking { ..stay, offers: [a, b] }) == ("A", 180, 20, 200)
+  expect outcome(Booking { ..stay, offers: [b, a] }) == ("B", 175, 25, 200)
 }

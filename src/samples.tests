@@ -2,7 +2,7 @@
 import time { Date }
 import ./ages { AgePrices, ChildPrice, Guest }
 import ./booking { Booking, MealPlan, Room }
-import ./money { Money }
+import ./money { Money, Percent }
 import ./offers { FreeNight, Offer }
 
 pub fn july(day: Int) -> Date { Date.of(2027, 7, day) else panic("July has no such day") }
@@ -40,4 +40,8 @@ pub fn breakfast() -> MealPlan { MealPlan { name: "Breakfast", prices: by_age(14
 
 pub fn fourth_night_free() -> Offer {
   Offer { name: "Fourth night free", deal: :free_night(FreeNight { one_in: 4 }) }
+}
+
+pub fn percent_off(name: Str, percent: Percent) -> Offer {
+  Offer { name, deal: :percent_off(percent) }
 }

@@ -5,7 +5,7 @@ import ./ages { AgePrices }
 import ./booking { Booking, Room }
 import ./money { Due, Payment, Percent }
 import ./offers { Offer }
-import ./plans { Plan }
+import ./plans { Plan, Rivals }
 import ./quote { Night, Quote, RoomQuote }
 
 data PlainRoom { name: Text, offer: Text?, nights: List<PlainNight>, totals: Totals }
@@ -120,19 +120,23 @@ fn model_totals(bill: [Line]) -> Totals {
   }
 }
 
+// Prices the whole room with each offer in turn, and keeps the first that costs the least.
 fn model_room(stay: Booking, room: Room) -> PlainRoom {
+  var cheapest = model_room_with(stay, room, none)
+  for offer in stay.offers {
+    offered = model_room_with(stay, room, offer)
+    if offered.totals.total < cheapest.totals.total { cheapest = offered }
+  }
+
+  cheapest
+}
+
+fn model_room_with(stay: Booking, room: Room, offer: Offer?) -> PlainRoom {
   dates = stay.arrival.through(stay.departure)
   places = model_places(room)
   full = room.nightly_rates.map(rate => rate.units + places.sum(place => place.extra else 0))
-
-  var chosen: Text? = none, discounts: List<Int?> = List.filled(full.size, none)
-  for offer in stay.offers {
-    offered = model_discounts(offer, room, dates, full)
-    if offered.sum(cents => cents else 0) > discounts.sum(cents => cents else 0) {
-      chosen = offer.name
-      discounts = offered
-    }
-  }
+  discounts: List<Int?> =
+    offer.map(each => model_discounts(each, room, dates, full)) else List.filled(full.size, none)
 
   nights = List.filled_by(full.size, night => {
     bill = model_bill(stay, room, night, full[night] - (discounts[night] else 0))
@@ -148,7 +152,7 @@ fn model_room(stay: Booking, room: Room) -> PlainRoom {
   })
 
   totals = model_totals(nights.flat_map(night => night.bill))
-  PlainRoom { name: room.name, offer: chosen, nights, totals }
+  PlainRoom { name: room.name, offer: offer?.name, nights, totals }
 }
 
 // The next three put what the library returns in the model's terms.
@@ -182,14 +186,35 @@ fn plain_totals(payment: Payment) -> Totals {
   }
 }
 
-test "every part of a quote is what the model says" (plan: Plan) {
-  stay = plan.booking()
+fn expect_as_modeled(stay: Booking) {
   quoted = Quote.of(stay)
   expected = stay.rooms.map(room => model_room(stay, room))
 
   expect quoted.rooms.map(room => plain_room(room)) == expected
   expect plain_totals(quoted.payment)
     == model_totals(expected.flat_map(room => room.nights).flat_map(night => night.bill))
+}
+
+test "every part of a quote is what the model says" (plan: Plan) {
+  expect_as_modeled(plan.booking())
+}
+
+test "of offers that are worth nearly the same, the model's is chosen" (rivals: Rivals) {
+  expect_as_modeled(rivals.booking())
+}
+
+test "adding an offer never raises the total of a room or of the stay" (
+  plan: Plan,
+  rivals: Rivals,
+) {
+  for stay in [plan.booking(), rivals.booking()] {
+    after = Quote.of(stay)
+    for added in 0..stay.offers.size {
+      before = Quote.of(Booking { ..stay, offers: stay.offers[..added] + stay.offers[added + 1..] })
+      expect after.payment.total <= before.payment.total
+      for at, room in after.rooms { expect room.payment.total <= before.rooms[at].payment.total }
+    }
+  }
 }
 
 test "the order of the guests and the rooms doesn't change the price" (plan: Plan) {

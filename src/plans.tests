@@ -4,6 +4,7 @@ import ./ages { AgePrices, ChildPrice, Guest }
 import ./booking { Booking, MealPlan, Room, Service, Tax }
 import ./money { Due, Money, Percent }
 import ./offers { FreeNight, Offer }
+import ./samples { breakfast, july, percent_off, room_at, stay_in }
 
 const most_nights = 35
 
@@ -117,5 +118,31 @@ pub fn Plan.booking(self) -> Booking {
     offers: List.filled_by(@offers.size, at => @offers[at].offer(at, arrival, rooms)),
     service: @service,
     visitor_taxes: List.filled_by(@taxes.size, at => @taxes[at].tax(at)),
+  }
+}
+
+// A Plan's offers are seldom close. Here each night has an offer of its own, and they take nearly
+// the same off, so that the taxes and the rounding decide between them.
+pub data Rivals {
+  nights: [(Few, Few); 5],  // The hundredths over 100 in its rate, and the percent over 20 off.
+  has_meals: Bool,
+  service: Service?,
+  taxed_nights: Few,  // How long a 10% tax lasts.
+  other_taxes: List<TaxPlan>,
+}
+
+pub fn Rivals.booking(self) -> Booking {
+  room = room_at(@nights[..].map(((extra, _)) => Money.units(10_000 + extra)))
+  city_tax = Tax { name: "City tax", levy: :percent_of_room(10), max_nights: @taxed_nights }
+
+  Booking {
+    ..stay_in([Room { ..room, meal_plan: if @has_meals { breakfast() } else { none } }]),
+    offers: List.filled_by(@nights.size, night => Offer {
+      ..percent_off("Offer {night}", Percent.units((20 + @nights[night].1) * 10_000)),
+      first_night: july(1 + night),
+      last_night: july(1 + night),
+    }),
+    service: @service,
+    visitor_taxes: [city_tax] + List.filled_by(@other_taxes.size, at => @other_taxes[at].tax(at)),
   }
 }

@@ -132,6 +132,22 @@ pub proof fn offers_leave_meals_and_personal_taxes_alone(
   }
 }
 
+// More offers never cost a guest more, wherever in the list the new ones are put.
+pub proof fn more_offers_never_raise_a_total(fewer: Booking, more: Booking) {
+  require identical(more, Booking { ..fewer, offers: more.offers })
+  require every offer in fewer.offers {
+    any kept in more.offers { identical(kept, offer) }
+  }
+
+  claim if Quote.of(fewer) succeeds and Quote.of(more) succeeds {
+    before = Quote.of(fewer)
+    after = Quote.of(more)
+    after.payment.total <= before.payment.total and every at in 0..fewer.rooms.size {
+      after.rooms[at].payment.total <= before.rooms[at].payment.total
+    }
+  }
+}
+
 // A night whose whole room charge was taken off bears no tax on the room, and if it has no meals
 // it bears no service either.
 pub proof fn nothing_is_added_to_a_free_room(

@@ -3,9 +3,6 @@
 ## Open questions
 The ticket settles these too. Each leaves this list with the commit that changes the program.
 
-6. **Is the best offer the one that takes the most off the room, or the one with the lowest total?** Here
-   it's the first, so another offer can raise the total. Eight nights at 100, with a 10% tax on the first
-   seven, cost 765.60 with 12% off, but 770.00 once "eighth night free" is on offer too.
 7. **Does a night that already costs nothing use up a free night?** Here it does, as the cheapest. So
    "fourth night free" saves nothing on rates of 90, 0, 90 and 90.
 8. **Should a blank name be refused?** Here it's accepted.
@@ -22,6 +19,7 @@ The ticket settles these too. Each leaves this list with the commit that changes
 5. Offers come off before service and taxes are worked out, and never take off more than the room
    charge.
 6. What's prepaid and what's due on arrival add up to the total, and the total is just what's listed.
+7. Adding an offer to a booking never raises the total of any room or of the stay.
 
 ## Other rules
 - A booking is in one currency, with two decimal places. A price with more is refused, not rounded.
@@ -38,8 +36,9 @@ The ticket settles these too. Each leaves this list with the commit that changes
 - Of eligible nights that cost the same, the later is free.
 - Free nights are the cheapest of the whole stay's eligible nights, not of each run of four. An offer's
   first and last nights are both eligible, and a night outside them doesn't count toward a free one.
-- Of offers that take the same off a room, the one that's listed first applies. One that saves nothing
-  isn't shown.
+- A room gets the offer that gives it the lowest total, with its meals, service and taxes, prepaid and
+  on arrival together. So another offer may raise one of those two parts. Of offers that give the same
+  total, the one that's listed first applies. One that saves nothing isn't shown.
 - Service is a share of the room charge after the offer, plus meals. So a free night still has service
   on its meals.
 - A tax's `max_nights` counts from arrival, free nights included. Later nights list the tax as 0.00.

@@ -64,8 +64,9 @@ under two spellings counts as two, and is charged twice.
 
 1. Its guests fill the included places, oldest first, and the others pay by age. The rate and those
    charges make up the night's *room charge*.
-2. It gets the one offer that takes the most off its room charges. With `one_in: 4`, every four
-   eligible nights earn a free one, and the cheapest eligible nights are the free ones.
+2. It gets the one offer that gives it the lowest total, once steps 3 and 4 are counted. With
+   `one_in: 4`, every four eligible nights earn a free one, and the cheapest eligible nights are the
+   free ones.
 3. Meals are added for every guest. Service is a share of the remaining room charge and the meals.
 4. Taxes are added, for each guest or as a share of the remaining room charge.
 
@@ -92,9 +93,9 @@ These are proved of every quote that it returns (src/promises.stet):
 - A free-night offer removes as many room charges as were earned, each whole and on an eligible night,
   and no eligible night that's still charged is cheaper than a free one. A percentage offer takes its
   share off each eligible night.
-- No other offer would take more off a room, and no offer takes off more than a night's room charge.
-  The offer that's named is the one that was applied, and it saves something. That isn't always the
-  lowest total: where a percentage tax stops after some nights, another offer may save more tax.
+- No other offer would give a room a lower total, and no offer takes off more than a night's room
+  charge. The offer that's named is the one that was applied, and it saves something.
+- The same booking with more offers is never quoted a higher total, for any room or for the stay.
 - Ties go to the guest who's listed first, the later night, and the offer that's listed first.
 - Changing the offers never changes the meals or the per-person taxes.
 - Service and percentage taxes are the right share of what the offer leaves.

@@ -80,15 +80,6 @@ proof fn nights_are_within_ceiling(booking: Booking, room: Room) {
   }
 }
 
-proof fn room_charges_are_within_ceiling(booking: Booking, room: Room, full: [RoomCharge]) {
-  require full.size == room.nightly_rates.size
-  require every at, rate in room.nightly_rates {
-    full[at].amount.units <= night_ceiling(booking, room, rate)
-  }
-
-  claim full.sum(night => night.amount.units) <= room_ceiling(booking, room)
-}
-
 proof fn room_total_is_within_ceiling(booking: Booking, room: Room, nights: [Night]) {
   require nights.size == room.nightly_rates.size
   require every at, night in nights {

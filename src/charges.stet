@@ -61,12 +61,16 @@ pub fn for_tax(tax: Tax, guests: [Guest], night: Int, room_charge: Money) -> Cha
   claim if succeeds { is_for_tax(tax, guests, night, room_charge, result) }
 
   amount: Money = match tax.levy {
-    _ if tax.max_nights is some(taxed_nights) and night >= taxed_nights => 0
+    _ if has_stopped(tax, night) => 0
     :per_person(prices) => prices.total_for(guests)
     :percent_of_room(percent) => money.percent_of(room_charge, percent)
   }
 
   Charge { name: tax.name, amount, due: tax.due }
+}
+
+pub fn has_stopped(tax: Tax, night: Int) -> Bool {
+  tax.max_nights is some(taxed_nights) and night >= taxed_nights
 }
 
 // The most that a tax can come to for one night, in hundredths. A percentage is at most 100.

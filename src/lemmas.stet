@@ -27,6 +27,111 @@ proof fn lists_the_party(quote: Quote, booking: Booking, night: Size) {
   flat_map_same(booked, guests => guests, booking.rooms, room => room.guests)
 }
 
+// What's charged for the first `count` nights is what the offers were compared by.
+proof fn nights_add_up(
+  booking: Booking,
+  room: Room,
+  full: [RoomCharge],
+  discounts: [Money?],
+  nights: [Night],
+  count: Int,
+) {
+  require 0 <= count <= nights.size and nights.size == full.size == discounts.size
+  require every at, night in nights {
+    night.is_for(booking, room, at)
+      and night.before_offer == full[at].amount
+      and night.discount == discounts[at]
+  }
+
+  decreases count
+
+  claim nights[..count].sum(night => night.payment.total.units)
+    == choice.cost_of(booking, room, full, discounts, count)
+      + choice.personal_taxes(booking, room, count)
+
+  if count > 0 {
+    nights_add_up(booking, room, full, discounts, nights, count - 1)
+    night_adds_up(booking, room, count - 1, nights[count - 1])
+  }
+}
+
+proof fn night_adds_up(booking: Booking, room: Room, index: Int, night: Night) {
+  require night.is_for(booking, room, index)
+
+  spec left = night.room.amount.units
+  claim night.payment.total.units
+    == choice.night_cost_of(booking, index, left, charges.meals_cost(room))
+      + booking.visitor_taxes.sum(tax => choice.personal_tax(tax, room, index))
+
+  prove every at, tax in booking.visitor_taxes {
+    night.taxes[at].amount.units
+      == choice.room_tax(tax, index, left) + choice.personal_tax(tax, room, index)
+  }
+
+  prove night.taxes.sum(tax => tax.amount.units) == booking.visitor_taxes.sum(
+    tax => choice.room_tax(tax, index, left) + choice.personal_tax(tax, room, index)
+  )
+  prove (night.meals?.amount else 0).units == charges.meals_cost(room)
+}
+
+spec fn has_offers_of(more: Booking, fewer: Booking) -> Bool {
+  identical(more, Booking { ..fewer, offers: more.offers }) and every offer in fewer.offers {
+    any kept in more.offers { identical(kept, offer) }
+  }
+}
+
+proof fn stay_is_no_dearer(fewer: Booking, more: Booking, before: Quote, after: Quote) {
+  require has_offers_of(more, fewer) and before.is_for(fewer) and after.is_for(more)
+
+  claim every at in 0..fewer.rooms.size {
+    after.rooms[at].payment.total <= before.rooms[at].payment.total
+  }
+
+  claim after.payment.total <= before.payment.total
+
+  prove every at in 0..fewer.rooms.size {
+    after.rooms[at].payment.total <= before.rooms[at].payment.total
+  } by {
+    room_is_no_dearer(fewer, more, fewer.rooms[at], before.rooms[at], after.rooms[at])
+  }
+}
+
+// Whichever offer the room had before, or none, it could still have had.
+proof fn room_is_no_dearer(
+  fewer: Booking,
+  more: Booking,
+  room: Room,
+  before: RoomQuote,
+  after: RoomQuote,
+) {
+  require has_offers_of(more, fewer) and before.is_for(fewer, room) and after.is_for(more, room)
+
+  claim after.payment.total <= before.payment.total
+
+  full = before.full_charges()
+  prove after.full_charges() == full
+  choice.other_offers_are_ignored(
+    fewer,
+    more,
+    room,
+    full,
+    offers.discounts_from(none, room.name, full),
+    full.size,
+  )
+  prove every offer in fewer.offers {
+    choice.total_with(offer, fewer, room, full) == choice.total_with(offer, more, room, full)
+  } by {
+    choice.other_offers_are_ignored(
+      fewer,
+      more,
+      room,
+      full,
+      offers.discounts_from(offer, room.name, full),
+      full.size,
+    )
+  }
+}
+
 // A night has at most 14 charges of about 10^11 hundredths, and there are 1,000 nights in each of
 // 1,000 rooms. The bounds are rounded up from that.
 proof fn realistic_ceiling_fits(booking: Booking) {

@@ -39,8 +39,12 @@ pub fn percent_of(amount: Money, percent: Percent) -> Money {
   amount.mul_div(percent.units, 1_000_000, :half_up) else panic("a share is no more than the whole")
 }
 
-pub spec fn is_percent_of(share: Money, hundredths: Int, percent: Percent) -> Bool {
-  share.units == (hundredths * percent.units + 500_000) / 1_000_000
+pub spec fn is_percent_of(amount: Money, hundredths: Int, percent: Percent) -> Bool {
+  amount.units == share(hundredths, percent)
+}
+
+pub spec fn share(hundredths: Int, percent: Percent) -> Int {
+  (hundredths * percent.units + 500_000) / 1_000_000
 }
 
 pub type Due = prepaid | on_arrival

@@ -29,78 +29,22 @@ fn is_in_order(first: Date?, last: Date?) -> Bool {
   not (first is some(from) and last is some(to) and to < from)
 }
 
-// Offers don't combine. Returns the one that saves this room the most, or the first of several
-// that do. Returns none if no offer saves anything.
-pub fn best(offers: [Offer], room: Str, nights: [RoomCharge]) -> Offer? {
-  claim if money.fits(nights.sum(night => night.amount.units)) { succeeds }
-  claim if succeeds { is_best(result, offers, room, nights) }
-
-  var chosen: Offer? = none, most: Money = 0
-  for at, offer in offers {
-    invariant every earlier in 0..at {
-      offers[earlier].saving(room, nights) returns saved and saved <= most
-    }
-
-    invariant if chosen is some(leader) {
-      is_ahead_of_earlier(leader, offers, room, nights) and most == leader.saving(room, nights)
-    } else {
-      most == 0
-    }
-
-    saving = offer.saving(room, nights)
-    if saving > most {
-      chosen = offer
-      most = saving
-    }
+// With no offer, nothing comes off any night.
+pub fn discounts_from(offer: Offer?, room: Str, nights: [RoomCharge]) -> Discounts {
+  claim if offer is some(chosen) {
+    chosen.gives(room, nights, result)
+  } else {
+    result.all(discount => discount is none)
   }
 
-  chosen
-}
+  claim result.size == nights.size
+  claim every at, night in nights { (result[at] else 0) <= night.amount }
 
-pub spec fn is_best(chosen: Offer?, offers: [Offer], room: Str, nights: [RoomCharge]) -> Bool {
-  if any other in offers { other.saving(room, nights) fails } { return false }
-
-  offer = chosen else return every other in offers { other.saving(room, nights) == 0 }
-  is_ahead_of_earlier(offer, offers, room, nights)
-    and every other in offers { other.saving(room, nights) <= offer.saving(room, nights) }
-}
-
-// The offer is in the list, saves something, and saves more than each one that's listed before it.
-spec fn is_ahead_of_earlier(
-  offer: Offer,
-  offers: [Offer],
-  room: Str,
-  nights: [RoomCharge],
-) -> Bool {
-  any at, listed in offers {
-    identical(listed, offer) and offer.saving(room, nights) > 0 and every earlier in 0..at {
-      offers[earlier].saving(room, nights) returns saved and saved < offer.saving(room, nights)
-    }
+  if offer is some(chosen) {
+    chosen.discounts(room, nights)
+  } else {
+    List.filled(nights.size, none)
   }
-}
-
-// The best offer has this name, and gives these discounts.
-pub spec fn is_applied(
-  name: Str,
-  offers: [Offer],
-  room: Str,
-  nights: [RoomCharge],
-  discounts: [Money?],
-) -> Bool {
-  any offer in offers {
-    offer.name == name
-      and is_best(offer, offers, room, nights)
-      and offer.gives(room, nights, discounts)
-  }
-}
-
-internal fn Offer.saving(self, room: Str, nights: [RoomCharge]) -> Money {
-  claim if money.fits(nights.sum(night => night.amount.units)) { succeeds }
-  claim if succeeds {
-    result == @discounts(room, nights).sum(discount => discount else 0)
-  }
-
-  money.sum(@discounts(room, nights).map(discount => discount else 0))
 }
 
 internal fn Offer.discounts(self, room: Str, nights: [RoomCharge]) -> Discounts {

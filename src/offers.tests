@@ -46,25 +46,11 @@ test "a night outside the offer's dates is never free, and doesn't count toward 
 test "an offer may be for some rooms only" {
   offer = Offer { ..fourth_night_free(), rooms: Set.of<Text>(["Attic"]) }
   nights = from_july_1([90, 90, 90, 90])
-  expect (offer.saving("Attic", nights), offer.saving("Garden", nights)) == (90, 0)
-}
-
-test "the offer that saves the most is chosen, in whatever order they're listed" {
-  week = Offer { name: "Week", deal: :free_night(FreeNight { one_in: 7 }), first_night: july(2) }
-  offers = each([week, fourth_night_free()], [fourth_night_free(), week])
-  expect best(offers, "Garden", from_july_1([1, 90, 90, 90, 90, 90, 90, 90])) == fourth_night_free()
-  expect best(offers, "Garden", from_july_1([90, 90, 90])) is none
+  expect offer.discounts("Attic", nights) == [none, none, none, 90]
+  expect offer.discounts("Garden", nights) == [none, none, none, none]
 }
 
 test "a percentage comes off each eligible night" {
   offer = Offer { name: "Early bird", deal: :percent_off(15), last_night: july(2) }
   expect offer.discounts("Garden", from_july_1([100, 99.99, 100])) == [15, 15, none]
-}
-
-test "a percentage and a free night don't combine, and the first wins a tie" {
-  quarter_off = Offer { name: "Sale", deal: :percent_off(25) }
-  offers = [quarter_off, fourth_night_free()]
-  expect best(offers, "Garden", from_july_1([100, 100, 100, 100])) == quarter_off
-  expect best(offers.reversed(), "Garden", from_july_1([100, 100, 100, 100])) == fourth_night_free()
-  expect best(offers.reversed(), "Garden", from_july_1([100, 100, 100, 99])) == quarter_off
 }

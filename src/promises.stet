@@ -12,18 +12,33 @@ pub spec fn RoomQuote.is_for(self, booking: Booking, room: Room) -> Bool {
   @name == room.name
     and @nights.size == time.days_between(booking.arrival, booking.departure)
     and @payment.is_sum_of(@nights.map(night => night.payment))
-    and @has_best_offer(booking.offers)
+    and @nights.all(night => night.places == occupancy.assign_places(room))
+    and @has_best_offer(booking, room)
     and every index, night in @nights { night.is_for(booking, room, index) }
 }
 
-pub spec fn RoomQuote.has_best_offer(self, on_offer: [Offer]) -> Bool {
-  full = @nights.map(night => RoomCharge { date: night.date, amount: night.before_offer })
+pub spec fn RoomQuote.has_best_offer(self, booking: Booking, room: Room) -> Bool {
+  full = @full_charges()
   discounts = @nights.map(night => night.discount)
 
   match @offer {
-    none => offers.is_best(none, on_offer, @name, full) and discounts.all(each => each is none)
-    some(name) => offers.is_applied(name, on_offer, @name, full, discounts)
+    none => discounts.all(each => each is none) and @has_lowest_total(none, booking, room)
+    some(name) => any offer in booking.offers {
+      offer.name == name
+        and offer.gives(room.name, full, discounts)
+        and @has_lowest_total(offer, booking, room)
+    }
   }
+}
+
+// The total that the offers were compared by is the one that's charged.
+spec fn RoomQuote.has_lowest_total(self, offer: Offer?, booking: Booking, room: Room) -> Bool {
+  choice.is_best(offer, booking, room, @full_charges())
+    and @payment.total.units == choice.total_with(offer, booking, room, @full_charges())
+}
+
+spec fn RoomQuote.full_charges(self) -> [RoomCharge] {
+  @nights.map(night => RoomCharge { date: night.date, amount: night.before_offer })
 }
 
 pub spec fn Night.is_for(self, booking: Booking, room: Room, index: Int) -> Bool {
@@ -145,6 +160,10 @@ pub proof fn more_offers_never_raise_a_total(fewer: Booking, more: Booking) {
     after.payment.total <= before.payment.total and every at in 0..fewer.rooms.size {
       after.rooms[at].payment.total <= before.rooms[at].payment.total
     }
+  }
+
+  if Quote.of(fewer) succeeds and Quote.of(more) succeeds {
+    stay_is_no_dearer(fewer, more, Quote.of(fewer), Quote.of(more))
   }
 }
 

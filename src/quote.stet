@@ -5,9 +5,10 @@ import unicode
 import ./ages { AgePrices, Guest }
 import ./booking { Booking, Room }
 import ./charges
+import ./choice
 import ./money { Charge, Money, Payment }
 import ./occupancy { Place }
-import ./offers { Discounts, Offer, RoomCharge }
+import ./offers { Offer, RoomCharge }
 import ./problem { Problem }
 
 part promises, ceiling, lemmas
@@ -61,19 +62,15 @@ fn price_room(booking: Booking, room: Room) -> RoomQuote {
   proof extras_are_within_ceiling(room, places)
   proof nights_are_within_ceiling(booking, room)
   full_charges = room_charges(booking.arrival, room.nightly_rates, places)
-  proof room_charges_are_within_ceiling(booking, room, full_charges)
-  offer = offers.best(booking.offers, room.name, full_charges)
-  discounts: Discounts = if offer is some(chosen) {
-    chosen.discounts(room.name, full_charges)
-  } else {
-    List.filled(full_charges.size, none)
-  }
+  offer = choice.best_offer(booking, room, full_charges)
+  discounts = offers.discounts_from(offer, room.name, full_charges)
 
   var nights = List<Night>()
   for index, full in full_charges {
     invariant nights.size == index
     invariant every at, night in nights {
       night.is_for(booking, room, at)
+        and night.places == places
         and night.discount == discounts[at]
         and night.date == full_charges[at].date
         and night.before_offer == full_charges[at].amount
@@ -84,6 +81,7 @@ fn price_room(booking: Booking, room: Room) -> RoomQuote {
   }
 
   prove nights.map(night => night.discount) == discounts
+  proof nights_add_up(booking, room, full_charges, discounts, nights, nights.size)
   proof room_total_is_within_ceiling(booking, room, nights)
 
   payment = Payment.sum_of(nights.map(night => night.payment))
@@ -110,6 +108,7 @@ fn price_night(
 
   claim if succeeds {
     result.is_for(booking, room, index)
+      and result.places == places
       and result.date == full.date
       and result.before_offer == full.amount
       and result.discount == discount

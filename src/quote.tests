@@ -1,7 +1,8 @@
 import ./booking { MealPlan, Service, Tax }
 import ./offers { FreeNight }
 import ./samples {
-  breakfast, by_age, family_room, fourth_night_free, july, percent_off, room_at, stay_in,
+  breakfast, by_age, family_room, fourth_night_free, guests_aged, july, percent_off, room_at,
+  stay_in,
 }
 
 test "each room and night is listed, and they add up" {
@@ -122,4 +123,34 @@ test "of offers that give the same total, the first listed applies" {
 
   expect outcome(Booking { ..stay, offers: [a, b] }) == ("A", 180, 20, 200)
   expect outcome(Booking { ..stay, offers: [b, a] }) == ("B", 175, 25, 200)
+}
+
+test "a night that costs nothing doesn't use up the free night" {
+  stay = Booking { ..stay_in([room_at([90, 0, 80, 90, 90])]), offers: [fourth_night_free()] }
+  quote = Quote.of(stay)
+  expect quote.rooms[0].nights.map(night => night.discount) == [none, none, 80, none, none]
+  expect quote.payment.total == 270
+}
+
+test "a night that costs nothing doesn't count toward a free night" {
+  stay = Booking { ..stay_in([room_at([90, 0, 90, 90])]), offers: [fourth_night_free()] }
+  expect outcome(stay) == (none, 270, 0, 270)
+}
+
+test "a night with no rate is eligible if an extra guest pays for it" {
+  room = Room {
+    ..room_at([90, 0, 90, 90]),
+    guests: guests_aged([40, 40, 40]),
+    extra_guest: AgePrices { adult: 30 },
+  }
+
+  quote = Quote.of(Booking { ..stay_in([room]), offers: [fourth_night_free()] })
+  expect quote.rooms[0].nights.map(night => night.before_offer) == [120, 30, 120, 120]
+  expect quote.rooms[0].nights.map(night => night.discount) == [none, 30, none, none]
+  expect quote.payment.total == 360
+}
+
+test "a percentage offer is still listed on a night that costs nothing" {
+  stay = Booking { ..stay_in([room_at([90, 0])]), offers: [percent_off("Sale", 10)] }
+  expect Quote.of(stay).rooms[0].nights.map(night => night.discount) == [9, 0]
 }

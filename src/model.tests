@@ -63,6 +63,7 @@ fn model_discounts(offer: Offer, room: Room, dates: [Date], full: [Int]) -> List
 
   for night in 0..full.size {
     date = dates[night]
+    if offer.deal is :free_night(_) and full[night] == 0 { continue }
     if (offer.first_night else date) <= date <= (offer.last_night else date) {
       eligible.push(night)
     }

@@ -54,6 +54,13 @@ internal fn Offer.discounts(self, room: Str, nights: [RoomCharge]) -> Discounts 
   claim result.size == nights.size
   claim every at, night in nights { (result[at] else 0) <= night.amount }
 
+  // A free night is never wasted on one that the guest wasn't going to pay for.
+  claim if @deal is :free_night(_) {
+    every discount in result {
+      if discount is some(off) { off > 0 }
+    }
+  }
+
   eligible = nights.map(night => if @covers(room, night.date) { some(night.amount) } else { none })
   match @deal {
     :free_night(deal) => deal.discounts(eligible)
@@ -65,7 +72,8 @@ internal fn Offer.discounts(self, room: Str, nights: [RoomCharge]) -> Discounts 
 internal spec fn Offer.gives(self, room: Str, nights: [RoomCharge], discounts: [Money?]) -> Bool {
   eligible = nights.map(night => if @covers(room, night.date) { some(night.amount) } else { none })
   match @deal {
-    :free_night(deal) => deal.gives(eligible, discounts)
+    :free_night(deal) =>
+      deal.gives(eligible.map(charge => if (charge else 0) > 0 { charge } else { none }), discounts)
     :percent_off(percent) => are_percent_off(percent, eligible, discounts)
   }
 }

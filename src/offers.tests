@@ -43,6 +43,22 @@ test "a night outside the offer's dates is never free, and doesn't count toward 
   expect free_days(offer, [10, 80, 70, 90]) == []
 }
 
+type Few = Int where 0 <= it <= 3
+
+test "nights that cost nothing, wherever they fall, don't change which others are free" (
+  steps: [Few; 12],
+  one_in: Few,
+  at_most: Few?,
+) {
+  deal = FreeNight { one_in: one_in + 1, at_most: at_most.map(most => most + 1) }
+  offer = Offer { name: "Free night", deal: :free_night(deal) }
+  amounts = steps[..].map(step => Money.units(step))
+  paid_days = List.filled_by(amounts.size, night => 1 + night).filter(day => amounts[day - 1] > 0)
+
+  expect free_days(offer, amounts)
+    == free_days(offer, amounts.filter(amount => amount > 0)).map(nth => paid_days[nth - 1])
+}
+
 test "an offer may be for some rooms only" {
   offer = Offer { ..fourth_night_free(), rooms: Set.of<Text>(["Attic"]) }
   nights = from_july_1([90, 90, 90, 90])

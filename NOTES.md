@@ -3,8 +3,6 @@
 ## Open questions
 The ticket settles these too. Each leaves this list with the commit that changes the program.
 
-7. **Does a night that already costs nothing use up a free night?** Here it does, as the cheapest. So
-   "fourth night free" saves nothing on rates of 90, 0, 90 and 90.
 8. **Should a blank name be refused?** Here it's accepted.
 9. **Should a tax that's listed twice be refused, as a room or a guest is?** Here it's charged twice, on
    two lines, since one tax may have both a per-person part and a percentage.
@@ -14,7 +12,8 @@ The ticket settles these too. Each leaves this list with the commit that changes
 ## Rules that must always hold
 1. Each of us is counted exactly once on each night of the stay.
 2. Adults fill the included places before children do, and nobody pays extra while a place is empty.
-3. A free night removes the cheapest eligible room charge, and we get every free night that we earned.
+3. A free night removes the cheapest eligible room charge, and that's always more than 0.00. We get
+   every free night that we earned.
 4. An offer leaves meals and per-person taxes alone.
 5. Offers come off before service and taxes are worked out, and never take off more than the room
    charge.
@@ -33,6 +32,8 @@ The ticket settles these too. Each leaves this list with the commit that changes
 - Of guests of the same age, the one who's listed first gets the included place.
 - A night's *room charge* is its rate plus its extra-guest charges, so a free night removes both.
 - Each room earns its own free nights, and gets one offer. Offers don't combine.
+- A night whose room charge is 0.00 isn't eligible for a free-night offer. It doesn't count toward a
+  free night, and doesn't use one up. A percentage offer still lists it, with 0.00 off.
 - Of eligible nights that cost the same, the later is free.
 - Free nights are the cheapest of the whole stay's eligible nights, not of each run of four. An offer's
   first and last nights are both eligible, and a night outside them doesn't count toward a free one.

@@ -66,7 +66,7 @@ under two spellings counts as two, and is charged twice.
    charges make up the night's *room charge*.
 2. It gets the one offer that gives it the lowest total, once steps 3 and 4 are counted. With
    `one_in: 4`, every four eligible nights earn a free one, and the cheapest eligible nights are the
-   free ones.
+   free ones. A night whose room charge is 0.00 isn't eligible for that.
 3. Meals are added for every guest. Service is a share of the remaining room charge and the meals.
 4. Taxes are added, for each guest or as a share of the remaining room charge.
 
@@ -91,8 +91,9 @@ These are proved of every quote that it returns (src/promises.stet):
 - No guest has an included place while an older one in the room goes without, and nobody pays extra
   while a place is empty. The others pay the price for their age.
 - A free-night offer removes as many room charges as were earned, each whole and on an eligible night,
-  and no eligible night that's still charged is cheaper than a free one. A percentage offer takes its
-  share off each eligible night.
+  and no eligible night that's still charged is cheaper than a free one. A night whose room charge is
+  0.00 is never free, and doesn't count toward one. A percentage offer takes its share off each
+  eligible night.
 - No other offer would give a room a lower total, and no offer takes off more than a night's room
   charge. The offer that's named is the one that was applied, and it saves something.
 - The same booking with more offers is never quoted a higher total, for any room or for the stay.

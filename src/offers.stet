@@ -3,7 +3,8 @@ import json { Json }
 import time { Date }
 import ./money { Money, Percent }
 
-// A night is eligible if it's in one of the rooms and within the dates. None means any.
+// A night is eligible if it's in one of the rooms and within the dates. None means any. For a free
+// night, its room charge also has to be more than 0.
 pub data Offer is Json {
   name: Text,
   deal: Deal,
@@ -63,7 +64,9 @@ internal fn Offer.discounts(self, room: Str, nights: [RoomCharge]) -> Discounts 
 
   eligible = nights.map(night => if @covers(room, night.date) { some(night.amount) } else { none })
   match @deal {
-    :free_night(deal) => deal.discounts(eligible)
+    // A night that already costs nothing neither earns a free night nor uses one up.
+    :free_night(deal) =>
+      deal.discounts(eligible.map(charge => if charge == 0 { none } else { charge }))
     :percent_off(percent) =>
       eligible.map(charge => charge.map(full => money.percent_of(full, percent)))
   }

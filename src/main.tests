@@ -1,6 +1,8 @@
 // These tests run the real main on a simulated machine.
 import server/scenarios { CommandResult, run_command, start_command }
+import ./booking { Tax }
 import ./plans { Plan }
+import ./samples { room_at, stay_in }
 
 const family: Str = embed "../examples/family.json"
 const family_quote: Str = embed "../examples/family.txt"
@@ -27,6 +29,11 @@ fn with_tool(scene: fn()) {
 // Expects the example to be refused with this message, once `from` is replaced with `to` in it.
 fn expect_refusal(from: Str, to: Str, message: Str) {
   expect run_command("", input: family.replace(from, to))
+    == CommandResult { exit_code: 1, stderr: "stay-quote: {message}\n" }
+}
+
+fn expect_booking_refused(booking: Booking, message: Str) {
+  expect run_command("", input: json.encode(booking))
     == CommandResult { exit_code: 1, stderr: "stay-quote: {message}\n" }
 }
 
@@ -150,6 +157,16 @@ test "a booking with no rooms, or a room with no guests, is named" with scenario
       `room "Attic" has no guests`,
     )
   })
+}
+
+test "a tax that's listed twice is named, whatever its amounts" with scenarios {
+  taxes: List<Tax> = [
+    Tax { name: "City tax", levy: :percent_of_room(10) },
+    Tax { name: "City tax", levy: :percent_of_room(5) },
+  ]
+
+  stay = Booking { ..stay_in([room_at([100])]), visitor_taxes: taxes }
+  with_tool(() => expect_booking_refused(stay, `tax "City tax" is listed twice`))
 }
 
 test "a wrong option ends the command with 2, and prints no quote" with scenarios {

@@ -154,3 +154,13 @@ test "a percentage offer is still listed on a night that costs nothing" {
   stay = Booking { ..stay_in([room_at([90, 0])]), offers: [percent_off("Sale", 10)] }
   expect Quote.of(stay).rooms[0].nights.map(night => night.discount) == [9, 0]
 }
+
+test "a tax may have a percentage and a per-person part under one name" {
+  taxes: List<Tax> = [
+    Tax { name: "City tax", levy: :percent_of_room(10) },
+    Tax { name: "City tax", levy: :per_person(AgePrices { adult: 2 }) },
+  ]
+
+  expect outcome(Booking { ..stay_in([room_at([100])]), visitor_taxes: taxes })
+    == (none, 100, 12, 112)
+}

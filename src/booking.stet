@@ -117,6 +117,7 @@ pub spec fn Booking.is_sound(self) -> Bool {
     and @lists_nobody_twice()
     and every room in @rooms { room.nightly_rates.size == nights and room.guests.size >= 1 }
     and every offer in @offers { @has_rooms_for(offer) }
+    and @lists_no_tax_twice()
 }
 
 // Everyone who's staying, in all of the rooms.
@@ -124,6 +125,10 @@ pub spec fn Booking.party(self) -> [Guest] { @rooms.flat_map(room => room.guests
 
 pub spec fn Booking.lists_nobody_twice(self) -> Bool {
   @party().all_distinct(guest => unicode.name_key(guest.name))
+}
+
+spec fn Booking.lists_no_tax_twice(self) -> Bool {
+  @visitor_taxes.all_distinct(tax => (tax.name, tax.levy is :percent_of_room(_)))
 }
 
 spec fn Booking.has_rooms_for(self, offer: Offer) -> Bool {

@@ -66,3 +66,20 @@ test "an offer can't name a room that isn't booked" {
     "Gardn",
   )
 }
+
+type TaxName = Int where 0 <= it <= 2
+
+test "taxes are refused just when two have the same name and kind of levy" (
+  drawn: List<(TaxName, Tax)>,
+) {
+  taxes =
+    drawn.map(((name, tax)) => Tax { ..tax, name: ["City tax", "city tax", "City tax "][name] })
+  is_repeated = taxes.any(tax => {
+    namesakes = taxes.filter(other => other.name == tax.name)
+    percentages = namesakes.count(other => other.levy is :percent_of_room(_))
+    percentages > 1 or namesakes.size - percentages > 1
+  })
+
+  stay = Booking { ..stay_in([room_at([90])]), visitor_taxes: taxes }
+  if is_repeated { expect stay.validate() fails _ } else { expect stay.validate() succeeds }
+}

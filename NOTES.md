@@ -4,8 +4,6 @@
 The ticket settles these too. Each leaves this list with the commit that changes the program.
 
 8. **Should a blank name be refused?** Here it's accepted.
-9. **Should a tax that's listed twice be refused, as a room or a guest is?** Here it's charged twice, on
-   two lines, since one tax may have both a per-person part and a percentage.
 10. **Should an offer whose `rooms` is an empty list be refused?** Here it applies to no room, without a
     warning. Leaving `rooms` out makes it apply to every room.
 
@@ -48,6 +46,8 @@ The ticket settles these too. Each leaves this list with the commit that changes
   rates, two rooms have the same name, two children's prices are for the same age, an offer names a
   room that isn't booked or ends before it starts, or the JSON has a field that's unknown or given twice.
   Rooms' names are compared exactly.
+- It's refused if two taxes have exactly the same name and the same kind of levy, whatever their
+  amounts. One per-person part and one percentage may share a name.
 - Guests are told apart by name alone. A booking is refused if two have the same name, ignoring case,
   spaces at either end, and whether an accent was typed apart from its letter. The Turkish ı and İ don't
   match I and i, and a doubled or invisible space makes another name.

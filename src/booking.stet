@@ -85,6 +85,7 @@ pub fn Booking.validate(self) fails Problem {
   }
 
   @validate_guests()
+  @validate_taxes()
 }
 
 // A guest who's listed twice would be charged twice, and one who's left out wouldn't be taxed.
@@ -103,6 +104,21 @@ fn Booking.validate_guests(self) {
       invariant are_names_of(names, earlier + room.guests[..listed])
 
       if not names.add(unicode.name_key(guest.name)) { fail Problem.guest_listed_twice(guest.name) }
+    }
+  }
+}
+
+// A tax that's listed twice would be charged twice. But one tax may have a part of each kind.
+fn Booking.validate_taxes(self) {
+  claim succeeds == @lists_no_tax_twice()
+
+  var listed = Set<(Text, Bool)>()
+  for at, tax in @visitor_taxes {
+    invariant listed.keys()
+      == @visitor_taxes[..at].map(each => (each.name, each.levy is :percent_of_room(_)))
+
+    if not listed.add((tax.name, tax.levy is :percent_of_room(_))) {
+      fail Problem.tax_listed_twice(tax.name)
     }
   }
 }

@@ -81,5 +81,9 @@ test "taxes are refused just when two have the same name and kind of levy" (
   })
 
   stay = Booking { ..stay_in([room_at([90])]), visitor_taxes: taxes }
-  if is_repeated { expect stay.validate() fails _ } else { expect stay.validate() succeeds }
+  if is_repeated {
+    expect stay.validate() fails :tax_listed_twice(_)
+  } else {
+    expect stay.validate() succeeds
+  }
 }

@@ -9,6 +9,7 @@ pub type Problem =
   | no_guests(room: Text)
   | guest_listed_twice(guest: Text)
   | unknown_room(offer: Text, room: Text)
+  | tax_listed_twice(tax: Text)
   | too_large
 
 pub Problem is Shown {
@@ -25,6 +26,7 @@ pub Problem is Shown {
       :guest_listed_twice(guest) => "guest \"{guest}\" is listed twice"
       :unknown_room(offer, room) =>
         "offer \"{offer}\" is for room \"{room}\", which isn't in the booking"
+      :tax_listed_twice(tax) => "tax \"{tax}\" is listed twice"
       :too_large => "the amounts are too large to add up"
     }
   }

@@ -1,8 +1,9 @@
 // These tests run the real main on a simulated machine.
 import server/scenarios { CommandResult, run_command, start_command }
 import ./booking { Tax }
+import ./offers { Offer }
 import ./plans { Plan }
-import ./samples { room_at, stay_in }
+import ./samples { percent_off, room_at, stay_in }
 
 const family: Str = embed "../examples/family.json"
 const family_quote: Str = embed "../examples/family.txt"
@@ -167,6 +168,21 @@ test "a tax that's listed twice is named, whatever its amounts" with scenarios {
 
   stay = Booking { ..stay_in([room_at([100])]), visitor_taxes: taxes }
   with_tool(() => expect_booking_refused(stay, `tax "City tax" is listed twice`))
+}
+
+test "an offer for no rooms is named, and one with no list is for every room" with scenarios {
+  offer = percent_off("Early bird", 10)
+  stay = Booking { ..stay_in([room_at([100])]), offers: [offer] }
+  message = `offer "Early bird" has an empty list of rooms. Leave the list out to mean every room`
+
+  expect Quote.of(stay).payment.total == 90
+  with_tool(() => {
+    expect_booking_refused(
+      Booking { ..stay, offers: [Offer { ..offer, rooms: Set<Text>() }] },
+      message,
+    )
+    expect_refusal(`"last_night"`, `"rooms": [], "last_night"`, message)
+  })
 }
 
 test "a wrong option ends the command with 2, and prints no quote" with scenarios {

@@ -147,9 +147,10 @@ spec fn Booking.lists_no_tax_twice(self) -> Bool {
   @visitor_taxes.all_distinct(tax => (tax.name, tax.levy is :percent_of_room(_)))
 }
 
+// The offer reaches at least one of the booking's rooms, and names no others.
 spec fn Booking.has_rooms_for(self, offer: Offer) -> Bool {
   names = offer.rooms else return true
-  every name in names {
+  names.size >= 1 and every name in names {
     any room in @rooms { room.name == name }
   }
 }

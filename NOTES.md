@@ -4,8 +4,6 @@
 The ticket settles these too. Each leaves this list with the commit that changes the program.
 
 8. **Should a blank name be refused?** Here it's accepted.
-10. **Should an offer whose `rooms` is an empty list be refused?** Here it applies to no room, without a
-    warning. Leaving `rooms` out makes it apply to every room.
 
 ## Rules that must always hold
 1. Each of us is counted exactly once on each night of the stay.
@@ -48,6 +46,7 @@ The ticket settles these too. Each leaves this list with the commit that changes
   Rooms' names are compared exactly.
 - It's refused if two taxes have exactly the same name and the same kind of levy, whatever their
   amounts. One per-person part and one percentage may share a name.
+- It's refused if an offer's `rooms` is an empty list. Leaving `rooms` out means every room.
 - Guests are told apart by name alone. A booking is refused if two have the same name, ignoring case,
   spaces at either end, and whether an accent was typed apart from its letter. The Turkish ı and İ don't
   match I and i, and a doubled or invisible space makes another name.

@@ -78,7 +78,7 @@ It's proved which bookings `Quote.of` accepts:
 
 - It refuses a booking that has no nights or no rooms, a room with no guests or the wrong number of
   rates, two rooms or two guests with the same name, two taxes with the same name and kind of levy, or
-  an offer for a room that isn't booked.
+  an offer whose list of rooms is empty or has one that isn't booked.
 - It quotes every other booking of up to 1,000 rooms, 1,000 nights, 1,000 guests in a room and 10 taxes,
   with prices of up to 1,000,000. It quotes a larger one too, if that would come to no more than
   92,233,720,368,547,758.07 with no offers, no included places and service and every percentage tax at

@@ -76,9 +76,10 @@ pub fn Booking.validate(self) fails Problem {
     }
   }
 
-  // A misspelled name would silently cost the guests their offer.
+  // An empty list or a misspelled name would silently cost the guests their offer.
   for offer in @offers {
     names = offer.rooms else continue
+    if names.is_empty() { fail Problem.offer_for_no_rooms(offer.name) }
     for name in names {
       if not room_names.has(name) { fail Problem.unknown_room(offer.name, name) }
     }

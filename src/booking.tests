@@ -67,6 +67,12 @@ test "an offer can't name a room that isn't booked" {
   )
 }
 
+test "an offer's list of rooms can't be empty" {
+  lost = Offer { ..fourth_night_free(), name: "Early bird", rooms: Set<Text>() }
+  stay = Booking { ..stay_in([room_at([90])]), offers: [fourth_night_free(), lost] }
+  expect stay.validate() fails :offer_for_no_rooms("Early bird")
+}
+
 type TaxName = Int where 0 <= it <= 2
 
 test "taxes are refused just when two have the same name and kind of levy" (

@@ -44,7 +44,7 @@ pub data OfferPlan {
   at_most: Few?,
   first_night: Offset?,
   last_night: Offset?,
-  rooms: List<Few>?,
+  rooms: (Few, List<Few>)?,  // The first room and any others, since an empty list is refused.
 }
 
 pub data TaxPlan { percent: Percent?, prices: PricesPlan, max_nights: Few?, due: Due }
@@ -79,7 +79,11 @@ fn OfferPlan.offer(self, number: Int, arrival: Date, rooms: [Room]) -> Offer {
   Offer {
     name: "Offer {number}",
     deal: if @percent is some(percent) { :percent_off(percent) } else { :free_night(free_night) },
-    rooms: @rooms.map(picks => Set.of<Text>(picks.map(pick => rooms[pick % rooms.size].name))),
+    rooms: @rooms.map(
+      ((first, others)) => Set.of<Text>(
+        ([first] + others).map(pick => rooms[pick % rooms.size].name)
+      )
+    ),
     first_night: @first_night.map(days => days_after(arrival, days)),
     last_night: @last_night.map(days => days_after(arrival, max(days, @first_night else days))),
   }

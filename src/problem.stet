@@ -9,6 +9,7 @@ pub type Problem =
   | no_guests(room: Text)
   | guest_listed_twice(guest: Text)
   | unknown_room(offer: Text, room: Text)
+  | offer_for_no_rooms(offer: Text)
   | tax_listed_twice(tax: Text)
   | too_large
 
@@ -26,6 +27,8 @@ pub Problem is Shown {
       :guest_listed_twice(guest) => "guest \"{guest}\" is listed twice"
       :unknown_room(offer, room) =>
         "offer \"{offer}\" is for room \"{room}\", which isn't in the booking"
+      :offer_for_no_rooms(offer) =>
+        "offer \"{offer}\" has an empty list of rooms. Leave the list out to mean every room"
       :tax_listed_twice(tax) => "tax \"{tax}\" is listed twice"
       :too_large => "the amounts are too large to add up"
     }

@@ -1,9 +1,10 @@
 // These tests run the real main on a simulated machine.
 import server/scenarios { CommandResult, run_command, start_command }
-import ./booking { Tax }
+import ./ages { Guest }
+import ./booking { MealPlan, Room, Tax }
 import ./offers { Offer }
 import ./plans { Plan }
-import ./samples { percent_off, room_at, stay_in }
+import ./samples { breakfast, percent_off, room_at, stay_in }
 
 const family: Str = embed "../examples/family.json"
 const family_quote: Str = embed "../examples/family.txt"
@@ -182,6 +183,25 @@ test "an offer for no rooms is named, and one with no list is for every room" wi
       message,
     )
     expect_refusal(`"last_night"`, `"rooms": [], "last_night"`, message)
+  })
+}
+
+test "a blank name is refused, and the message says whose it is" with scenarios {
+  room = room_at([100])
+  stay = stay_in([room])
+  with_guest = Room { ..room, guests: room.guests + [Guest { name: "  ", age: 30 }] }
+  with_meals = Room { ..room, meal_plan: MealPlan { ..breakfast(), name: "" } }
+  tax = Tax { name: "", levy: :percent_of_room(10) }
+
+  with_tool(() => {
+    expect_booking_refused(stay_in([with_guest]), `a guest in room "Garden" has a blank name`)
+    expect_booking_refused(stay_in([with_meals]), `the meal plan of room "Garden" has a blank name`)
+    expect_booking_refused(stay_in([Room { ..room, name: "" }]), "a room has a blank name")
+    expect_booking_refused(
+      Booking { ..stay, offers: [percent_off("", 10)] },
+      "an offer has a blank name",
+    )
+    expect_booking_refused(Booking { ..stay, visitor_taxes: [tax] }, "a tax has a blank name")
   })
 }
 

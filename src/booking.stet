@@ -130,6 +130,7 @@ pub spec fn Booking.is_sound(self) -> Bool {
 
   nights >= 1
     and @rooms.size >= 1
+    and @names_everything()
     and @rooms.all_distinct(room => room.name)
     and @lists_nobody_twice()
     and every room in @rooms { room.nightly_rates.size == nights and room.guests.size >= 1 }
@@ -142,6 +143,17 @@ pub spec fn Booking.party(self) -> [Guest] { @rooms.flat_map(room => room.guests
 
 pub spec fn Booking.lists_nobody_twice(self) -> Bool {
   @party().all_distinct(guest => unicode.name_key(guest.name))
+}
+
+// Each line of the quote can say who or what it's for.
+spec fn Booking.names_everything(self) -> Bool {
+  @offers.all(offer => not offer.name.is_blank())
+    and @visitor_taxes.all(tax => not tax.name.is_blank())
+    and every room in @rooms {
+      not room.name.is_blank()
+        and room.guests.all(guest => not guest.name.is_blank())
+        and if room.meal_plan is some(plan) { not plan.name.is_blank() }
+    }
 }
 
 spec fn Booking.lists_no_tax_twice(self) -> Bool {

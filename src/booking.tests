@@ -1,4 +1,4 @@
-import ./samples { fourth_night_free, july, room_at, stay_in }
+import ./samples { breakfast, fourth_night_free, july, percent_off, room_at, stay_in }
 
 test "the departure has to be after the arrival" {
   booking = Booking { arrival: july(5), departure: july(each(4, 5)), rooms: [room_at([])] }
@@ -92,4 +92,40 @@ test "taxes are refused just when two have the same name and kind of levy" (
   } else {
     expect stay.validate() succeeds
   }
+}
+
+type Named = room | guest | meal_plan | offer | tax
+
+// A booking with two of each thing, in which the one at this position has this name.
+fn stay_naming(thing: Named, at: Int, name: Str) -> Booking {
+  var stay = Booking {
+    ..stay_in(["Garden", "Attic"].map(room => Room {
+      ..room_at([90], room),
+      meal_plan: breakfast(),
+    })),
+    offers: ["Sale", "Early bird"].map(offer => percent_off(offer, 10)),
+    visitor_taxes: ["City tax", "Bed tax"].map(tax => Tax { name: tax, levy: :percent_of_room(5) }),
+  }
+
+  match thing {
+    :room => stay.rooms[at].name = name
+    :guest => stay.rooms[at].guests.push(Guest { name, age: 30 })
+    :meal_plan => stay.rooms[at].meal_plan = MealPlan { ..breakfast(), name }
+    :offer => stay.offers[at].name = name
+    :tax => stay.visitor_taxes[at].name = name
+  }
+
+  stay
+}
+
+test "no name may be empty, or only white space of any kind" {
+  thing = each(Named.all)
+  at = each(0, 1)
+  blank = each("", "  ", "\t\r\n", "\u{b}\u{85}", "\u{a0}", "\u{2003}\u{2028}\u{3000}", "\u{200b}")
+  expect stay_naming(thing, at, blank).validate() fails _
+}
+
+test "a name may have white space in it, or around it" {
+  expect stay_naming(each(Named.all), each(0, 1), each(" A ", "A B", "\u{3000}李", "-"))
+    .validate() succeeds
 }

@@ -1,9 +1,7 @@
 # Notes
 
 ## Open questions
-The ticket settles these too. Each leaves this list with the commit that changes the program.
-
-8. **Should a blank name be refused?** Here it's accepted.
+None.
 
 ## Rules that must always hold
 1. Each of us is counted exactly once on each night of the stay.
@@ -15,6 +13,7 @@ The ticket settles these too. Each leaves this list with the commit that changes
    charge.
 6. What's prepaid and what's due on arrival add up to the total, and the total is just what's listed.
 7. Adding an offer to a booking never raises the total of any room or of the stay.
+8. Every booking that has none of the mistakes listed below is quoted, within README.md's limits.
 
 ## Other rules
 - A booking is in one currency, with two decimal places. A price with more is refused, not rounded.
@@ -47,6 +46,8 @@ The ticket settles these too. Each leaves this list with the commit that changes
 - It's refused if two taxes have exactly the same name and the same kind of levy, whatever their
   amounts. One per-person part and one percentage may share a name.
 - It's refused if an offer's `rooms` is an empty list. Leaving `rooms` out means every room.
+- It's refused if a guest, room, meal plan, offer or tax has a name that's empty or only white space.
+  That includes Unicode's other spaces, and zero-width ones.
 - Guests are told apart by name alone. A booking is refused if two have the same name, ignoring case,
   spaces at either end, and whether an accent was typed apart from its letter. The Turkish ı and İ don't
   match I and i, and a doubled or invisible space makes another name.

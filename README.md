@@ -70,15 +70,16 @@ under two spellings counts as two, and is charged twice.
 3. Meals are added for every guest. Service is a share of the remaining room charge and the meals.
 4. Taxes are added, for each guest or as a share of the remaining room charge.
 
-[NOTES.md](NOTES.md) has the smaller rules, and the questions that the spec leaves open.
+[NOTES.md](NOTES.md) has the smaller rules.
 
 ## What's proved, and what's tested
 
 It's proved which bookings `Quote.of` accepts:
 
 - It refuses a booking that has no nights or no rooms, a room with no guests or the wrong number of
-  rates, two rooms or two guests with the same name, two taxes with the same name and kind of levy, or
-  an offer whose list of rooms is empty or has one that isn't booked.
+  rates, two rooms or two guests with the same name, two taxes with the same name and kind of levy, an
+  offer whose list of rooms is empty or has one that isn't booked, or a guest, room, meal plan, offer or
+  tax whose name is blank.
 - It quotes every other booking of up to 1,000 rooms, 1,000 nights, 1,000 guests in a room and 10 taxes,
   with prices of up to 1,000,000. It quotes a larger one too, if that would come to no more than
   92,233,720,368,547,758.07 with no offers, no included places and service and every percentage tax at

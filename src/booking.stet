@@ -66,6 +66,9 @@ pub fn Booking.validate(self) fails Problem {
   if nights < 1 { fail Problem.no_nights(@arrival, @departure) }
   if @rooms.is_empty() { fail Problem.no_rooms }
 
+  // This comes first, since the other problems say where they are by name.
+  @validate_names()
+
   var room_names = Set<Text>()
   for at, room in @rooms {
     invariant room_names.keys() == @rooms[..at].map(each => each.name)
@@ -87,6 +90,21 @@ pub fn Booking.validate(self) fails Problem {
 
   @validate_guests()
   @validate_taxes()
+}
+
+fn Booking.validate_names(self) {
+  claim succeeds == @names_everything()
+
+  for room in @rooms {
+    if room.name.is_blank() { fail Problem.unnamed_room }
+    if room.guests.any(guest => guest.name.is_blank()) { fail Problem.unnamed_guest(room.name) }
+    if room.meal_plan is some(plan) and plan.name.is_blank() {
+      fail Problem.unnamed_meal_plan(room.name)
+    }
+  }
+
+  if @offers.any(offer => offer.name.is_blank()) { fail Problem.unnamed_offer }
+  if @visitor_taxes.any(tax => tax.name.is_blank()) { fail Problem.unnamed_tax }
 }
 
 // A guest who's listed twice would be charged twice, and one who's left out wouldn't be taxed.

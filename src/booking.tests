@@ -122,7 +122,23 @@ test "no name may be empty, or only white space of any kind" {
   thing = each(Named.all)
   at = each(0, 1)
   blank = each("", "  ", "\t\r\n", "\u{b}\u{85}", "\u{a0}", "\u{2003}\u{2028}\u{3000}", "\u{200b}")
-  expect stay_naming(thing, at, blank).validate() fails _
+  stay = stay_naming(thing, at, blank)
+
+  match thing {
+    :room => expect stay.validate() fails :unnamed_room
+    :guest if at == 0 => expect stay.validate() fails :unnamed_guest("Garden")
+    :guest => expect stay.validate() fails :unnamed_guest("Attic")
+    :meal_plan if at == 0 => expect stay.validate() fails :unnamed_meal_plan("Garden")
+    :meal_plan => expect stay.validate() fails :unnamed_meal_plan("Attic")
+    :offer => expect stay.validate() fails :unnamed_offer
+    :tax => expect stay.validate() fails :unnamed_tax
+  }
+}
+
+test "two blank names are refused for being blank, and not for being the same" {
+  guests = ["", " "].map(name => Guest { name, age: 30 })
+  expect stay_in([Room { ..room_at([90]), guests }]).validate() fails :unnamed_guest("Garden")
+  expect stay_in([room_at([90], ""), room_at([80], "")]).validate() fails :unnamed_room
 }
 
 test "a name may have white space in it, or around it" {

@@ -11,6 +11,11 @@ pub type Problem =
   | unknown_room(offer: Text, room: Text)
   | offer_for_no_rooms(offer: Text)
   | tax_listed_twice(tax: Text)
+  | unnamed_room
+  | unnamed_guest(room: Text)
+  | unnamed_meal_plan(room: Text)
+  | unnamed_offer
+  | unnamed_tax
   | too_large
 
 pub Problem is Shown {
@@ -30,6 +35,11 @@ pub Problem is Shown {
       :offer_for_no_rooms(offer) =>
         "offer \"{offer}\" has an empty list of rooms. Leave the list out to mean every room"
       :tax_listed_twice(tax) => "tax \"{tax}\" is listed twice"
+      :unnamed_room => "a room has a blank name"
+      :unnamed_guest(room) => "a guest in room \"{room}\" has a blank name"
+      :unnamed_meal_plan(room) => "the meal plan of room \"{room}\" has a blank name"
+      :unnamed_offer => "an offer has a blank name"
+      :unnamed_tax => "a tax has a blank name"
       :too_large => "the amounts are too large to add up"
     }
   }

@@ -96,3 +96,14 @@ test "a caller can tell why a booking is refused, and say so" {
   expect Quote.of(booking) fails Problem.wrong_rate_count("Garden", 4, 3)
   expect "{Problem.no_rooms}" == "the booking has no rooms"
 }
+
+test "a caller can tell the desk's slips apart" {
+  var taxed_twice = family(), for_no_rooms = family(), unnamed = family()
+  taxed_twice.visitor_taxes.append(family().visitor_taxes)
+  for_no_rooms.offers[1].rooms = Set<Text>()
+  unnamed.rooms[1].guests[1].name = " "
+
+  expect Quote.of(taxed_twice) fails Problem.tax_listed_twice("City tax")
+  expect Quote.of(for_no_rooms) fails Problem.offer_for_no_rooms("Early bird")
+  expect Quote.of(unnamed) fails Problem.unnamed_guest("Attic")
+}

@@ -88,6 +88,10 @@ pub fn Booking.validate(self) fails Problem {
     }
   }
 
+  // Without these steps, the claim takes a much longer search.
+  prove @rooms.all_distinct(room => room.name)
+  prove every offer in @offers { @has_rooms_for(offer) }
+
   @validate_guests()
   @validate_taxes()
 }

@@ -64,7 +64,6 @@ fn cost(
   for index, night in nights {
     invariant total.units == cost_of(booking, room, nights, discounts, index)
 
-    proof cost_only_grows(booking, room, nights, discounts, index + 1, nights.size)
     left = night.amount - (discounts[index] else 0)
     total = try total.checked_add(try night_cost(booking, index, left, meals))
   }

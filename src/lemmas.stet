@@ -71,7 +71,6 @@ proof fn night_adds_up(booking: Booking, room: Room, index: Int, night: Night) {
   prove night.taxes.sum(tax => tax.amount.units) == booking.visitor_taxes.sum(
     tax => choice.room_tax(tax, index, left) + choice.personal_tax(tax, room, index)
   )
-  prove (night.meals?.amount else 0).units == charges.meals_cost(room)
 }
 
 spec fn has_offers_of(more: Booking, fewer: Booking) -> Bool {
@@ -110,25 +109,8 @@ proof fn room_is_no_dearer(
 
   full = before.full_charges()
   prove after.full_charges() == full
-  choice.other_offers_are_ignored(
-    fewer,
-    more,
-    room,
-    full,
-    offers.discounts_from(none, room.name, full),
-    full.size,
-  )
   prove every offer in fewer.offers {
     choice.total_with(offer, fewer, room, full) == choice.total_with(offer, more, room, full)
-  } by {
-    choice.other_offers_are_ignored(
-      fewer,
-      more,
-      room,
-      full,
-      offers.discounts_from(offer, room.name, full),
-      full.size,
-    )
   }
 }
 

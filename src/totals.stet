@@ -74,42 +74,3 @@ pub spec fn personal_tax(tax: Tax, room: Room, night: Int) -> Int {
 spec fn is_taxed(tax: Tax, night: Int) -> Bool {
   if tax.max_nights is some(limit) { night + 1 <= limit } else { true }
 }
-
-proof fn cost_only_grows(
-  booking: Booking,
-  room: Room,
-  nights: [RoomCharge],
-  discounts: [Money?],
-  few: Int,
-  many: Int,
-) {
-  require 0 <= few <= many <= nights.size == discounts.size
-  decreases many
-
-  claim cost_of(booking, room, nights, discounts, few)
-    <= cost_of(booking, room, nights, discounts, many)
-
-  if few < many {
-    cost_only_grows(booking, room, nights, discounts, few, many - 1)
-  }
-}
-
-// Only the booking's service and taxes bear on a total, and not its other offers.
-pub proof fn other_offers_are_ignored(
-  a: Booking,
-  b: Booking,
-  room: Room,
-  nights: [RoomCharge],
-  discounts: [Money?],
-  count: Int,
-) {
-  require identical(a.service, b.service) and identical(a.visitor_taxes, b.visitor_taxes)
-  decreases count
-
-  claim cost_of(a, room, nights, discounts, count) == cost_of(b, room, nights, discounts, count)
-  claim personal_taxes(a, room, count) == personal_taxes(b, room, count)
-
-  if count > 0 {
-    other_offers_are_ignored(a, b, room, nights, discounts, count - 1)
-  }
-}

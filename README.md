@@ -83,7 +83,8 @@ It's proved which bookings `Quote.of` accepts:
 - It quotes every other booking of up to 1,000 rooms, 1,000 nights, 1,000 guests in a room and 10 taxes,
   with prices of up to 1,000,000. It quotes a larger one too, if that would come to no more than
   92,233,720,368,547,758.07 with no offers, no included places and service and every percentage tax at
-  100% (src/ceiling.stet). Past that, sums are checked as they're made, and one that overflows is refused.
+  100% (src/ceiling.stet). Past that, sums are checked as they're made, and a booking is refused if one
+  overflows with the offer that applies.
 - It always ends, and never panics.
 
 These are proved of every quote that it returns (src/promises.stet):
@@ -94,8 +95,8 @@ These are proved of every quote that it returns (src/promises.stet):
   while a place is empty. The others pay the price for their age.
 - A free-night offer removes as many room charges as were earned, each whole and on an eligible night,
   and no eligible night that's still charged is cheaper than a free one. A night whose room charge is
-  0.00 is never free, and doesn't count toward one. A percentage offer takes its share off each
-  eligible night.
+  0.00 neither earns a free night nor uses one up. A percentage offer takes its share off each eligible
+  night.
 - No other offer would give a room a lower total, and no offer takes off more than a night's room
   charge. The offer that's named is the one that was applied, and it saves something.
 - The same booking with more offers is never quoted a higher total, for any room or for the stay.
@@ -107,7 +108,7 @@ These are proved of every quote that it returns (src/promises.stet):
 
 The proofs start at a `Booking` and stop at the `Quote`. They trust Stet's libraries, and assume that
 memory doesn't run out. It would at all of the limits together: the command needs 2 to 3.5 GB for 1,000
-rooms of four guests over 1,000 nights.
+rooms of four guests over 1,000 nights, and 4.5 GB with ten taxes.
 
 Rules about a single value are checked at run time: no price, age or count is negative, a percentage is
 from 0 to 100, `one_in` and `at_most` are at least 1, no two children's prices are for the same age, and
@@ -116,7 +117,8 @@ such a value panics, before it gets to `Quote.of`.
 
 These are only tested:
 
-- Which `Problem` a refusal names, and which spellings are the same name.
+- Which `Problem` a refusal names, which spellings are the same name, and what counts as white space.
+- That past the size above, an offer whose total would overflow just loses to a better one.
 - The printed table. For generated bookings it's read back, to see that every guest and charge has its
   line, and that each column adds up to the totals printed under it.
 - Reading and writing JSON, and the command's exit codes.

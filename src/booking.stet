@@ -6,6 +6,7 @@ import ./ages { AgePrices, Guest }
 import ./money { Due, Money, Percent }
 import ./offers { Offer }
 import ./problem { Problem }
+import ./span { Span }
 
 pub data Booking is Json {
   arrival: Date,
@@ -18,12 +19,14 @@ pub data Booking is Json {
 
 pub data Room is Json {
   name: Text,
-  nightly_rates: List<Money>,  // One for each night, from the night of arrival.
+  nightly_rates: List<Money>,  // One for each of the room's own nights.
   included_places: Count,      // How many guests the rate covers.
   extra_guest: AgePrices,      // What each of the others pays.
   guests: List<Guest>,
   due: Due = :prepaid,
   meal_plan: MealPlan? = none,
+  arrival: Date? = none,  // None means the booking's, here and for the departure.
+  departure: Date? = none,
 }
 
 // Everyone in the room takes the plan on every night, whether or not they have an included place.
@@ -58,12 +61,23 @@ pub fn Booking.night_count(self) -> Int {
   time.days_between(@arrival, @departure)
 }
 
+internal fn Booking.span(self) -> Span {
+  claim result.arrival == @arrival.day_number() and result.departure == @departure.day_number()
+
+  Span { arrival: @arrival.day_number(), departure: @departure.day_number() }
+}
+
+internal fn Booking.span_of(self, room: Room) -> Span {
+  claim result == @span().with_dates(room.arrival, room.departure)
+
+  @span().with_dates(room.arrival, room.departure)
+}
+
 // Refuses a booking whose parts don't fit together.
 pub fn Booking.validate(self) fails Problem {
   claim succeeds == @is_sound()
 
-  nights = @night_count()
-  if nights < 1 { fail Problem.no_nights(@arrival, @departure) }
+  if @night_count() < 1 { fail Problem.no_nights(@arrival, @departure) }
   if @rooms.is_empty() { fail Problem.no_rooms }
 
   // This comes first, since the other problems say where they are by name.
@@ -74,9 +88,11 @@ pub fn Booking.validate(self) fails Problem {
     invariant room_names.keys() == @rooms[..at].map(each => each.name)
 
     if not room_names.add(room.name) { fail Problem.room_listed_twice(room.name) }
-    if room.nightly_rates.size != nights {
-      fail Problem.wrong_rate_count(room.name, room.nightly_rates.size, nights)
-    }
+    @validate_nights_of(room)
+  }
+
+  if @span().first_gap(@rooms.map(room => @span_of(room))) is some(night) {
+    fail Problem.night_without_room(night)
   }
 
   // An empty list or a misspelled name would silently cost the guests their offer.
@@ -109,6 +125,20 @@ fn Booking.validate_names(self) {
 
   if @offers.any(offer => offer.name.is_blank()) { fail Problem.unnamed_offer }
   if @visitor_taxes.any(tax => tax.name.is_blank()) { fail Problem.unnamed_tax }
+}
+
+fn Booking.validate_nights_of(self, room: Room) {
+  claim succeeds == @has_nights_for(room)
+
+  span = @span_of(room)
+  if span.night_count() < 1 { fail Problem.room_without_nights(room.name) }
+  if span.first_night_outside(@span()) is some(night) {
+    fail Problem.room_outside_booking(room.name, night)
+  }
+
+  if room.nightly_rates.size != span.night_count() {
+    fail Problem.wrong_rate_count(room.name, room.nightly_rates.size, span.night_count())
+  }
 }
 
 // A guest who's listed twice would be charged twice, and one who's left out wouldn't be taxed.
@@ -148,20 +178,27 @@ fn Booking.validate_taxes(self) {
 
 // The booking has none of the mistakes that NOTES.md lists. Its types rule out the others.
 pub spec fn Booking.is_sound(self) -> Bool {
-  nights = time.days_between(@arrival, @departure)
-
-  nights >= 1
+  time.days_between(@arrival, @departure) >= 1
     and @rooms.size >= 1
     and @names_everything()
     and @rooms.all_distinct(room => room.name)
     and @lists_nobody_twice()
-    and every room in @rooms { room.nightly_rates.size == nights and room.guests.size >= 1 }
+    and every room in @rooms { @has_nights_for(room) and room.guests.size >= 1 }
+    and @span().is_covered_by(@rooms.map(room => @span_of(room)))
     and every offer in @offers { @has_rooms_for(offer) }
     and @lists_no_tax_twice()
 }
 
+spec fn Booking.has_nights_for(self, room: Room) -> Bool {
+  @span_of(room).fits_in(@span()) and room.nightly_rates.size == @span_of(room).night_count()
+}
+
 // Everyone who's staying, in all of the rooms.
 pub spec fn Booking.party(self) -> [Guest] { @rooms.flat_map(room => room.guests) }
+
+pub spec fn Booking.party_on(self, night: Int) -> [Guest] {
+  @rooms.filter(room => @span_of(room).includes(night)).flat_map(room => room.guests)
+}
 
 pub spec fn Booking.lists_nobody_twice(self) -> Bool {
   @party().all_distinct(guest => unicode.name_key(guest.name))

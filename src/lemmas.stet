@@ -3,7 +3,8 @@ part of quote
 
 // What the promise about a whole quote says of one night's meals and taxes.
 proof fn covers_night(quote: Quote, booking: Booking, room: Size, night: Size) {
-  require quote.is_for(booking) and room < booking.rooms.size and night < booking.night_count()
+  require quote.is_for(booking) and room < booking.rooms.size
+  require night < booking.span_of(booking.rooms[room]).night_count()
 
   spec booked = booking.rooms[room]
   claim room < quote.rooms.size and night < quote.rooms[room].nights.size
@@ -15,10 +16,10 @@ proof fn covers_night(quote: Quote, booking: Booking, room: Size, night: Size) {
   }
 }
 
-proof fn lists_the_party(quote: Quote, booking: Booking, night: Size) {
-  require quote.is_for(booking) and night < time.days_between(booking.arrival, booking.departure)
+proof fn lists_the_party(quote: Quote, booking: Booking, night: Int) {
+  require quote.is_for(booking)
 
-  claim is_permutation(quote.guests_on(night), booking.party())
+  claim is_permutation(quote.guests_on(night), booking.party_on(night))
 
   quoted = quote.rooms.map(room => room.guests_on(night))
   booked = booking.rooms.map(room => room.guests[..])

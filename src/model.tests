@@ -133,7 +133,7 @@ fn model_room(stay: Booking, room: Room) -> PlainRoom {
 }
 
 fn model_room_with(stay: Booking, room: Room, offer: Offer?) -> PlainRoom {
-  dates = stay.arrival.through(stay.departure)
+  dates = (room.arrival else stay.arrival).through(room.departure else stay.departure)
   places = model_places(room)
   full = room.nightly_rates.map(rate => rate.units + places.sum(place => place.extra else 0))
   discounts: List<Int?> =

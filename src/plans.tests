@@ -28,12 +28,28 @@ pub data Plan {
 
 pub data RoomPlan {
   rates: [Few; most_nights],
+  trim: Trim,
   included_places: Few,
   first_age: Years,
   other_ages: List<Years>,
   extra_guest: PricesPlan,
   meals: (PricesPlan, Due?)?,
   due: Due,
+}
+
+// How many nights late a room or a guest arrives, and how many early they leave. None leaves that
+// date out.
+pub data Trim { late: Few?, early: Few? }
+
+// Nights from the booking's arrival, with the last left out.
+data Run { from: Int, to: Int }
+
+fn Run.has(self, night: Int) -> Bool { @from <= night < @to }
+
+// At least one night is left.
+fn Trim.of(self, whole: Run) -> Run {
+  from = min(whole.from + (@late else 0), whole.to - 1)
+  Run { from, to: max(whole.to - (@early else 0), from + 1) }
 }
 
 pub data PricesPlan { adult: Few, bands: List<(Years, Few)> }
@@ -57,11 +73,12 @@ fn PricesPlan.prices(self) -> AgePrices {
   AgePrices { adult: price(@adult), children }
 }
 
-fn RoomPlan.room(self, number: Int, nights: Int) -> Room {
+fn RoomPlan.room(self, number: Int, arrival: Date, nights: Int) -> Room {
+  run = @trim.of(Run { from: 0, to: nights })
   years = [@first_age] + @other_ages
   Room {
     name: "Room {number}",
-    nightly_rates: @rates[..nights].map(steps => price(steps)),
+    nightly_rates: @rates[run.from..run.to].map(steps => price(steps)),
     included_places: @included_places,
     extra_guest: @extra_guest.prices(),
     guests: List.filled_by(years.size, at => Guest { name: "Guest {number}.{at}", age: years[at] }),
@@ -71,6 +88,8 @@ fn RoomPlan.room(self, number: Int, nights: Int) -> Room {
       prices: plan.prices(),
       due,
     }),
+    arrival: @trim.late.map(_ => days_after(arrival, run.from)),
+    departure: @trim.early.map(_ => days_after(arrival, run.to)),
   }
 }
 
@@ -113,7 +132,19 @@ fn days_after(date: Date, days: Int) -> Date {
 pub fn Plan.booking(self) -> Booking {
   arrival = days_after(@departure, -@nights)
   plans = [@first_room] + @other_rooms
-  rooms = List.filled_by(plans.size, at => plans[at].room(at, @nights))
+  var rooms = List.filled_by(plans.size, at => plans[at].room(at, arrival, @nights))
+
+  // A night that would have no room gets one of its own.
+  for night in 0..@nights {
+    if plans.any(plan => plan.trim.of(Run { from: 0, to: @nights }).has(night)) { continue }
+
+    spare = @first_room.room(rooms.size, arrival, 1)
+    rooms.push(Room {
+      ..spare,
+      arrival: days_after(arrival, night),
+      departure: days_after(arrival, night + 1),
+    })
+  }
 
   Booking {
     arrival,

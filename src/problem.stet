@@ -1,4 +1,4 @@
-// Why a booking can't be quoted.
+// Why a booking can't be quoted. A `night` is the earliest that's at fault for that room or guest.
 import time { Date }
 
 pub type Problem =
@@ -6,6 +6,9 @@ pub type Problem =
   | no_rooms
   | room_listed_twice(room: Text)
   | wrong_rate_count(room: Text, rates: Int, nights: Int)
+  | room_without_nights(room: Text)
+  | room_outside_booking(room: Text, night: Date)
+  | night_without_room(night: Date)
   | no_guests(room: Text)
   | guest_listed_twice(guest: Text)
   | unknown_room(offer: Text, room: Text)
@@ -28,6 +31,11 @@ pub Problem is Shown {
       :wrong_rate_count(room, rates, nights) =>
         "room \"{room}\" has {rates.with_noun("rate", "rates")} for "
           + nights.with_noun("night", "nights")
+      :room_without_nights(room) =>
+        "room \"{room}\" has no nights, since its departure isn't after its arrival"
+      :room_outside_booking(room, night) =>
+        "room \"{room}\" is taken on the night of {night}, which is outside the booking's dates"
+      :night_without_room(night) => "the booking has no room on the night of {night}"
       :no_guests(room) => "room \"{room}\" has no guests"
       :guest_listed_twice(guest) => "guest \"{guest}\" is listed twice"
       :unknown_room(offer, room) =>

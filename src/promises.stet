@@ -10,7 +10,7 @@ pub spec fn Quote.is_for(self, booking: Booking) -> Bool {
 
 pub spec fn RoomQuote.is_for(self, booking: Booking, room: Room) -> Bool {
   @name == room.name
-    and @nights.size == time.days_between(booking.arrival, booking.departure)
+    and @nights.size == booking.span_of(room).night_count()
     and @payment.is_sum_of(@nights.map(night => night.payment))
     and @nights.all(night => night.places == occupancy.assign_places(room))
     and @has_best_offer(booking, room)
@@ -42,7 +42,7 @@ spec fn RoomQuote.full_charges(self) -> [RoomCharge] {
 }
 
 pub spec fn Night.is_for(self, booking: Booking, room: Room, index: Int) -> Bool {
-  time.days_between(booking.arrival, @date) == index
+  @date.day_number() == booking.span_of(room).arrival + index
     and room.nightly_rates.get(index) == @rate
     and occupancy.are_places_for(room, @places)
     and @before_offer == @rate + @places.sum(place => place.extra_charge)
@@ -100,13 +100,12 @@ spec fn are_realistic(prices: AgePrices) -> Bool {
   prices.adult <= realistic_price and prices.children.all(child => child.price <= realistic_price)
 }
 
-// Whichever rooms they're in, each of the party is listed once on each night, and nobody else is.
-pub proof fn each_guest_is_counted_once(booking: Booking, night: Size) {
-  require night < time.days_between(booking.arrival, booking.departure)
-
+// Whichever rooms they're in, each of the party is listed once on each night of their room, and
+// nobody else is.
+pub proof fn each_guest_is_counted_once(booking: Booking, night: Int) {
   claim if Quote.of(booking) succeeds {
     counted = Quote.of(booking).guests_on(night)
-    is_permutation(counted, booking.party()) and every guest in booking.party() {
+    is_permutation(counted, booking.party_on(night)) and every guest in booking.party_on(night) {
       counted.count(other => unicode.name_key(other.name) == unicode.name_key(guest.name)) == 1
     }
   }
@@ -114,13 +113,15 @@ pub proof fn each_guest_is_counted_once(booking: Booking, night: Size) {
   if Quote.of(booking) succeeds { lists_the_party(Quote.of(booking), booking, night) }
 }
 
-// The guests that the quote lists for this night, in all of its rooms.
+// The guests that the quote lists for the night with this day number, in all of its rooms.
 spec fn Quote.guests_on(self, night: Int) -> [Guest] {
   @rooms.flat_map(room => room.guests_on(night))
 }
 
 spec fn RoomQuote.guests_on(self, night: Int) -> [Guest] {
-  if 0 <= night < @nights.size { @nights[night].places.map(place => place.guest) } else { [] }
+  @nights
+    .filter(each => each.date.day_number() == night)
+    .flat_map(each => each.places.map(place => place.guest))
 }
 
 // Offers never change what anyone pays for meals or in per-person tax.
@@ -131,7 +132,7 @@ pub proof fn offers_leave_meals_and_personal_taxes_alone(
   night: Size,
 ) {
   require identical(b, Booking { ..a, offers: b.offers })
-  require room < a.rooms.size and night < a.night_count()
+  require room < a.rooms.size and night < a.span_of(a.rooms[room]).night_count()
 
   claim if Quote.of(a) succeeds and Quote.of(b) succeeds {
     one = Quote.of(a).rooms[room].nights[night]

@@ -10,6 +10,7 @@ import ./money { Charge, Money, Payment }
 import ./occupancy { Place }
 import ./offers { Offer, RoomCharge }
 import ./problem { Problem }
+import ./span { Span }
 
 part promises, ceiling, lemmas
 
@@ -53,7 +54,7 @@ pub fn Quote.of(booking: Booking) -> Quote fails Problem {
 }
 
 fn price_room(booking: Booking, room: Room) -> RoomQuote {
-  proved require room.nightly_rates.size == booking.night_count() >= 1
+  proved require room.nightly_rates.size == booking.span_of(room).night_count() >= 1
   claim if money.fits(room_ceiling(booking, room)) { succeeds }
   claim if succeeds { result.payment.total.units <= room_ceiling(booking, room) }
   claim if succeeds { result.is_for(booking, room) }
@@ -61,7 +62,7 @@ fn price_room(booking: Booking, room: Room) -> RoomQuote {
   places = occupancy.assign_places(room)
   proof extras_are_within_ceiling(room, places)
   proof nights_are_within_ceiling(booking, room)
-  full_charges = room_charges(booking.arrival, room.nightly_rates, places)
+  full_charges = room_charges(booking.span_of(room), room.nightly_rates, places)
   offer = choice.best_offer(booking, room, full_charges)
   discounts = offers.discounts_from(offer, room.name, full_charges)
 
@@ -99,7 +100,13 @@ fn price_night(
 ) -> Night {
   proved require 0 <= index < room.nightly_rates.size
   proved require occupancy.are_places_for(room, places)
-  proved require is_room_charge(full, booking.arrival, index, room.nightly_rates[index], places)
+  proved require is_room_charge(
+    full,
+    booking.span_of(room),
+    index,
+    room.nightly_rates[index],
+    places,
+  )
   proved require (discount else 0) <= full.amount
   claim if money.fits(night_ceiling(booking, room, room.nightly_rates[index])) { succeeds }
   claim if succeeds {
@@ -139,19 +146,20 @@ fn price_night(
   night
 }
 
-fn room_charges(arrival: Date, rates: [Money], places: [Place]) -> List<RoomCharge> {
+fn room_charges(span: Span, rates: [Money], places: [Place]) -> List<RoomCharge> {
+  proved require rates.size == span.night_count()
   spec extras = places.sum(place => place.extra_charge.units)
   claim if money.fits(extras) and rates.all(rate => money.fits(rate.units + extras)) { succeeds }
   claim if succeeds {
     result.size == rates.size
-      and every index, full in result { is_room_charge(full, arrival, index, rates[index], places) }
+      and every index, full in result { is_room_charge(full, span, index, rates[index], places) }
   }
 
   extra_charges = money.sum(places.map(place => place.extra_charge))
 
   var nights = List<RoomCharge>()
   for index, rate in rates {
-    date = arrival.plus_days(index) else panic("each night is before the departure")
+    date = Date.from_day_number(span.arrival + index)
     nights.push(RoomCharge { date, amount: money.add(rate, extra_charges) })
   }
 
@@ -160,11 +168,11 @@ fn room_charges(arrival: Date, rates: [Money], places: [Place]) -> List<RoomChar
 
 spec fn is_room_charge(
   full: RoomCharge,
-  arrival: Date,
+  span: Span,
   index: Int,
   rate: Money,
   places: [Place],
 ) -> Bool {
-  time.days_between(arrival, full.date) == index
+  full.date.day_number() == span.arrival + index
     and full.amount == rate + places.sum(place => place.extra_charge)
 }

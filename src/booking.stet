@@ -5,6 +5,7 @@ import unicode
 import ./ages { AgePrices, Guest }
 import ./money { Due, Money, Percent }
 import ./offers { Offer }
+import ./party { Occupant }
 import ./problem { Problem }
 import ./span { Span }
 
@@ -71,6 +72,22 @@ internal fn Booking.span_of(self, room: Room) -> Span {
   claim result == @span().with_dates(room.arrival, room.departure)
 
   @span().with_dates(room.arrival, room.departure)
+}
+
+// Everyone who's listed in the room, in that order.
+internal fn Booking.occupants_of(self, room: Room) -> List<Occupant> {
+  nights = @span_of(room)
+  room.guests.map(guest => Occupant { guest, nights, first_night: nights.arrival })
+}
+
+// Those who are in the room on this night.
+internal spec fn Booking.occupants_on(self, room: Room, night: Int) -> [Occupant] {
+  party.present_on(@occupants_of(room), night)
+}
+
+// The day number of the room's night at this position.
+internal spec fn Booking.night_of(self, room: Room, index: Int) -> Int {
+  @span_of(room).arrival + index
 }
 
 // Refuses a booking whose parts don't fit together.

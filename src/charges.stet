@@ -1,31 +1,29 @@
 // What's charged for a night beside the room itself.
+import time { DayNumber }
 import ./ages { Guest }
 import ./booking { Room, Service, Tax }
 import ./money { Charge, Money }
+import ./party { Occupant, guests_of }
 
-pub fn for_meals(room: Room) -> Charge? {
-  claim succeeds == money.fits(meals_cost(room))
-  claim if succeeds { is_for_meals(room, result) }
+pub fn for_meals(room: Room, guests: [Guest]) -> Charge? {
+  claim succeeds == money.fits(meals_cost(room, guests))
+  claim if succeeds { is_for_meals(room, guests, result) }
 
   plan = try room.meal_plan
-  Charge {
-    name: plan.name,
-    amount: plan.prices.total_for(room.guests),
-    due: plan.due else room.due,
-  }
+  Charge { name: plan.name, amount: plan.prices.total_for(guests), due: plan.due else room.due }
 }
 
 // In hundredths, for one night.
-pub spec fn meals_cost(room: Room) -> Int {
-  if room.meal_plan is some(plan) { plan.prices.hundredths_for(room.guests) } else { 0 }
+pub spec fn meals_cost(room: Room, guests: [Guest]) -> Int {
+  if room.meal_plan is some(plan) { plan.prices.hundredths_for(guests) } else { 0 }
 }
 
-// This looks at the room's guests and plan alone, so no offer can change it.
-pub spec fn is_for_meals(room: Room, meals: Charge?) -> Bool {
+// This looks at the guests and the room's plan alone, so no offer can change it.
+pub spec fn is_for_meals(room: Room, guests: [Guest], meals: Charge?) -> Bool {
   plan = room.meal_plan else return meals is none
   meals is some(charge)
     and charge.name == plan.name
-    and charge.amount == room.guests.sum(guest => plan.prices.at(guest.age))
+    and charge.amount == guests.sum(guest => plan.prices.at(guest.age))
     and charge.due == (plan.due else room.due)
 }
 
@@ -55,22 +53,39 @@ pub spec fn is_for_service(
     and charge.due == (terms.due else room.due)
 }
 
-// `night` counts from 0, and `room_charge` is what's left after the offer.
-pub fn for_tax(tax: Tax, guests: [Guest], night: Int, room_charge: Money) -> Charge {
-  claim if money.fits(tax_ceiling(tax, guests, room_charge.units)) { succeeds }
-  claim if succeeds { is_for_tax(tax, guests, night, room_charge, result) }
+// `room_charge` is what's left after the offer.
+pub fn for_tax(
+  tax: Tax,
+  occupants: [Occupant],
+  latest_first_night: DayNumber?,
+  night: DayNumber,
+  room_charge: Money,
+) -> Charge {
+  proved require is_latest(latest_first_night, occupants)
+  claim if money.fits(tax_ceiling(tax, guests_of(occupants), room_charge.units)) { succeeds }
+  claim if succeeds { is_for_tax(tax, occupants, night, room_charge, result) }
 
   amount: Money = match tax.levy {
-    _ if has_stopped(tax, night) => 0
-    :per_person(prices) => prices.total_for(guests)
+    _ if has_stopped(tax, latest_first_night, night) => 0
+    :per_person(prices) => money.sum(occupants.map(each => {
+      if has_stopped(tax, each.first_night, night) { 0 } else { prices.at(each.guest.age) }
+    }))
     :percent_of_room(percent) => money.percent_of(room_charge, percent)
   }
 
   Charge { name: tax.name, amount, due: tax.due }
 }
 
-pub fn has_stopped(tax: Tax, night: Int) -> Bool {
-  tax.max_nights is some(taxed_nights) and night >= taxed_nights
+// Whether the tax has stopped for someone with this first night. None means that nobody's there.
+pub fn has_stopped(tax: Tax, first_night: DayNumber?, night: DayNumber) -> Bool {
+  first = first_night else return true
+  tax.max_nights is some(taxed_nights) and night - first >= taxed_nights
+}
+
+pub spec fn is_latest(first_night: DayNumber?, occupants: [Occupant]) -> Bool {
+  latest = first_night else return occupants.size == 0
+  occupants.any(each => each.first_night == latest)
+    and occupants.all(each => each.first_night <= latest)
 }
 
 // The most that a tax can come to for one night, in hundredths. A percentage is at most 100.
@@ -84,16 +99,33 @@ pub spec fn tax_ceiling(tax: Tax, guests: [Guest], room_charge: Int) -> Int {
 // A per-person tax doesn't look at the room charge, so no offer can change it.
 pub spec fn is_for_tax(
   tax: Tax,
-  guests: [Guest],
+  occupants: [Occupant],
   night: Int,
   room_charge: Money,
   charge: Charge,
 ) -> Bool {
-  if charge.name != tax.name or charge.due != tax.due { return false }
-  if tax.max_nights is some(limit) and night + 1 > limit { return charge.amount == 0 }
-
-  match tax.levy {
-    :per_person(prices) => charge.amount == guests.sum(guest => prices.at(guest.age))
-    :percent_of_room(percent) => money.is_percent_of(charge.amount, room_charge.units, percent)
+  charge.name == tax.name and charge.due == tax.due and match tax.levy {
+    :per_person(_) => charge.amount.units == occupants.sum(each => owed_by(each, tax, night))
+    :percent_of_room(percent) => if occupants.any(each => is_within(each, tax, night)) {
+      money.is_percent_of(charge.amount, room_charge.units, percent)
+    } else {
+      charge.amount == 0
+    }
   }
+}
+
+// What one person pays of a per-person tax on a night of their stay, in hundredths.
+pub spec fn owed_by(occupant: Occupant, tax: Tax, night: Int) -> Int {
+  claim result >= 0
+
+  if is_within(occupant, tax, night) and tax.levy is :per_person(prices) {
+    prices.at(occupant.guest.age).units
+  } else {
+    0
+  }
+}
+
+// Counting this night, they've stayed for no more than the tax's `max_nights`.
+pub spec fn is_within(occupant: Occupant, tax: Tax, night: Int) -> Bool {
+  if tax.max_nights is some(limit) { night - occupant.first_night + 1 <= limit } else { true }
 }

@@ -1,25 +1,33 @@
 // Chooses the offer that gives a room its lowest total. That needn't be the one that takes the most
 // off the room, since a tax may stop after some nights, and each night's shares are rounded.
+import time { DayNumber }
 import ./booking { Booking, Room, Tax }
 import ./charges
 import ./money { Money }
+import ./occupancy { Occupancy }
 import ./offers { Offer, RoomCharge }
+import ./party { Occupant, guests_of }
 
 part totals
 
 // Offers don't combine. Returns the first of those that give the lowest total, or none if no offer
 // saves anything.
-pub fn best_offer(booking: Booking, room: Room, nights: [RoomCharge]) -> Offer? {
-  claim succeeds == money.fits(charges.meals_cost(room))
-  claim if succeeds and money.fits(total_with(result, booking, room, nights)) {
+pub fn best_offer(
+  booking: Booking,
+  room: Room,
+  occupancies: [Frozen<Occupancy>],
+  nights: [RoomCharge],
+) -> Offer? {
+  proved require occupancy.are_for(occupancies, booking, room) and nights.size == occupancies.size
+  claim if money.fits(total_with(result, booking, room, nights)) {
     is_best(result, booking, room, nights)
   }
 
-  meals = charges.for_meals(room)?.amount else 0
   spec taxes = personal_taxes(booking, room, nights.size)
 
   var chosen: Offer? = none
-  var lowest = cost(booking, room, meals, nights, offers.discounts_from(none, room.name, nights))
+  var lowest =
+    cost(booking, room, occupancies, nights, offers.discounts_from(none, room.name, nights))
   for at, offer in booking.offers {
     invariant is_cost(lowest, total_with(chosen, booking, room, nights) - taxes)
     invariant not_below(total_with(none, booking, room, nights) - taxes, lowest)
@@ -36,7 +44,7 @@ pub fn best_offer(booking: Booking, room: Room, nights: [RoomCharge]) -> Offer? 
       continue
     }
 
-    offered = cost(booking, room, meals, nights, discounts) else continue
+    offered = cost(booking, room, occupancies, nights, discounts) else continue
     if lowest is some(least) and least <= offered { continue }
 
     chosen = offer
@@ -51,31 +59,41 @@ pub fn best_offer(booking: Booking, room: Room, nights: [RoomCharge]) -> Offer? 
 fn cost(
   booking: Booking,
   room: Room,
-  meals: Money,
+  occupancies: [Frozen<Occupancy>],
   nights: [RoomCharge],
   discounts: [Money?],
 ) -> Money? {
-  proved require meals.units == charges.meals_cost(room)
-  proved require discounts.size == nights.size
+  proved require occupancy.are_for(occupancies, booking, room)
+  proved require discounts.size == nights.size == occupancies.size
   proved require every at, night in nights { (discounts[at] else 0) <= night.amount }
   claim is_cost(result, cost_of(booking, room, nights, discounts, nights.size))
 
+  arrival = booking.span_of(room).arrival
   var total: Money = 0
   for index, night in nights {
     invariant total.units == cost_of(booking, room, nights, discounts, index)
 
     left = night.amount - (discounts[index] else 0)
-    total = try total.checked_add(try night_cost(booking, index, left, meals))
+    total = try total.checked_add(
+      try night_cost(booking, room, occupancies[index], arrival + index, left)
+    )
   }
 
   total
 }
 
 // `left` is what the offer leaves of the room charge.
-fn night_cost(booking: Booking, night: Int, left: Money, meals: Money) -> Money? {
-  claim is_cost(result, night_cost_of(booking, night, left.units, meals.units))
+fn night_cost(
+  booking: Booking,
+  room: Room,
+  present: Occupancy,
+  night: DayNumber,
+  left: Money,
+) -> Money? {
+  proved require present.is_for(room, present.occupants)
+  claim is_cost(result, night_cost_of(booking, room, present.occupants, night, left.units))
 
-  var total: Money = try left.checked_add(meals)
+  var total: Money = try left.checked_add(present.meals?.amount else 0)
   if booking.service is some(service) {
     total = try total.checked_add(money.percent_of(total, service.percent))
   }
@@ -83,9 +101,12 @@ fn night_cost(booking: Booking, night: Int, left: Money, meals: Money) -> Money?
   spec untaxed = total.units
   for at, tax in booking.visitor_taxes {
     invariant total.units
-      == untaxed + booking.visitor_taxes[..at].sum(each => room_tax(each, night, left.units))
+      == untaxed + booking.visitor_taxes[..at].sum(
+        each => room_tax(each, present.occupants, night, left.units)
+      )
 
-    if tax.levy is :percent_of_room(percent) and not charges.has_stopped(tax, night) {
+    if tax.levy is :percent_of_room(percent)
+        and not charges.has_stopped(tax, present.latest_first_night, night) {
       total = try total.checked_add(money.percent_of(left, percent))
     }
   }

@@ -7,12 +7,14 @@ proof fn covers_night(quote: Quote, booking: Booking, room: Size, night: Size) {
   require night < booking.span_of(booking.rooms[room]).night_count()
 
   spec booked = booking.rooms[room]
+  spec day = booking.night_of(booked, night)
+  spec occupants = booking.occupants_on(booked, day)
   claim room < quote.rooms.size and night < quote.rooms[room].nights.size
-  claim charges.is_for_meals(booked, quote.rooms[room].nights[night].meals)
+  claim charges.is_for_meals(booked, guests_of(occupants), quote.rooms[room].nights[night].meals)
   claim quote.rooms[room].nights[night].taxes.size == booking.visitor_taxes.size
   claim every at, tax in booking.visitor_taxes {
     priced = quote.rooms[room].nights[night]
-    charges.is_for_tax(tax, booked.guests, night, priced.room.amount, priced.taxes[at])
+    charges.is_for_tax(tax, occupants, day, priced.room.amount, priced.taxes[at])
   }
 }
 
@@ -60,17 +62,19 @@ proof fn night_adds_up(booking: Booking, room: Room, index: Int, night: Night) {
   require night.is_for(booking, room, index)
 
   spec left = night.room.amount.units
+  spec day = booking.night_of(room, index)
+  spec occupants = booking.occupants_on(room, day)
   claim night.payment.total.units
-    == choice.night_cost_of(booking, index, left, charges.meals_cost(room))
-      + booking.visitor_taxes.sum(tax => choice.personal_tax(tax, room, index))
+    == choice.night_cost_of(booking, room, occupants, day, left)
+      + booking.visitor_taxes.sum(tax => choice.personal_tax(tax, occupants, day))
 
   prove every at, tax in booking.visitor_taxes {
     night.taxes[at].amount.units
-      == choice.room_tax(tax, index, left) + choice.personal_tax(tax, room, index)
+      == choice.room_tax(tax, occupants, day, left) + choice.personal_tax(tax, occupants, day)
   }
 
   prove night.taxes.sum(tax => tax.amount.units) == booking.visitor_taxes.sum(
-    tax => choice.room_tax(tax, index, left) + choice.personal_tax(tax, room, index)
+    tax => choice.room_tax(tax, occupants, day, left) + choice.personal_tax(tax, occupants, day)
   )
 }
 
@@ -123,22 +127,23 @@ proof fn realistic_ceiling_fits(booking: Booking) {
   claim money.fits(stay_ceiling(booking))
 
   prove every room in booking.rooms { room_ceiling(booking, room) <= 2_000_000_000_000_000 } by {
-    prove every rate in room.nightly_rates {
-      night_ceiling(booking, room, rate) <= 2_000_000_000_000
+    prove every index, rate in room.nightly_rates {
+      ceiling_at(booking, room, index) <= 2_000_000_000_000
     } by {
-      realistic_night(booking, room, rate)
+      realistic_night(booking, room, guests_at(booking, room, index), rate)
     }
   }
 
   sum_bounds(booking.rooms, room => room_ceiling(booking, room), 0, 2_000_000_000_000_000)
 }
 
-proof fn realistic_night(booking: Booking, room: Room, rate: Money) {
+proof fn realistic_night(booking: Booking, room: Room, guests: [Guest], rate: Money) {
   require is_realistic(booking) and is_realistic_room(room) and rate <= realistic_price
+  require guests.size <= room.guests.size
 
-  claim night_ceiling(booking, room, rate) <= 2_000_000_000_000
+  claim night_ceiling(booking, room, guests, rate) <= 2_000_000_000_000
 
-  realistic_prices(room.extra_guest, room.guests)
+  realistic_prices(room.extra_guest, guests)
 }
 
 proof fn realistic_prices(prices: AgePrices, guests: [Guest]) {

@@ -1,19 +1,94 @@
-// Decides which guests fill the places that a room's rate includes, and what the others pay.
+// Decides who's in a room each night, which of them fill the places that its rate includes, and
+// what the others pay.
 import json { Json }
+import time { DayNumber }
 import ./ages { Guest }
-import ./booking { Room }
-import ./money { Money }
+import ./booking { Booking, Room }
+import ./charges
+import ./money { Charge, Money }
+import ./party { Occupant, guests_of, present_on }
+import ./span { Span }
 
-// A guest's place in a room, and what they pay each night on top of the rate.
+// A guest's place in a room, and what they pay that night on top of the rate.
 pub data Place is Json { guest: Guest, is_included: Bool, extra_charge: Money }
+
+// Who's in a room on a night, and what follows from that alone.
+pub data Occupancy {
+  occupants: List<Occupant>,
+  places: List<Place>,
+  extra_charges: Money,
+  meals: Charge?,
+  latest_first_night: DayNumber?,  // A tax stops for the room once it has for this occupant.
+}
+
+// Returns one for each of the room's nights. Nights share one until somebody comes or goes.
+pub fn by_night(room: Room, span: Span, listed: [Occupant]) -> List<Frozen<Occupancy>> {
+  proved require span.arrival <= span.departure
+  claim if every night in span.arrival..span.departure {
+    can_add_up(room, guests_of(present_on(listed, night)))
+  } {
+    succeeds
+  }
+
+  claim if succeeds {
+    result.size == span.night_count() and every index, occupancy in result {
+      occupancy.is_for(room, present_on(listed, span.arrival + index))
+    }
+  }
+
+  var nights = List<Frozen<Occupancy>>()
+  for night in span.arrival..span.departure {
+    has_changed = listed.any(each => each.nights.arrival == night or each.nights.departure == night)
+    occupancy = if nights.last() is some(last) and not has_changed {
+      last
+    } else {
+      Frozen.of(Occupancy.of(room, listed.filter(each => each.nights.has(night))))
+    }
+
+    nights.push(occupancy)
+  }
+
+  nights
+}
+
+fn Occupancy.of(room: Room, take occupants: List<Occupant>) -> Occupancy {
+  claim if can_add_up(room, guests_of(occupants)) { succeeds }
+  claim if succeeds { result.is_for(room, occupants) }
+
+  guests = occupants.map(each => each.guest)
+  places = assign_places(room, guests)
+  extra_charges = money.sum(places.map(place => place.extra_charge))
+  meals = charges.for_meals(room, guests)
+  latest_first_night = occupants.map(each => each.first_night).max()
+  Occupancy { occupants, places, extra_charges, meals, latest_first_night }
+}
+
+pub spec fn Occupancy.is_for(self, room: Room, occupants: [Occupant]) -> Bool {
+  @occupants == occupants
+    and @places == assign_places(room, guests_of(occupants))
+    and are_places_for(room, guests_of(occupants), @places)
+    and @extra_charges == @places.sum(place => place.extra_charge)
+    and charges.is_for_meals(room, guests_of(occupants), @meals)
+    and charges.is_latest(@latest_first_night, occupants)
+}
+
+pub spec fn are_for(nights: [Frozen<Occupancy>], booking: Booking, room: Room) -> Bool {
+  nights.size == booking.span_of(room).night_count() and every index, occupancy in nights {
+    occupancy.is_for(room, booking.occupants_on(room, booking.night_of(room, index)))
+  }
+}
+
+pub spec fn can_add_up(room: Room, guests: [Guest]) -> Bool {
+  money.fits(room.extra_guest.hundredths_for(guests) + charges.meals_cost(room, guests))
+}
 
 // Returns a place for each guest, oldest first. Going by age puts adults before children, wherever
 // the hotel draws that line. Guests of the same age keep the order that they were listed in.
-pub fn assign_places(room: Room) -> List<Place> {
-  claim are_places_for(room, result)
+pub fn assign_places(room: Room, guests: [Guest]) -> List<Place> {
+  claim are_places_for(room, guests, result)
 
   var places = List<Place>()
-  for rank, guest in room.guests.sorted_by(guest => -guest.age) {
+  for rank, guest in guests.sorted_by(guest => -guest.age) {
     is_included = rank < room.included_places
     extra_charge: Money = if is_included { 0 } else { room.extra_guest.at(guest.age) }
     places.push(Place { guest, is_included, extra_charge })
@@ -22,20 +97,20 @@ pub fn assign_places(room: Room) -> List<Place> {
   places
 }
 
-pub spec fn are_places_for(room: Room, places: [Place]) -> Bool {
-  counts_each_guest_once(room, places)
-    and fills_included_places(room, places)
+pub spec fn are_places_for(room: Room, guests: [Guest], places: [Place]) -> Bool {
+  counts_each_guest_once(guests, places)
+    and fills_included_places(room, guests, places)
     and includes_oldest_first(places)
-    and includes_first_listed_of_an_age(room, places)
+    and includes_first_listed_of_an_age(guests, places)
     and every place in places { is_charged_for_place(room, place) }
 }
 
-spec fn counts_each_guest_once(room: Room, places: [Place]) -> Bool {
-  is_permutation(places.map(place => place.guest), room.guests)
+spec fn counts_each_guest_once(guests: [Guest], places: [Place]) -> Bool {
+  is_permutation(places.map(place => place.guest), guests)
 }
 
-spec fn fills_included_places(room: Room, places: [Place]) -> Bool {
-  places.count(place => place.is_included) == min(room.included_places, room.guests.size)
+spec fn fills_included_places(room: Room, guests: [Guest], places: [Place]) -> Bool {
+  places.count(place => place.is_included) == min(room.included_places, guests.size)
 }
 
 spec fn includes_oldest_first(places: [Place]) -> Bool {
@@ -46,11 +121,11 @@ spec fn includes_oldest_first(places: [Place]) -> Bool {
   }
 }
 
-spec fn includes_first_listed_of_an_age(room: Room, places: [Place]) -> Bool {
+spec fn includes_first_listed_of_an_age(guests: [Guest], places: [Place]) -> Bool {
   every included in places {
     every extra in places {
       if included.is_included and not extra.is_included and included.guest.age == extra.guest.age {
-        appears_before(room.guests, included.guest, extra.guest)
+        appears_before(guests, included.guest, extra.guest)
       }
     }
   }
@@ -59,4 +134,16 @@ spec fn includes_first_listed_of_an_age(room: Room, places: [Place]) -> Bool {
 spec fn is_charged_for_place(room: Room, place: Place) -> Bool {
   if place.is_included { return place.extra_charge == 0 }
   room.extra_guest.is_price_at(place.guest.age, place.extra_charge)
+}
+
+pub proof fn extras_are_at_most_full_price(room: Room, guests: [Guest], places: [Place]) {
+  require are_places_for(room, guests, places)
+
+  claim places.sum(place => place.extra_charge.units) <= room.extra_guest.hundredths_for(guests)
+
+  permutation_sum(
+    places.map(place => place.guest),
+    guests,
+    guest => room.extra_guest.at(guest.age).units,
+  )
 }

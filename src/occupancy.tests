@@ -2,8 +2,8 @@ import ./samples { family_room, guests_aged }
 
 // The age and the extra charge of each guest who has no included place.
 fn extras(ages: [Int], included_places: Int = 2) -> List<(Int, Money)> {
-  room = Room { ..family_room([100]), guests: guests_aged(ages), included_places }
-  assign_places(room)
+  room = Room { ..family_room([100]), included_places }
+  assign_places(room, guests_aged(ages))
     .filter(place => not place.is_included)
     .map(place => (place.guest.age, place.extra_charge))
 }
@@ -25,7 +25,7 @@ test "a rate may include no places, so that everyone pays by age" {
 }
 
 test "of twins, the one who's listed first is included" {
-  places = assign_places(Room { ..family_room([100]), guests: guests_aged([9, 9, 41]) })
+  places = assign_places(family_room([100]), guests_aged([9, 9, 41]))
   expect places.map(place => (place.guest.name, place.is_included))
     == [("Guest 3", true), ("Guest 1", true), ("Guest 2", false)]
 }

@@ -12,7 +12,6 @@ pub spec fn RoomQuote.is_for(self, booking: Booking, room: Room) -> Bool {
   @name == room.name
     and @nights.size == booking.span_of(room).night_count()
     and @payment.is_sum_of(@nights.map(night => night.payment))
-    and @nights.all(night => night.places == occupancy.assign_places(room))
     and @has_best_offer(booking, room)
     and every index, night in @nights { night.is_for(booking, room, index) }
 }
@@ -42,18 +41,22 @@ spec fn RoomQuote.full_charges(self) -> [RoomCharge] {
 }
 
 pub spec fn Night.is_for(self, booking: Booking, room: Room, index: Int) -> Bool {
-  @date.day_number() == booking.span_of(room).arrival + index
+  night = booking.night_of(room, index)
+  occupants = booking.occupants_on(room, night)
+
+  @date.day_number() == night
     and room.nightly_rates.get(index) == @rate
-    and occupancy.are_places_for(room, @places)
+    and @places == occupancy.assign_places(room, guests_of(occupants))
+    and occupancy.are_places_for(room, guests_of(occupants), @places)
     and @before_offer == @rate + @places.sum(place => place.extra_charge)
     and @room.amount == @before_offer - (@discount else 0)
     and @room.due == room.due
-    and charges.is_for_meals(room, @meals)
+    and charges.is_for_meals(room, guests_of(occupants), @meals)
     and charges.is_for_service(booking.service, @room, @meals, @service)
     and @is_paid_in_full()
     and @taxes.size == booking.visitor_taxes.size
     and every at, tax in booking.visitor_taxes {
-      charges.is_for_tax(tax, room.guests, index, @room.amount, @taxes[at])
+      charges.is_for_tax(tax, occupants, night, @room.amount, @taxes[at])
     }
 }
 

@@ -7,8 +7,9 @@ import ./booking { Booking, Room }
 import ./charges
 import ./choice
 import ./money { Charge, Money, Payment }
-import ./occupancy { Place }
+import ./occupancy { Occupancy, Place }
 import ./offers { Offer, RoomCharge }
+import ./party { Occupant, guests_of }
 import ./problem { Problem }
 import ./span { Span }
 
@@ -59,11 +60,11 @@ fn price_room(booking: Booking, room: Room) -> RoomQuote {
   claim if succeeds { result.payment.total.units <= room_ceiling(booking, room) }
   claim if succeeds { result.is_for(booking, room) }
 
-  places = occupancy.assign_places(room)
-  proof extras_are_within_ceiling(room, places)
+  span = booking.span_of(room)
   proof nights_are_within_ceiling(booking, room)
-  full_charges = room_charges(booking.span_of(room), room.nightly_rates, places)
-  offer = choice.best_offer(booking, room, full_charges)
+  occupancies = occupancy.by_night(room, span, booking.occupants_of(room))
+  full_charges = room_charges(span, room.nightly_rates, occupancies)
+  offer = choice.best_offer(booking, room, occupancies, full_charges)
   discounts = offers.discounts_from(offer, room.name, full_charges)
 
   var nights = List<Night>()
@@ -71,14 +72,13 @@ fn price_room(booking: Booking, room: Room) -> RoomQuote {
     invariant nights.size == index
     invariant every at, night in nights {
       night.is_for(booking, room, at)
-        and night.places == places
         and night.discount == discounts[at]
         and night.date == full_charges[at].date
         and night.before_offer == full_charges[at].amount
-        and night.payment.total.units <= night_ceiling(booking, room, room.nightly_rates[at])
+        and night.payment.total.units <= ceiling_at(booking, room, at)
     }
 
-    nights.push(price_night(booking, room, places, index, full, discounts[index]))
+    nights.push(price_night(booking, room, occupancies[index], index, full, discounts[index]))
   }
 
   prove nights.map(night => night.discount) == discounts
@@ -93,86 +93,81 @@ fn price_room(booking: Booking, room: Room) -> RoomQuote {
 fn price_night(
   booking: Booking,
   room: Room,
-  places: [Place],
+  present: Occupancy,
   index: Int,
   full: RoomCharge,
   discount: Money?,
 ) -> Night {
   proved require 0 <= index < room.nightly_rates.size
-  proved require occupancy.are_places_for(room, places)
+  proved require present.is_for(room, booking.occupants_on(room, booking.night_of(room, index)))
   proved require is_room_charge(
     full,
-    booking.span_of(room),
-    index,
+    booking.night_of(room, index),
     room.nightly_rates[index],
-    places,
+    present,
   )
   proved require (discount else 0) <= full.amount
-  claim if money.fits(night_ceiling(booking, room, room.nightly_rates[index])) { succeeds }
+  claim if money.fits(ceiling_at(booking, room, index)) { succeeds }
   claim if succeeds {
-    result.payment.total.units <= night_ceiling(booking, room, room.nightly_rates[index])
+    result.payment.total.units <= ceiling_at(booking, room, index)
   }
 
   claim if succeeds {
     result.is_for(booking, room, index)
-      and result.places == places
       and result.date == full.date
       and result.before_offer == full.amount
       and result.discount == discount
   }
 
   charge = Charge { name: "Room", amount: full.amount - (discount else 0), due: room.due }
-  proof extras_are_within_ceiling(room, places)
-  proof taxes_are_within_ceiling(booking, room, room.nightly_rates[index], charge.amount)
-  meals = charges.for_meals(room)
-  prove (meals?.amount else 0).units == charges.meals_cost(room)
+  day = full.date.day_number()
+  spec guests = guests_of(present.occupants)
+  proof occupancy.extras_are_at_most_full_price(room, guests, present.places)
+  proof taxes_are_within_ceiling(booking, room, guests, room.nightly_rates[index], charge.amount)
+  prove (present.meals?.amount else 0).units == charges.meals_cost(room, guests)
   var night = Night {
     date: full.date,
     rate: room.nightly_rates[index],
-    places,
+    places: present.places,
     before_offer: full.amount,
     discount,
     room: charge,
-    meals,
-    service: charges.for_service(booking.service, charge, meals),
+    meals: present.meals,
+    service: charges.for_service(booking.service, charge, present.meals),
     taxes: booking.visitor_taxes.map(
-      tax => charges.for_tax(tax, room.guests, index, charge.amount)
+      tax => charges.for_tax(tax, present.occupants, present.latest_first_night, day, charge.amount)
     ),
     payment: Payment.zero(),
   }
 
-  proof charges_are_within_ceiling(booking, room, index, night)
+  proof charges_are_within_ceiling(booking, room, present.occupants, night)
   night.payment = Payment.of([night.room] + night.other_charges())
   night
 }
 
-fn room_charges(span: Span, rates: [Money], places: [Place]) -> List<RoomCharge> {
-  proved require rates.size == span.night_count()
-  spec extras = places.sum(place => place.extra_charge.units)
-  claim if money.fits(extras) and rates.all(rate => money.fits(rate.units + extras)) { succeeds }
-  claim if succeeds {
-    result.size == rates.size
-      and every index, full in result { is_room_charge(full, span, index, rates[index], places) }
+fn room_charges(span: Span, rates: [Money], occupancies: [Frozen<Occupancy>]) -> List<RoomCharge> {
+  proved require rates.size == occupancies.size == span.night_count()
+  claim if every index, rate in rates {
+    money.fits(rate.units + occupancies[index].extra_charges.units)
+  } {
+    succeeds
   }
 
-  extra_charges = money.sum(places.map(place => place.extra_charge))
+  claim if succeeds {
+    result.size == rates.size and every index, full in result {
+      is_room_charge(full, span.arrival + index, rates[index], occupancies[index])
+    }
+  }
 
   var nights = List<RoomCharge>()
   for index, rate in rates {
     date = Date.from_day_number(span.arrival + index)
-    nights.push(RoomCharge { date, amount: money.add(rate, extra_charges) })
+    nights.push(RoomCharge { date, amount: money.add(rate, occupancies[index].extra_charges) })
   }
 
   nights
 }
 
-spec fn is_room_charge(
-  full: RoomCharge,
-  span: Span,
-  index: Int,
-  rate: Money,
-  places: [Place],
-) -> Bool {
-  full.date.day_number() == span.arrival + index
-    and full.amount == rate + places.sum(place => place.extra_charge)
+spec fn is_room_charge(full: RoomCharge, night: Int, rate: Money, present: Occupancy) -> Bool {
+  full.date.day_number() == night and full.amount == rate + present.extra_charges
 }

@@ -12,6 +12,12 @@ pub fn Span.night_count(self) -> Int {
   @departure - @arrival
 }
 
+pub fn Span.has(self, night: DayNumber) -> Bool {
+  claim result == @includes(night)
+
+  @arrival <= night < @departure
+}
+
 // The span of a room within its booking's, or of a guest within their room's.
 pub fn Span.with_dates(self, arrival: Date?, departure: Date?) -> Span {
   claim result.arrival == if arrival is some(date) { date.day_number() } else { @arrival }

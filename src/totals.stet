@@ -22,32 +22,37 @@ pub spec fn cost_of(
 
   if count <= 0 or count > nights.size or count > discounts.size { return 0 }
 
-  night = count - 1
-  left = max(nights[night].amount.units - (discounts[night] else 0).units, 0)
-  cost_of(booking, room, nights, discounts, night)
-    + night_cost_of(booking, night, left, charges.meals_cost(room))
+  index = count - 1
+  night = booking.night_of(room, index)
+  left = max(nights[index].amount.units - (discounts[index] else 0).units, 0)
+  cost_of(booking, room, nights, discounts, index)
+    + night_cost_of(booking, room, booking.occupants_on(room, night), night, left)
 }
 
-pub spec fn night_cost_of(booking: Booking, night: Int, left: Int, meals: Int) -> Int {
-  claim if left >= 0 and meals >= 0 { result >= left + meals }
+pub spec fn night_cost_of(
+  booking: Booking,
+  room: Room,
+  occupants: [Occupant],
+  night: Int,
+  left: Int,
+) -> Int {
+  claim if left >= 0 { result >= left }
 
+  meals = charges.meals_cost(room, guests_of(occupants))
   service = if booking.service is some(terms) {
     money.share(left + meals, terms.percent)
   } else {
     0
   }
 
-  left + meals + service + booking.visitor_taxes.sum(tax => room_tax(tax, night, left))
+  left + meals + service + booking.visitor_taxes.sum(tax => room_tax(tax, occupants, night, left))
 }
 
-pub spec fn room_tax(tax: Tax, night: Int, left: Int) -> Int {
+pub spec fn room_tax(tax: Tax, occupants: [Occupant], night: Int, left: Int) -> Int {
   claim if left >= 0 { result >= 0 }
 
-  if is_taxed(tax, night) and tax.levy is :percent_of_room(percent) {
-    money.share(left, percent)
-  } else {
-    0
-  }
+  is_taxed = occupants.any(each => charges.is_within(each, tax, night))
+  if is_taxed and tax.levy is :percent_of_room(percent) { money.share(left, percent) } else { 0 }
 }
 
 // The per-person taxes of the first `count` nights.
@@ -57,20 +62,14 @@ pub spec fn personal_taxes(booking: Booking, room: Room, count: Int) -> Int {
 
   if count <= 0 { return 0 }
 
+  night = booking.night_of(room, count - 1)
+  occupants = booking.occupants_on(room, night)
   personal_taxes(booking, room, count - 1)
-    + booking.visitor_taxes.sum(tax => personal_tax(tax, room, count - 1))
+    + booking.visitor_taxes.sum(tax => personal_tax(tax, occupants, night))
 }
 
-pub spec fn personal_tax(tax: Tax, room: Room, night: Int) -> Int {
+pub spec fn personal_tax(tax: Tax, occupants: [Occupant], night: Int) -> Int {
   claim result >= 0
 
-  if is_taxed(tax, night) and tax.levy is :per_person(prices) {
-    prices.hundredths_for(room.guests)
-  } else {
-    0
-  }
-}
-
-spec fn is_taxed(tax: Tax, night: Int) -> Bool {
-  if tax.max_nights is some(limit) { night + 1 <= limit } else { true }
+  occupants.sum(each => charges.owed_by(each, tax, night))
 }

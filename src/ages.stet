@@ -1,13 +1,19 @@
 // Prices that depend on a guest's age. Extra places, meals and per-person taxes each have their
 // own, since a hotel and a town seldom agree on when a child starts to pay.
 import json { Json }
+import time { Date }
 import ./money { Money }
 
 // In whole years, on the day of arrival.
 pub type Age = Int where it >= 0, "can't be negative"
 
 // No two guests in a booking have the same name.
-pub data Guest is Json { name: Text, age: Age }
+pub data Guest is Json {
+  name: Text,
+  age: Age,
+  arrival: Date? = none,  // None means the room's, here and for the departure.
+  departure: Date? = none,
+}
 
 // The price for each guest and night.
 pub data AgePrices is Json { adult: Money, children: List<ChildPrice> = [] }

@@ -5,7 +5,7 @@ import unicode
 import ./ages { AgePrices, Guest }
 import ./money { Due, Money, Percent }
 import ./offers { Offer }
-import ./party { Occupant }
+import ./party { Occupant, Spell }
 import ./problem { Problem }
 import ./span { Span }
 
@@ -74,10 +74,18 @@ internal fn Booking.span_of(self, room: Room) -> Span {
   @span().with_dates(room.arrival, room.departure)
 }
 
-// Everyone who's listed in the room, in that order.
+// One for each guest who's listed in the room, in that order.
+internal fn Booking.spells_in(self, room: Room) -> List<Spell> {
+  span = @span_of(room)
+  room.guests.map(guest => Spell.of(guest, span))
+}
+
 internal fn Booking.occupants_of(self, room: Room) -> List<Occupant> {
-  nights = @span_of(room)
-  room.guests.map(guest => Occupant { guest, nights, first_night: nights.arrival })
+  @spells_in(room).map(spell => Occupant {
+    guest: spell.guest,
+    nights: spell.nights,
+    first_night: spell.nights.arrival,
+  })
 }
 
 // Those who are in the room on this night.
@@ -160,7 +168,7 @@ fn Booking.validate_nights_of(self, room: Room) {
 
 // A guest who's listed twice would be charged twice, and one who's left out wouldn't be taxed.
 fn Booking.validate_guests(self) {
-  claim succeeds == (@rooms.all(room => room.guests.size >= 1) and @lists_nobody_twice())
+  claim succeeds == (@rooms.all(room => @is_occupied(room)) and @lists_nobody_twice())
 
   var names = Set<Text>()
   for at, room in @rooms {
@@ -169,12 +177,28 @@ fn Booking.validate_guests(self) {
     spec earlier = @rooms[..at].flat_map(each => each.guests)
     prove (earlier + room.guests).is_prefix_of(@party())
 
-    if room.guests.is_empty() { fail Problem.no_guests(room.name) }
+    validate_spells(room.name, @span_of(room), @spells_in(room))
     for listed, guest in room.guests {
       invariant are_names_of(names, earlier + room.guests[..listed])
 
       if not names.add(unicode.name_key(guest.name)) { fail Problem.guest_listed_twice(guest.name) }
     }
+  }
+}
+
+fn validate_spells(room: Str, span: Span, spells: [Spell]) {
+  claim succeeds == are_spells_for(span, spells)
+
+  if spells.is_empty() { fail Problem.no_guests(room) }
+  for spell in spells {
+    if spell.nights.night_count() < 1 { fail Problem.guest_without_nights(spell.guest.name, room) }
+    if spell.nights.first_night_outside(span) is some(night) {
+      fail Problem.guest_outside_room(spell.guest.name, room, night)
+    }
+  }
+
+  if span.first_gap(spells.map(spell => spell.nights)) is some(night) {
+    fail Problem.room_left_empty(room, night)
   }
 }
 
@@ -200,7 +224,7 @@ pub spec fn Booking.is_sound(self) -> Bool {
     and @names_everything()
     and @rooms.all_distinct(room => room.name)
     and @lists_nobody_twice()
-    and every room in @rooms { @has_nights_for(room) and room.guests.size >= 1 }
+    and every room in @rooms { @has_nights_for(room) and @is_occupied(room) }
     and @span().is_covered_by(@rooms.map(room => @span_of(room)))
     and every offer in @offers { @has_rooms_for(offer) }
     and @lists_no_tax_twice()
@@ -210,11 +234,22 @@ spec fn Booking.has_nights_for(self, room: Room) -> Bool {
   @span_of(room).fits_in(@span()) and room.nightly_rates.size == @span_of(room).night_count()
 }
 
+spec fn Booking.is_occupied(self, room: Room) -> Bool {
+  are_spells_for(@span_of(room), @spells_in(room))
+}
+
+// Each guest has a night and none outside the room's, and each of the room's nights has a guest.
+spec fn are_spells_for(room: Span, spells: [Spell]) -> Bool {
+  spells.size >= 1
+    and spells.all(spell => spell.nights.fits_in(room))
+    and room.is_covered_by(spells.map(spell => spell.nights))
+}
+
 // Everyone who's staying, in all of the rooms.
 pub spec fn Booking.party(self) -> [Guest] { @rooms.flat_map(room => room.guests) }
 
 pub spec fn Booking.party_on(self, night: Int) -> [Guest] {
-  @rooms.filter(room => @span_of(room).includes(night)).flat_map(room => room.guests)
+  @rooms.flat_map(room => party.guests_of(@occupants_on(room, night)))
 }
 
 pub spec fn Booking.lists_nobody_twice(self) -> Bool {

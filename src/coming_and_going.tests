@@ -1,14 +1,15 @@
 // Stays in which rooms and guests have dates of their own.
 import ./ages { AgePrices, ChildPrice, Guest }
-import ./booking { Booking, Room }
+import ./booking { Booking, MealPlan, Room, Tax }
 import ./money { Money }
 import ./offers { FreeNight, Offer }
 import ./problem { Problem }
-import ./quote { Quote }
-import ./samples { july }
+import ./quote { Quote, RoomQuote }
+import ./samples { by_age, july, percent_off }
 
 const ann = Guest { name: "Ann", age: 41 }
 const ben = Guest { name: "Ben", age: 39 }
+const leo = Guest { name: "Leo", age: 9 }
 const rosa = Guest { name: "Rosa", age: 68 }
 
 fn garden(guests: [Guest]) -> Room {
@@ -33,6 +34,24 @@ fn one_free_in(one_in: Int) -> Offer {
 }
 
 fn room_totals(quote: Quote) -> List<Money> { quote.rooms.map(room => room.payment.total) }
+
+// Each of the room's nights, as its guests and what they pay extra.
+fn places_in(room: RoomQuote) -> List<Text> {
+  room.nights.map(
+    night => night.places
+      .map(place => {
+        if place.is_included { place.guest.name } else { "{place.guest.name} {place.extra_charge}" }
+      })
+      .join(", ")
+  )
+}
+
+fn night_totals(room: RoomQuote) -> List<Money> { room.nights.map(night => night.payment.total) }
+
+// What the first tax comes to on each night of each room.
+fn taxes(quote: Quote) -> List<List<Money>> {
+  quote.rooms.map(room => room.nights.map(night => night.taxes[0].amount))
+}
 
 // The command prints a problem's text, and exits with 1.
 fn expect_refused(stay: Booking, problem: Problem, message: Str) {
@@ -100,4 +119,76 @@ test "every night of the booking needs a room" {
   expect Quote.of(four_nights([attic([rosa]), first_night])) fails Problem.night_without_room(
     july(2)
   )
+}
+
+test "a grandmother who joins for two nights takes a child's included place on those" {
+  room = garden([ann, leo, Guest { ..rosa, arrival: july(2), departure: july(4) }])
+  breakfast = MealPlan { name: "Breakfast", prices: by_age(12, 6) }
+  quote = Quote.of(four_nights([Room { ..room, meal_plan: breakfast }]))
+
+  expect places_in(quote.rooms[0])
+    == ["Ann, Leo", "Rosa, Ann, Leo 10.00", "Rosa, Ann, Leo 10.00", "Ann, Leo"]
+  expect quote.rooms[0].nights[1].places[0].guest == rosa
+  expect night_totals(quote.rooms[0]) == [118, 140, 140, 118] and quote.payment.total == 516
+}
+
+test "the free night is the cheapest once the extra guests are counted" {
+  room = garden([ann, ben, Guest { ..rosa, arrival: july(2), departure: july(3) }])
+  stay = four_nights([Room { ..room, nightly_rates: [100, 90, 110, 120] }])
+  quote = Quote.of(Booking { ..stay, offers: [one_free_in(4)] })
+
+  expect quote.rooms[0].nights.map(night => night.before_offer) == [100, 120, 110, 120]
+  expect quote.rooms[0].nights.map(night => night.discount) == [100, none, none, none]
+  expect quote.payment.total == 350
+}
+
+test "a tax's nights count from each guest's own arrival" {
+  stay = four_nights([garden([ann, Guest { ..leo, arrival: july(3) }])])
+  per_person = Tax { name: "City tax", levy: :per_person(by_age(2, 1)), max_nights: 1 }
+  percentage = Tax { ..per_person, levy: :percent_of_room(10) }
+
+  expect taxes(Quote.of(Booking { ..stay, visitor_taxes: [per_person] })) == [[2, 0, 1, 0]]
+  expect taxes(Quote.of(Booking { ..stay, visitor_taxes: [percentage] })) == [[10, 0, 10, 0]]
+}
+
+test "offers are compared with the tax that a late arrival brings back" {
+  second = Offer { ..percent_off("Second night", 21), first_night: july(2), last_night: july(2) }
+  last = Offer { ..percent_off("Last night", 20), first_night: july(4) }
+  tax = Tax { name: "City tax", levy: :percent_of_room(10), max_nights: 1 }
+  stay = Booking { ..four_nights([garden([ann])]), offers: [second, last], visitor_taxes: [tax] }
+  joined = Booking { ..stay, rooms: [garden([ann, Guest { ..ben, arrival: july(4) }])] }
+
+  expect Quote.of(stay).rooms[0].offer == "Second night"
+  expect Quote.of(joined).rooms[0].offer == "Last night"
+}
+
+test "a guest's dates can't go outside the room's" {
+  expect_refused(
+    four_nights([garden([ann]), attic([Guest { ..rosa, arrival: july(2) }, leo])]),
+    :guest_outside_room("Rosa", "Attic", july(2)),
+    `guest "Rosa" is in room "Attic" on the night of 2027-07-02, which is outside its dates`,
+  )
+
+  expect Quote.of(four_nights([
+    garden([ann, Guest { ..ben, departure: july(9) }]),
+  ])) fails Problem.guest_outside_room("Ben", "Garden", july(5))
+}
+
+test "a guest's dates have to give them a night" {
+  expect_refused(
+    four_nights([garden([ann]), attic([Guest { ..rosa, departure: july(each(2, 3)) }, leo])]),
+    :guest_without_nights("Rosa", "Attic"),
+    `guest "Rosa" has no nights in room "Attic", since their departure isn't after their arrival`,
+  )
+}
+
+test "a room needs somebody in it on each of its nights" {
+  expect_refused(
+    four_nights([garden([Guest { ..ann, departure: july(4) }])]),
+    :room_left_empty("Garden", july(4)),
+    `room "Garden" has nobody in it on the night of 2027-07-04`,
+  )
+
+  guests = [Guest { ..ben, arrival: july(4) }, Guest { ..ann, departure: july(2) }]
+  expect Quote.of(four_nights([garden(guests)])) fails Problem.room_left_empty("Garden", july(2))
 }

@@ -1,7 +1,7 @@
 // Compares the library with a slow, plain model on generated bookings. The model counts in whole
 // cents, sorts nothing, and calls none of the library's functions.
 import time { Date }
-import ./ages { AgePrices }
+import ./ages { AgePrices, Guest }
 import ./booking { Booking, Room }
 import ./money { Due, Payment, Percent }
 import ./offers { Offer }
@@ -38,12 +38,31 @@ fn cents_at(prices: AgePrices, age: Int) -> Int {
 
 fn share(cents: Int, percent: Percent) -> Int { (cents * percent.units + 500_000) / 1_000_000 }
 
+fn model_dates(stay: Booking, room: Room) -> List<Date> {
+  departure = room.departure else stay.departure
+  (room.arrival else stay.arrival).through(departure).filter(date => date != departure)
+}
+
+fn is_there(stay: Booking, room: Room, guest: Guest, date: Date) -> Bool {
+  arrival = guest.arrival else room.arrival else stay.arrival
+  departure = guest.departure else room.departure else stay.departure
+  arrival <= date < departure
+}
+
+// Those who are in the room on this night, each with how many nights they've had before it.
+fn model_guests(stay: Booking, room: Room, date: Date) -> List<(Guest, Int)> {
+  earlier = stay.arrival.through(date).filter(other => other != date)
+  room.guests
+    .filter(guest => is_there(stay, room, guest, date))
+    .map(guest => (guest, earlier.count(other => is_there(stay, room, guest, other))))
+}
+
 // Each guest's rank is the number of guests who are older, or the same age and listed earlier.
-fn model_places(room: Room) -> List<PlainPlace> {
-  var places = List.filled(room.guests.size, PlainPlace { name: "", age: 0, extra: none })
-  for at, guest in room.guests {
-    rank = room.guests.count(other => other.age > guest.age)
-      + room.guests[..at].count(other => other.age == guest.age)
+fn model_places(room: Room, guests: [Guest]) -> List<PlainPlace> {
+  var places = List.filled(guests.size, PlainPlace { name: "", age: 0, extra: none })
+  for at, guest in guests {
+    rank = guests.count(other => other.age > guest.age)
+      + guests[..at].count(other => other.age == guest.age)
     extra = if rank < room.included_places {
       none
     } else {
@@ -88,10 +107,10 @@ fn model_discounts(offer: Offer, room: Room, dates: [Date], full: [Int]) -> List
 }
 
 // A night's charges, given what the offer leaves of its room charge.
-fn model_bill(stay: Booking, room: Room, night: Int, left: Int) -> List<Line> {
+fn model_bill(stay: Booking, room: Room, there: [(Guest, Int)], left: Int) -> List<Line> {
   var bill: List<Line> = [Line { name: "Room", cents: left, due: room.due }]
   if room.meal_plan is some(plan) {
-    cents = room.guests.sum(guest => cents_at(plan.prices, guest.age))
+    cents = there.sum(((guest, _)) => cents_at(plan.prices, guest.age))
     bill.push(Line { name: plan.name, cents, due: plan.due else room.due })
   }
 
@@ -101,13 +120,13 @@ fn model_bill(stay: Booking, room: Room, night: Int, left: Int) -> List<Line> {
   }
 
   for tax in stay.visitor_taxes {
+    taxed = there.filter(((_, nights_before)) => nights_before < (tax.max_nights else 99))
     cents = match tax.levy {
-      :percent_of_room(percent) => share(left, percent)
-      :per_person(prices) => room.guests.sum(guest => cents_at(prices, guest.age))
+      :percent_of_room(percent) => if taxed.is_empty() { 0 } else { share(left, percent) }
+      :per_person(prices) => taxed.sum(((guest, _)) => cents_at(prices, guest.age))
     }
 
-    is_taxed = night < (tax.max_nights else 99)
-    bill.push(Line { name: tax.name, cents: if is_taxed { cents } else { 0 }, due: tax.due })
+    bill.push(Line { name: tax.name, cents, due: tax.due })
   }
 
   bill
@@ -123,28 +142,37 @@ fn model_totals(bill: [Line]) -> Totals {
 
 // Prices the whole room with each offer in turn, and keeps the first that costs the least.
 fn model_room(stay: Booking, room: Room) -> PlainRoom {
-  var cheapest = model_room_with(stay, room, none)
+  there = model_dates(stay, room).map(date => model_guests(stay, room, date))
+  var cheapest = model_room_with(stay, room, there, none)
   for offer in stay.offers {
-    offered = model_room_with(stay, room, offer)
+    offered = model_room_with(stay, room, there, offer)
     if offered.totals.total < cheapest.totals.total { cheapest = offered }
   }
 
   cheapest
 }
 
-fn model_room_with(stay: Booking, room: Room, offer: Offer?) -> PlainRoom {
-  dates = (room.arrival else stay.arrival).through(room.departure else stay.departure)
-  places = model_places(room)
-  full = room.nightly_rates.map(rate => rate.units + places.sum(place => place.extra else 0))
+fn model_room_with(
+  stay: Booking,
+  room: Room,
+  there: [List<(Guest, Int)>],
+  offer: Offer?,
+) -> PlainRoom {
+  dates = model_dates(stay, room)
+  places = there.map(guests => model_places(room, guests.map(((guest, _)) => guest)))
+  full = List.filled_by(dates.size, night => {
+    room.nightly_rates[night].units + places[night].sum(place => place.extra else 0)
+  })
+
   discounts: List<Int?> =
     offer.map(each => model_discounts(each, room, dates, full)) else List.filled(full.size, none)
 
   nights = List.filled_by(full.size, night => {
-    bill = model_bill(stay, room, night, full[night] - (discounts[night] else 0))
+    bill = model_bill(stay, room, there[night], full[night] - (discounts[night] else 0))
     PlainNight {
       date: dates[night],
       rate: room.nightly_rates[night].units,
-      places,
+      places: places[night],
       before_offer: full[night],
       discount: discounts[night],
       bill,
@@ -168,6 +196,7 @@ fn plain_night(night: Night) -> PlainNight {
     date: night.date,
     rate: night.rate.units,
     places: night.places.map(place => {
+      expect place.guest.arrival is none and place.guest.departure is none
       if place.is_included { expect place.extra_charge == 0 }
       extra = if place.is_included { none } else { some(place.extra_charge.units) }
       PlainPlace { name: place.guest.name, age: place.guest.age, extra }

@@ -30,12 +30,14 @@ pub data RoomPlan {
   rates: [Few; most_nights],
   trim: Trim,
   included_places: Few,
-  first_age: Years,
-  other_ages: List<Years>,
+  first_guest: GuestPlan,
+  other_guests: List<GuestPlan>,
   extra_guest: PricesPlan,
   meals: (PricesPlan, Due?)?,
   due: Due,
 }
+
+pub data GuestPlan { age: Years, trim: Trim }
 
 // How many nights late a room or a guest arrives, and how many early they leave. None leaves that
 // date out.
@@ -73,15 +75,41 @@ fn PricesPlan.prices(self) -> AgePrices {
   AgePrices { adult: price(@adult), children }
 }
 
+fn RoomPlan.guests(self, number: Int, arrival: Date, room: Run) -> List<Guest> {
+  plans = [@first_guest] + @other_guests
+  var guests = List.filled_by(plans.size, at => {
+    trim = plans[at].trim
+    Guest {
+      name: "Guest {number}.{at}",
+      age: plans[at].age,
+      arrival: trim.late.map(_ => days_after(arrival, trim.of(room).from)),
+      departure: trim.early.map(_ => days_after(arrival, trim.of(room).to)),
+    }
+  })
+
+  // A night that would have nobody gets a guest of its own.
+  for night in room.from..room.to {
+    if plans.any(plan => plan.trim.of(room).has(night)) { continue }
+
+    guests.push(Guest {
+      name: "Guest {number}.{guests.size}",
+      age: @first_guest.age,
+      arrival: days_after(arrival, night),
+      departure: days_after(arrival, night + 1),
+    })
+  }
+
+  guests
+}
+
 fn RoomPlan.room(self, number: Int, arrival: Date, nights: Int) -> Room {
   run = @trim.of(Run { from: 0, to: nights })
-  years = [@first_age] + @other_ages
   Room {
     name: "Room {number}",
     nightly_rates: @rates[run.from..run.to].map(steps => price(steps)),
     included_places: @included_places,
     extra_guest: @extra_guest.prices(),
-    guests: List.filled_by(years.size, at => Guest { name: "Guest {number}.{at}", age: years[at] }),
+    guests: @guests(number, arrival, run),
     due: @due,
     meal_plan: @meals.map(((plan, due)) => MealPlan {
       name: "Meals {number}",
@@ -138,7 +166,7 @@ pub fn Plan.booking(self) -> Booking {
   for night in 0..@nights {
     if plans.any(plan => plan.trim.of(Run { from: 0, to: @nights }).has(night)) { continue }
 
-    spare = @first_room.room(rooms.size, arrival, 1)
+    spare = @first_room.room(rooms.size, days_after(arrival, night), 1)
     rooms.push(Room {
       ..spare,
       arrival: days_after(arrival, night),

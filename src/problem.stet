@@ -10,6 +10,9 @@ pub type Problem =
   | room_outside_booking(room: Text, night: Date)
   | night_without_room(night: Date)
   | no_guests(room: Text)
+  | guest_without_nights(guest: Text, room: Text)
+  | guest_outside_room(guest: Text, room: Text, night: Date)
+  | room_left_empty(room: Text, night: Date)
   | guest_listed_twice(guest: Text)
   | unknown_room(offer: Text, room: Text)
   | offer_for_no_rooms(offer: Text)
@@ -37,6 +40,11 @@ pub Problem is Shown {
         "room \"{room}\" is taken on the night of {night}, which is outside the booking's dates"
       :night_without_room(night) => "the booking has no room on the night of {night}"
       :no_guests(room) => "room \"{room}\" has no guests"
+      :guest_without_nights(guest, room) =>
+        "guest \"{guest}\" has no nights in room \"{room}\", since their departure isn't after "
+          + "their arrival"
+      :guest_outside_room(guest, room, night) => "guest \"{guest}\" is in room \"{room}\" on the night of {night}, which is outside its dates"
+      :room_left_empty(room, night) => "room \"{room}\" has nobody in it on the night of {night}"
       :guest_listed_twice(guest) => "guest \"{guest}\" is listed twice"
       :unknown_room(offer, room) =>
         "offer \"{offer}\" is for room \"{room}\", which isn't in the booking"

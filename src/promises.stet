@@ -103,7 +103,7 @@ spec fn are_realistic(prices: AgePrices) -> Bool {
   prices.adult <= realistic_price and prices.children.all(child => child.price <= realistic_price)
 }
 
-// Whichever rooms they're in, each of the party is listed once on each night of their room, and
+// Whichever rooms they're in, each of the party is listed once on each of their nights, and
 // nobody else is.
 pub proof fn each_guest_is_counted_once(booking: Booking, night: Int) {
   claim if Quote.of(booking) succeeds {

@@ -4,10 +4,10 @@ import json { Json }
 import time { Date }
 import ./money { Money }
 
-// In whole years, on the day of arrival.
+// In whole years, on the day of the person's first arrival.
 pub type Age = Int where it >= 0, "can't be negative"
 
-// No two guests in a booking have the same name.
+// Listings with the same name are one person, who moves from one to the next.
 pub data Guest is Json {
   name: Text,
   age: Age,

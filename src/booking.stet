@@ -1,11 +1,10 @@
 // What the reservations desk supplies.
 import json { Json }
 import time { Date }
-import unicode
 import ./ages { AgePrices, Guest }
 import ./money { Due, Money, Percent }
 import ./offers { Offer }
-import ./party { Occupant, Spell }
+import ./party { Occupant, Party, Spell }
 import ./problem { Problem }
 import ./span { Span }
 
@@ -80,12 +79,11 @@ internal fn Booking.spells_in(self, room: Room) -> List<Spell> {
   room.guests.map(guest => Spell.of(guest, span))
 }
 
-internal fn Booking.occupants_of(self, room: Room) -> List<Occupant> {
-  @spells_in(room).map(spell => Occupant {
-    guest: spell.guest,
-    nights: spell.nights,
-    first_night: spell.nights.arrival,
-  })
+// The spells of every room.
+internal spec fn Booking.spells(self) -> [Spell] { @rooms.flat_map(room => @spells_in(room)) }
+
+internal spec fn Booking.occupants_of(self, room: Room) -> [Occupant] {
+  party.occupants_for(@spells_in(room), @spells())
 }
 
 // Those who are in the room on this night.
@@ -100,6 +98,13 @@ internal spec fn Booking.night_of(self, room: Room, index: Int) -> Int {
 
 // Refuses a booking whose parts don't fit together.
 pub fn Booking.validate(self) fails Problem {
+  claim succeeds == @is_sound()
+
+  _ = @checked_party()
+}
+
+// Validates the booking, and returns the people that its listings add up to.
+internal fn Booking.checked_party(self) -> Party fails Problem {
   claim succeeds == @is_sound()
 
   if @night_count() < 1 { fail Problem.no_nights(@arrival, @departure) }
@@ -133,8 +138,9 @@ pub fn Booking.validate(self) fails Problem {
   prove @rooms.all_distinct(room => room.name)
   prove every offer in @offers { @has_rooms_for(offer) }
 
-  @validate_guests()
+  people = @validate_guests()
   @validate_taxes()
+  people
 }
 
 fn Booking.validate_names(self) {
@@ -166,24 +172,18 @@ fn Booking.validate_nights_of(self, room: Room) {
   }
 }
 
-// A guest who's listed twice would be charged twice, and one who's left out wouldn't be taxed.
-fn Booking.validate_guests(self) {
-  claim succeeds == (@rooms.all(room => @is_occupied(room)) and @lists_nobody_twice())
+fn Booking.validate_guests(self) -> Party {
+  claim succeeds == (@rooms.all(room => @is_occupied(room)) and @has_one_stay_for_each_person())
 
-  var names = Set<Text>()
-  for at, room in @rooms {
-    invariant are_names_of(names, @rooms[..at].flat_map(each => each.guests))
-
-    spec earlier = @rooms[..at].flat_map(each => each.guests)
-    prove (earlier + room.guests).is_prefix_of(@party())
-
-    validate_spells(room.name, @span_of(room), @spells_in(room))
-    for listed, guest in room.guests {
-      invariant are_names_of(names, earlier + room.guests[..listed])
-
-      if not names.add(unicode.name_key(guest.name)) { fail Problem.guest_listed_twice(guest.name) }
-    }
+  var people = Party()
+  for room in @rooms {
+    spells = @spells_in(room)
+    validate_spells(room.name, @span_of(room), spells)
+    for spell in spells { people.add(spell) }
   }
+
+  people.validate_stays()
+  people
 }
 
 fn validate_spells(room: Str, span: Span, spells: [Spell]) {
@@ -223,7 +223,7 @@ pub spec fn Booking.is_sound(self) -> Bool {
     and @rooms.size >= 1
     and @names_everything()
     and @rooms.all_distinct(room => room.name)
-    and @lists_nobody_twice()
+    and @has_one_stay_for_each_person()
     and every room in @rooms { @has_nights_for(room) and @is_occupied(room) }
     and @span().is_covered_by(@rooms.map(room => @span_of(room)))
     and every offer in @offers { @has_rooms_for(offer) }
@@ -245,15 +245,13 @@ spec fn are_spells_for(room: Span, spells: [Spell]) -> Bool {
     and room.is_covered_by(spells.map(spell => spell.nights))
 }
 
-// Everyone who's staying, in all of the rooms.
-pub spec fn Booking.party(self) -> [Guest] { @rooms.flat_map(room => room.guests) }
-
-pub spec fn Booking.party_on(self, night: Int) -> [Guest] {
+internal spec fn Booking.party_on(self, night: Int) -> [Guest] {
   @rooms.flat_map(room => party.guests_of(@occupants_on(room, night)))
 }
 
-pub spec fn Booking.lists_nobody_twice(self) -> Bool {
-  @party().all_distinct(guest => unicode.name_key(guest.name))
+// Each person's spells follow one another, with no night in two of them or in none.
+internal spec fn Booking.has_one_stay_for_each_person(self) -> Bool {
+  party.are_consistent(@spells()) and party.are_unbroken(@spells())
 }
 
 // Each line of the quote can say who or what it's for.
@@ -277,10 +275,4 @@ spec fn Booking.has_rooms_for(self, offer: Offer) -> Bool {
   names.size >= 1 and every name in names {
     any room in @rooms { room.name == name }
   }
-}
-
-// The set has one name for each of these guests, so no two of them share one.
-spec fn are_names_of(names: Set<Text>, guests: [Guest]) -> Bool {
-  names.size == guests.size
-    and every at, guest in guests { names.keys()[at] == unicode.name_key(guest.name) }
 }

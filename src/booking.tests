@@ -145,3 +145,14 @@ test "a name may have white space in it, or around it" {
   expect stay_naming(each(Named.all), each(0, 1), each(" A ", "A B", "\u{3000}李", "-"))
     .validate() succeeds
 }
+
+test "of a guest who's listed twice and a room with no guests, the first is named" {
+  twice = Room {
+    ..room_at([90]),
+    guests: ["Ann", "Ben", "ben", "ann"].map(name => Guest { name, age: 40 }),
+  }
+
+  empty = Room { ..room_at([80], "Attic"), guests: [] }
+  expect stay_in([twice, empty]).validate() fails :guest_listed_twice("ben")
+  expect stay_in([empty, twice]).validate() fails :no_guests("Attic")
+}

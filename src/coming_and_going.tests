@@ -192,3 +192,87 @@ test "a room needs somebody in it on each of its nights" {
   guests = [Guest { ..ben, arrival: july(4) }, Guest { ..ann, departure: july(2) }]
   expect Quote.of(four_nights([garden(guests)])) fails Problem.room_left_empty("Garden", july(2))
 }
+
+// Leo leaves his parents for Rosa's room on 3 July, and the tax is for three nights.
+fn leo_moves(
+  in_garden: Guest = Guest { ..leo, departure: july(3) },
+  in_attic: Guest = leo,
+) -> Booking {
+  tax = Tax { name: "City tax", levy: :per_person(AgePrices { adult: 2 }), max_nights: 3 }
+  Booking {
+    ..four_nights([garden([ann, ben, in_garden]), attic([rosa, in_attic])]),
+    visitor_taxes: [tax],
+  }
+}
+
+fn payment(quote: Quote) -> (Money, Money, Money) {
+  (quote.payment.prepaid, quote.payment.on_arrival, quote.payment.total)
+}
+
+test "moving doesn't restart a per-person tax, in any order of the rooms or spelling of the name" {
+  name = each("Leo", "leo")
+  stay = leo_moves(in_attic: Guest { ..leo, name })
+  quote = Quote.of(stay)
+  expect taxes(quote) == [[6, 6, 4, 0], [4, 2]] and payment(quote) == (570, 22, 592)
+  expect places_in(quote.rooms[0])
+    == ["Ann, Ben, Leo 10.00", "Ann, Ben, Leo 10.00", "Ann, Ben", "Ann, Ben"]
+  expect places_in(quote.rooms[1]) == ["Rosa, {name}", "Rosa, {name}"]
+
+  attic_first = Quote.of(Booking { ..stay, rooms: stay.rooms.reversed() })
+  expect attic_first.rooms == quote.rooms.reversed() and attic_first.payment == quote.payment
+}
+
+test "a percentage tax is charged while anyone in the room is within its nights" {
+  tax = Tax { name: "City tax", levy: :percent_of_room(10), max_nights: 3 }
+  first = Room { ..garden([ann, ben]), departure: july(3), nightly_rates: [100, 100] }
+  var stay = Booking { ..four_nights([first, attic([ann, ben])]), visitor_taxes: [tax] }
+  expect taxes(Quote.of(stay)) == [[10, 10], [8, 0]] and payment(Quote.of(stay)) == (350, 28, 378)
+
+  stay.rooms[1].guests.push(Guest { ..rosa, arrival: july(4) })
+  joined = Quote.of(stay)
+  expect joined.rooms[1].nights[1].room.amount == 100
+  expect taxes(joined) == [[10, 10], [8, 10]] and payment(joined) == (380, 38, 418)
+}
+
+test "a guest may come back to the same room" {
+  quote = Quote.of(four_nights([
+    garden([ann, ben, Guest { ..leo, departure: july(2) }, Guest { ..leo, arrival: july(4) }]),
+    Room { ..attic([rosa, leo]), arrival: july(2), departure: july(4) },
+  ]))
+
+  expect night_totals(quote.rooms[0]) == [110, 100, 100, 110]
+  expect room_totals(quote) == [420, 150] and quote.payment.total == 570
+}
+
+test "two listings of a person can't share a night, whatever their ages" {
+  expect_refused(
+    leo_moves(Guest { ..leo, departure: july(4) }, Guest { ..leo, age: each(9, 10) }),
+    :guest_listed_twice("Leo"),
+    `guest "Leo" is listed twice`,
+  )
+}
+
+test "a person needs a room on each night between their listings" {
+  expect_refused(
+    leo_moves(Guest { ..leo, departure: july(2) }),
+    :guest_without_room("Leo", july(2)),
+    `guest "Leo" is in no room on the night of 2027-07-02, between two of their listings`,
+  )
+}
+
+test "the earliest of a person's nights in no room is named" {
+  spells = [5, 3, 1].map(day => Guest { ..leo, arrival: july(day), departure: july(day + 1) })
+  room = Room { ..garden([ann] + spells[..]), nightly_rates: List.filled(5, 100) }
+  expect Quote.of(Booking {
+    ..four_nights([room]),
+    departure: july(6),
+  }) fails Problem.guest_without_room("Leo", july(2))
+}
+
+test "a person's listings give one age" {
+  expect_refused(
+    leo_moves(in_attic: Guest { ..leo, age: 10 }),
+    :ages_differ("Leo", 9, 10),
+    `guest "Leo" is aged 9 in one listing and 10 in another`,
+  )
+}

@@ -51,10 +51,18 @@ fn is_there(stay: Booking, room: Room, guest: Guest, date: Date) -> Bool {
 
 // Those who are in the room on this night, each with how many nights they've had before it.
 fn model_guests(stay: Booking, room: Room, date: Date) -> List<(Guest, Int)> {
-  earlier = stay.arrival.through(date).filter(other => other != date)
   room.guests
     .filter(guest => is_there(stay, room, guest, date))
-    .map(guest => (guest, earlier.count(other => is_there(stay, room, guest, other))))
+    .map(guest => (guest, nights_before(stay, guest.name, date)))
+}
+
+// The generated spellings of a name only differ in ASCII case.
+fn nights_before(stay: Booking, name: Str, date: Date) -> Int {
+  earlier = stay.arrival.through(date).filter(other => other != date)
+  stay.rooms.sum(room => {
+    listings = room.guests.filter(guest => guest.name.equals_no_case_ascii(name))
+    listings.sum(guest => earlier.count(other => is_there(stay, room, guest, other)))
+  })
 }
 
 // Each guest's rank is the number of guests who are older, or the same age and listed earlier.
@@ -120,7 +128,7 @@ fn model_bill(stay: Booking, room: Room, there: [(Guest, Int)], left: Int) -> Li
   }
 
   for tax in stay.visitor_taxes {
-    taxed = there.filter(((_, nights_before)) => nights_before < (tax.max_nights else 99))
+    taxed = there.filter(((_, earlier)) => earlier < (tax.max_nights else 99))
     cents = match tax.levy {
       :percent_of_room(percent) => if taxed.is_empty() { 0 } else { share(left, percent) }
       :per_person(prices) => taxed.sum(((guest, _)) => cents_at(prices, guest.age))

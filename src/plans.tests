@@ -21,6 +21,7 @@ pub data Plan {
   nights: Nights,
   first_room: RoomPlan,
   other_rooms: List<RoomPlan>,
+  travelers: List<Traveler>,
   offers: List<OfferPlan>,
   service: Service?,
   taxes: List<TaxPlan>,
@@ -38,6 +39,12 @@ pub data RoomPlan {
 }
 
 pub data GuestPlan { age: Years, trim: Trim }
+
+// Someone who joins the rooms' own guests, and moves from room to room.
+pub data Traveler { age: Years, late: Few, moves: List<Move> }
+
+// It lasts for one more than `nights`, unless the room is given up first.
+pub data Move { room: Few, nights: Few, is_listed_first: Bool, is_in_capitals: Bool }
 
 // How many nights late a room or a guest arrives, and how many early they leave. None leaves that
 // date out.
@@ -121,6 +128,24 @@ fn RoomPlan.room(self, number: Int, arrival: Date, nights: Int) -> Room {
   }
 }
 
+fn Traveler.add_to(self, edit rooms: List<Room>, name: Str, arrival: Date, departure: Date) {
+  var date = days_after(arrival, @late)
+  for move in @moves {
+    if date >= departure { return }
+
+    open = List.filled_by(rooms.size, at => at).filter(at => {
+      (rooms[at].arrival else arrival) <= date < (rooms[at].departure else departure)
+    })
+
+    edit room = rooms[open[move.room % open.size]]
+    until = min(days_after(date, move.nights + 1), room.departure else departure)
+    spelling: Text = if move.is_in_capitals { name.upper_ascii() } else { name }
+    guest = Guest { name: spelling, age: @age, arrival: date, departure: until }
+    room.guests.insert(if move.is_listed_first { 0 } else { room.guests.size }, guest)
+    date = until
+  }
+}
+
 fn OfferPlan.offer(self, number: Int, arrival: Date, rooms: [Room]) -> Offer {
   free_night = FreeNight { one_in: @one_in + 1, at_most: @at_most.map(most => most + 1) }
   Offer {
@@ -156,7 +181,7 @@ fn days_after(date: Date, days: Int) -> Date {
   date.plus_days(days) else if days < 0 { first } else { last }
 }
 
-// No two rooms, guests, meal plans, offers or taxes have the same name, so a mix-up shows.
+// No two rooms, people, meal plans, offers or taxes have the same name, so a mix-up shows.
 pub fn Plan.booking(self) -> Booking {
   arrival = days_after(@departure, -@nights)
   plans = [@first_room] + @other_rooms
@@ -174,9 +199,14 @@ pub fn Plan.booking(self) -> Booking {
     })
   }
 
+  departure = days_after(arrival, @nights)
+  for at, traveler in @travelers {
+    traveler.add_to(edit rooms, "Traveler {at}", arrival, departure)
+  }
+
   Booking {
     arrival,
-    departure: days_after(arrival, @nights),
+    departure,
     rooms,
     offers: List.filled_by(@offers.size, at => @offers[at].offer(at, arrival, rooms)),
     service: @service,

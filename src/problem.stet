@@ -14,6 +14,8 @@ pub type Problem =
   | guest_outside_room(guest: Text, room: Text, night: Date)
   | room_left_empty(room: Text, night: Date)
   | guest_listed_twice(guest: Text)
+  | guest_without_room(guest: Text, night: Date)
+  | ages_differ(guest: Text, age: Int, other_age: Int)
   | unknown_room(offer: Text, room: Text)
   | offer_for_no_rooms(offer: Text)
   | tax_listed_twice(tax: Text)
@@ -46,6 +48,10 @@ pub Problem is Shown {
       :guest_outside_room(guest, room, night) => "guest \"{guest}\" is in room \"{room}\" on the night of {night}, which is outside its dates"
       :room_left_empty(room, night) => "room \"{room}\" has nobody in it on the night of {night}"
       :guest_listed_twice(guest) => "guest \"{guest}\" is listed twice"
+      :guest_without_room(guest, night) =>
+        "guest \"{guest}\" is in no room on the night of {night}, between two of their listings"
+      :ages_differ(guest, age, other_age) =>
+        "guest \"{guest}\" is aged {age} in one listing and {other_age} in another"
       :unknown_room(offer, room) =>
         "offer \"{offer}\" is for room \"{room}\", which isn't in the booking"
       :offer_for_no_rooms(offer) =>

@@ -47,14 +47,18 @@ pub fn Quote.of(booking: Booking) -> Quote fails Problem {
   claim if booking.is_sound() and money.fits(stay_ceiling(booking)) { succeeds }
   claim if succeeds { booking.is_sound() and result.is_for(booking) }
 
-  booking.validate()
+  people = booking.checked_party()
 
-  rooms = booking.rooms.map(room => price_room(booking, room))
+  rooms = booking.rooms.map(room => {
+    price_room(booking, room, people.occupants(booking.spells_in(room)))
+  })
+
   proof total_is_within_ceiling(booking, rooms)
   Quote { rooms, payment: Payment.sum_of(rooms.map(room => room.payment)) }
 }
 
-fn price_room(booking: Booking, room: Room) -> RoomQuote {
+fn price_room(booking: Booking, room: Room, occupants: [Occupant]) -> RoomQuote {
+  proved require occupants == booking.occupants_of(room)
   proved require room.nightly_rates.size == booking.span_of(room).night_count() >= 1
   claim if money.fits(room_ceiling(booking, room)) { succeeds }
   claim if succeeds { result.payment.total.units <= room_ceiling(booking, room) }
@@ -62,7 +66,7 @@ fn price_room(booking: Booking, room: Room) -> RoomQuote {
 
   span = booking.span_of(room)
   proof nights_are_within_ceiling(booking, room)
-  occupancies = occupancy.by_night(room, span, booking.occupants_of(room))
+  occupancies = occupancy.by_night(room, span, occupants)
   full_charges = room_charges(span, room.nightly_rates, occupancies)
   offer = choice.best_offer(booking, room, occupancies, full_charges)
   discounts = offers.discounts_from(offer, room.name, full_charges)

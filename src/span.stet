@@ -18,6 +18,11 @@ pub fn Span.has(self, night: DayNumber) -> Bool {
   @arrival <= night < @departure
 }
 
+// Whether two spans that each have a night share one.
+pub fn Span.overlaps(self, other: Span) -> Bool {
+  @arrival < other.departure and other.arrival < @departure
+}
+
 // The span of a room within its booking's, or of a guest within their room's.
 pub fn Span.with_dates(self, arrival: Date?, departure: Date?) -> Span {
   claim result.arrival == if arrival is some(date) { date.day_number() } else { @arrival }

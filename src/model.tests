@@ -7,6 +7,7 @@ import ./money { Due, Payment, Percent }
 import ./offers { Offer }
 import ./plans { Plan, Rivals }
 import ./quote { Night, Quote, RoomQuote }
+import ./samples { room_at }
 
 data PlainRoom { name: Text, offer: Text?, nights: List<PlainNight>, totals: Totals }
 
@@ -266,4 +267,55 @@ test "offers never raise what's prepaid or what's due on arrival" (plan: Plan) {
   offered = Quote.of(stay).payment
   plain = Quote.of(Booking { ..stay, offers: [] }).payment
   expect offered.prepaid <= plain.prepaid and offered.on_arrival <= plain.on_arrival
+}
+
+// The same people on the same nights, all in one room that's taken for the whole booking.
+fn in_one_room(stay: Booking) -> Booking {
+  guests = stay.rooms.flat_map(room => room.guests.map(guest => Guest {
+    ..guest,
+    arrival: guest.arrival else room.arrival,
+    departure: guest.departure else room.departure,
+  }))
+
+  room = Room { ..room_at(List.filled(stay.night_count(), 100)), guests }
+  Booking { ..stay, rooms: [room], offers: [] }
+}
+
+// What the tax at this position comes to for the whole stay.
+fn tax_total(quoted: Quote, at: Int) -> Int {
+  quoted.rooms.sum(room => room.nights.sum(night => night.taxes[at].amount.units))
+}
+
+// The dates that the quote has each person on, and their age.
+fn nights_by_person(quoted: Quote) -> Map<(Text, Int), List<Date>> {
+  var people = Map<(Text, Int), List<Date>>()
+  for night in quoted.rooms.flat_map(room => room.nights) {
+    for place in night.places {
+      people.get_or_insert((place.guest.name.lower_ascii(), place.guest.age), []).push(night.date)
+    }
+  }
+
+  people
+}
+
+test "each person has one run of nights, and pays per-person tax for it in whatever rooms" (
+  plan: Plan,
+) {
+  stay = plan.booking()
+  quoted = Quote.of(stay)
+  people = nights_by_person(quoted)
+  for _, dates in people {
+    in_order = dates.sorted()
+    expect in_order == in_order[0].through(in_order[dates.size - 1])
+  }
+
+  together = Quote.of(in_one_room(stay))
+  for at, tax in stay.visitor_taxes {
+    :per_person(prices) = tax.levy else continue
+    owed = people.map(((_, age), dates) => {
+      cents_at(prices, age) * min(dates.size, tax.max_nights else 99)
+    })
+
+    expect tax_total(quoted, at) == owed.sum() == tax_total(together, at)
+  }
 }

@@ -41,13 +41,15 @@ to its import.
 ## A booking
 
 The library's types and the JSON have the same fields. Those in brackets may be left out.
-[examples/family.json](examples/family.json) uses most of them.
+[examples/family.json](examples/family.json) uses most of them. In
+[examples/different_plans.json](examples/different_plans.json), a grandmother takes a second room for two
+nights, and a child moves in with her.
 
 | Part | Fields |
 |-|-|
 | Booking | `arrival`, `departure`, `rooms`, [`offers`], [`service`], [`visitor_taxes`] |
-| Room | `name`, `nightly_rates` (one for each night), `included_places`, `extra_guest` (prices), `guests`, [`meal_plan`], [`due`, prepaid by default] |
-| Guest | `name`, `age` on arrival |
+| Room | `name`, `nightly_rates` (one for each of its nights), `included_places`, `extra_guest` (prices), `guests`, [`meal_plan`], [`due`, prepaid by default], [`arrival`], [`departure`] |
+| Guest | `name`, `age` on their first arrival, [`arrival`], [`departure`] |
 | Prices | `adult`, [`children`, as in `[{"under": 12, "price": 20}]`]. They're for each guest and night, and the youngest band that fits applies |
 | Meal plan | `name`, `prices`, [`due`, with the room by default] |
 | Offer | `name`, `deal`, [`rooms`, by name], [`first_night`], [`last_night`] |
@@ -56,19 +58,29 @@ The library's types and the JSON have the same fields. Those in brackets may be 
 | Tax | `name`, `levy`, [`max_nights`], [`due`, on arrival by default] |
 | Levy | `{"per_person": PRICES}` or `{"percent_of_room": 5}` |
 
-Guests are told apart by name alone, ignoring case and spaces at either end. Two with the same name are
-refused, so label namesakes differently, as in "John Smith" and "John Smith Jr". One person who's listed
-under two spellings counts as two, and is charged twice.
+Left out, a room's date is the booking's, and a guest's is the room's. The night of arrival counts, and
+the night of departure doesn't. Every night of the booking needs a room, and every night of a room needs
+a guest.
+
+List a guest who moves once for each spell, with the same name and age. Each spell has to begin on the
+day that the one before ends. So label someone who really leaves and comes back as a new guest, as in
+"Rosa (second visit)". A tax's `max_nights` starts again for them.
+
+Guests are told apart by name alone, ignoring case and spaces at either end. Listings with the same name
+are one person, so label namesakes differently, as in "John Smith" and "John Smith Jr". One person who's
+listed under two spellings counts as two, and may be charged twice.
 
 `due` is `"prepaid"` or `"on_arrival"`. Each room is priced in this order:
 
-1. Its guests fill the included places, oldest first, and the others pay by age. The rate and those
-   charges make up the night's *room charge*.
+1. Each night, those who are there fill the included places, oldest first, and the others pay by age.
+   The rate and those charges make up the night's *room charge*.
 2. It gets the one offer that gives it the lowest total, once steps 3 and 4 are counted. With
    `one_in: 4`, every four eligible nights earn a free one, and the cheapest eligible nights are the
    free ones. A night whose room charge is 0.00 isn't eligible for that.
-3. Meals are added for every guest. Service is a share of the remaining room charge and the meals.
-4. Taxes are added, for each guest or as a share of the remaining room charge.
+3. Meals are added for everyone who's there. Service is a share of the remaining room charge and the
+   meals.
+4. Taxes are added, for each guest or as a share of the remaining room charge. `max_nights` counts each
+   person's own nights, in any room. A share is charged while anyone in the room is within it.
 
 [NOTES.md](NOTES.md) has the smaller rules.
 

@@ -9,6 +9,9 @@ import ./samples { breakfast, percent_off, room_at, stay_in }
 const family: Str = embed "../examples/family.json"
 const family_quote: Str = embed "../examples/family.txt"
 
+const different_plans: Str = embed "../examples/different_plans.json"
+const different_plans_quote: Str = embed "../examples/different_plans.txt"
+
 const first_night_as_json = `
   { "rooms": [ { "name": "Garden", "offer": "Fourth night free",
   "nights": [ { "date": "2027-07-01", "rate": 120.00, "places": [
@@ -202,6 +205,38 @@ test "a blank name is refused, and the message says whose it is" with scenarios 
       "an offer has a blank name",
     )
     expect_booking_refused(Booking { ..stay, visitor_taxes: [tax] }, "a tax has a blank name")
+  })
+}
+
+test "a family whose plans differ is quoted, and the quote doesn't repeat their dates"
+    with scenarios {
+  with_tool(() => {
+    expect run_command("", input: different_plans)
+      == CommandResult { stdout: different_plans_quote }
+
+    printed = run_command("--json", input: different_plans).stdout
+    expect json.decode_strict<Quote>(printed).payment.total == 592
+    expect not printed.contains("departure") and not printed.contains(`"arrival"`)
+  })
+}
+
+// Expects a refusal that has these words, once `from` is replaced with `to` in that example.
+fn expect_plans_refused(from: Str, to: Str, words: [Str]) {
+  printed = run_command("", input: different_plans.replace(from, to))
+  expect (printed.exit_code, printed.stdout) == (1, "")
+  for word in words { expect printed.stderr.contains(word) }
+}
+
+test "a mistake in a room's or a guest's dates is named" with scenarios {
+  leo_leaves = `"departure": "2027-07-03"`
+  with_tool(() => {
+    expect_plans_refused(leo_leaves, `"departure": "2027-07-04"`, ["Leo", "listed twice"])
+    expect_plans_refused(leo_leaves, `"departure": "2027-07-02"`, ["Leo", "2027-07-02"])
+    expect_plans_refused(`"age": 9}`, `"age": 10}`, ["Leo"])
+    expect_plans_refused(`68`, `68, "arrival": "2027-07-02"`, ["Rosa"])
+    expect_plans_refused(`68`, `68, "departure": "2027-07-03"`, ["Rosa"])
+    expect_plans_refused("[80, 70]", `[80, 70, 70], "departure": "2027-07-06"`, ["Attic"])
+    expect_plans_refused("[80, 70]", "[80, 70, 70, 70]", ["Attic", "4 rates for 2 nights"])
   })
 }
 

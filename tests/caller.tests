@@ -97,6 +97,20 @@ test "a caller can tell why a booking is refused, and say so" {
   expect "{Problem.no_rooms}" == "the booking has no rooms"
 }
 
+test "a caller can give a room and a guest their own dates, and tell the mistakes in those apart" {
+  var stay = family()
+  stay.rooms[1].departure = july(3)
+  stay.rooms[1].nightly_rates = [80, 95]
+  stay.rooms[0].guests.push(Guest { name: "Sam", age: 15, arrival: july(3) })
+  expect Quote.of(stay).rooms.map(room => room.nights.map(night => night.places.size))
+    == [[4, 4, 5, 5], [2, 2]]
+
+  stay.rooms[0].guests[4].arrival = july(4)
+  expect Quote.of(stay) fails Problem.guest_without_room("Sam", july(3))
+  stay.rooms[0].guests[4].arrival = july(2)
+  expect Quote.of(stay) fails Problem.guest_listed_twice("Sam")
+}
+
 test "a caller can tell the desk's slips apart" {
   var taxed_twice = family(), for_no_rooms = family(), unnamed = family()
   taxed_twice.visitor_taxes.append(family().visitor_taxes)

@@ -75,15 +75,25 @@ internal fn Booking.span_of(self, room: Room) -> Span {
 
 // One for each guest who's listed in the room, in that order.
 internal fn Booking.spells_in(self, room: Room) -> List<Spell> {
+  claim result == @spells_of(room)
+
   span = @span_of(room)
   room.guests.map(guest => Spell.of(guest, span))
 }
 
+internal spec fn Booking.spells_of(self, room: Room) -> [Spell] {
+  room.guests.map(guest => party.spell_for(guest, @span_of(room)))
+}
+
 // The spells of every room.
-internal spec fn Booking.spells(self) -> [Spell] { @rooms.flat_map(room => @spells_in(room)) }
+internal spec fn Booking.spells(self) -> [Spell] { @rooms.flat_map(room => @spells_of(room)) }
 
 internal spec fn Booking.occupants_of(self, room: Room) -> [Occupant] {
-  party.occupants_for(@spells_in(room), @spells())
+  opaque
+
+  claim result.size == room.guests.size
+
+  party.occupants_for(@spells_of(room), @spells())
 }
 
 // Those who are in the room on this night.
@@ -106,6 +116,7 @@ pub fn Booking.validate(self) fails Problem {
 // Validates the booking, and returns the people that its listings add up to.
 internal fn Booking.checked_party(self) -> Party fails Problem {
   claim succeeds == @is_sound()
+  claim if succeeds { result.spells == @spells() }
 
   if @night_count() < 1 { fail Problem.no_nights(@arrival, @departure) }
   if @rooms.is_empty() { fail Problem.no_rooms }
@@ -121,10 +132,6 @@ internal fn Booking.checked_party(self) -> Party fails Problem {
     @validate_nights_of(room)
   }
 
-  if @span().first_gap(@rooms.map(room => @span_of(room))) is some(night) {
-    fail Problem.night_without_room(night)
-  }
-
   // An empty list or a misspelled name would silently cost the guests their offer.
   for offer in @offers {
     names = offer.rooms else continue
@@ -137,6 +144,10 @@ internal fn Booking.checked_party(self) -> Party fails Problem {
   // Without these steps, the claim takes a much longer search.
   prove @rooms.all_distinct(room => room.name)
   prove every offer in @offers { @has_rooms_for(offer) }
+
+  if @span().first_gap(@rooms.map(room => @span_of(room))) is some(night) {
+    fail Problem.night_without_room(night)
+  }
 
   people = @validate_guests()
   @validate_taxes()
@@ -174,12 +185,26 @@ fn Booking.validate_nights_of(self, room: Room) {
 
 fn Booking.validate_guests(self) -> Party {
   claim succeeds == (@rooms.all(room => @is_occupied(room)) and @has_one_stay_for_each_person())
+  claim if succeeds { result.spells == @spells() }
 
   var people = Party()
-  for room in @rooms {
+  for at, room in @rooms {
+    invariant people.spells == @rooms[..at].flat_map(each => @spells_of(each))
+    invariant party.are_consistent(people.spells)
+    invariant @rooms[..at].all(each => @is_occupied(each))
+
     spells = @spells_in(room)
+    spec earlier = people.spells
+    prove (earlier + spells).is_prefix_of(@spells())
+
     validate_spells(room.name, @span_of(room), spells)
-    for spell in spells { people.add(spell) }
+    for listed, spell in spells {
+      invariant people.spells == earlier + spells[..listed]
+      invariant party.are_consistent(people.spells)
+
+      prove (people.spells + [spell]).is_prefix_of(@spells())
+      people.add(spell)
+    }
   }
 
   people.validate_stays()
@@ -234,8 +259,8 @@ spec fn Booking.has_nights_for(self, room: Room) -> Bool {
   @span_of(room).fits_in(@span()) and room.nightly_rates.size == @span_of(room).night_count()
 }
 
-spec fn Booking.is_occupied(self, room: Room) -> Bool {
-  are_spells_for(@span_of(room), @spells_in(room))
+internal spec fn Booking.is_occupied(self, room: Room) -> Bool {
+  are_spells_for(@span_of(room), @spells_of(room))
 }
 
 // Each guest has a night and none outside the room's, and each of the room's nights has a guest.

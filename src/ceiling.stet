@@ -89,6 +89,54 @@ proof fn nights_are_within_ceiling(booking: Booking, room: Room) {
   claim every index in 0..room.nightly_rates.size {
     ceiling_at(booking, room, index) <= room_ceiling(booking, room)
   }
+
+  spec span = booking.span_of(room)
+  claim if money.fits(room_ceiling(booking, room))
+      and room.nightly_rates.size == span.night_count() {
+    every night in span.arrival..span.departure {
+      occupancy.can_add_up(room, guests_of(booking.occupants_on(room, night)))
+    }
+  }
+
+  prove every night in span.arrival..span.departure {
+    if money.fits(room_ceiling(booking, room)) and room.nightly_rates.size == span.night_count() {
+      occupancy.can_add_up(room, guests_of(booking.occupants_on(room, night)))
+    }
+  } by {
+    night_is_part_of_room(booking, room, night - span.arrival)
+  }
+}
+
+proof fn night_is_part_of_room(booking: Booking, room: Room, index: Int) {
+  require 0 <= index < room.nightly_rates.size
+
+  spec guests = guests_at(booking, room, index)
+  claim room_charge_ceiling(room, guests, room.nightly_rates[index])
+      + charges.meals_cost(room, guests)
+    <= ceiling_at(booking, room, index)
+    <= room_ceiling(booking, room)
+
+  prove range_list(0, room.nightly_rates.size)[index] == index
+}
+
+proof fn room_charges_are_within_ceiling(
+  booking: Booking,
+  room: Room,
+  occupancies: [Frozen<Occupancy>],
+) {
+  require occupancy.are_for(occupancies, booking, room)
+    and occupancies.size == room.nightly_rates.size
+
+  claim every index, rate in room.nightly_rates {
+    rate.units + occupancies[index].extra_charges.units <= room_ceiling(booking, room)
+  } by {
+    night_is_part_of_room(booking, room, index)
+    occupancy.extras_are_at_most_full_price(
+      room,
+      guests_at(booking, room, index),
+      occupancies[index].places,
+    )
+  }
 }
 
 proof fn room_total_is_within_ceiling(booking: Booking, room: Room, nights: [Night]) {

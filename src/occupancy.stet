@@ -38,10 +38,17 @@ pub fn by_night(room: Room, span: Span, listed: [Occupant]) -> List<Frozen<Occup
 
   var nights = List<Frozen<Occupancy>>()
   for night in span.arrival..span.departure {
+    invariant nights.size == night - span.arrival
+    invariant every index, each in nights {
+      each.is_for(room, present_on(listed, span.arrival + index))
+    }
+
     has_changed = listed.any(each => each.nights.arrival == night or each.nights.departure == night)
     occupancy = if nights.last() is some(last) and not has_changed {
+      prove present_on(listed, night) == present_on(listed, night - 1)
       last
     } else {
+      prove listed.filter(each => each.nights.has(night)) == present_on(listed, night)
       Frozen.of(Occupancy.of(room, listed.filter(each => each.nights.has(night))))
     }
 
@@ -57,6 +64,7 @@ fn Occupancy.of(room: Room, take occupants: List<Occupant>) -> Occupancy {
 
   guests = occupants.map(each => each.guest)
   places = assign_places(room, guests)
+  proof extras_are_at_most_full_price(room, guests, places)
   extra_charges = money.sum(places.map(place => place.extra_charge))
   meals = charges.for_meals(room, guests)
   latest_first_night = occupants.map(each => each.first_night).max()
@@ -88,7 +96,14 @@ pub fn assign_places(room: Room, guests: [Guest]) -> List<Place> {
   claim are_places_for(room, guests, result)
 
   var places = List<Place>()
-  for rank, guest in guests.sorted_by(guest => -guest.age) {
+  oldest_first = guests.sorted_by(guest => -guest.age)
+  for rank, guest in oldest_first {
+    invariant places.map(place => place.guest) == oldest_first[..rank]
+    invariant places.count(place => place.is_included) == min(room.included_places, rank)
+    invariant every at, place in places {
+      place.is_included == (at < room.included_places) and is_charged_for_place(room, place)
+    }
+
     is_included = rank < room.included_places
     extra_charge: Money = if is_included { 0 } else { room.extra_guest.at(guest.age) }
     places.push(Place { guest, is_included, extra_charge })

@@ -109,11 +109,21 @@ pub proof fn each_guest_is_counted_once(booking: Booking, night: Int) {
   claim if Quote.of(booking) succeeds {
     counted = Quote.of(booking).guests_on(night)
     is_permutation(counted, booking.party_on(night)) and every guest in booking.party_on(night) {
-      counted.count(other => unicode.name_key(other.name) == unicode.name_key(guest.name)) == 1
+      counted.count(other => person_named(other.name) == person_named(guest.name)) == 1
     }
   }
 
-  if Quote.of(booking) succeeds { lists_the_party(Quote.of(booking), booking, night) }
+  if Quote.of(booking) succeeds {
+    quote = Quote.of(booking)
+    lists_the_party(quote, booking, night)
+    party_is_staying(booking, night)
+    prove every guest in booking.party_on(night) {
+      quote.guests_on(night).count(other => person_named(other.name) == person_named(guest.name))
+        == 1
+    } by {
+      counts_the_spells(quote, booking, person_named(guest.name), night)
+    }
+  }
 }
 
 // The guests that the quote lists for the night with this day number, in all of its rooms.
@@ -122,9 +132,12 @@ spec fn Quote.guests_on(self, night: Int) -> [Guest] {
 }
 
 spec fn RoomQuote.guests_on(self, night: Int) -> [Guest] {
-  @nights
-    .filter(each => each.date.day_number() == night)
-    .flat_map(each => each.places.map(place => place.guest))
+  if @on(night) is some(found) { found.places.map(place => place.guest) } else { [] }
+}
+
+spec fn RoomQuote.on(self, night: Int) -> Night? {
+  at = @nights.find_where(each => each.date.day_number() == night) else return none
+  @nights[at]
 }
 
 // Offers never change what anyone pays for meals or in per-person tax.
@@ -148,6 +161,7 @@ pub proof fn offers_leave_meals_and_personal_taxes_alone(
   if Quote.of(a) succeeds and Quote.of(b) succeeds {
     covers_night(Quote.of(a), a, room, night)
     covers_night(Quote.of(b), b, room, night)
+    has_same_occupants(a, b, a.rooms[room])
   }
 }
 

@@ -1,7 +1,6 @@
 // Prices a booking, room by room and night by night. `Quote.of` is the library's entry point.
 import json { Json }
 import time { Date }
-import unicode
 import ./ages { AgePrices, Guest }
 import ./booking { Booking, Room }
 import ./charges
@@ -9,11 +8,11 @@ import ./choice
 import ./money { Charge, Money, Payment }
 import ./occupancy { Occupancy, Place }
 import ./offers { Offer, RoomCharge }
-import ./party { Occupant, guests_of }
+import ./party { Occupant, Spell, guests_of, person_named }
 import ./problem { Problem }
 import ./span { Span }
 
-part promises, ceiling, lemmas
+part promises, ceiling, lemmas, counting_lemmas
 
 pub data Quote is Json { rooms: List<RoomQuote>, payment: Payment }
 
@@ -49,9 +48,17 @@ pub fn Quote.of(booking: Booking) -> Quote fails Problem {
 
   people = booking.checked_party()
 
-  rooms = booking.rooms.map(room => {
-    price_room(booking, room, people.occupants(booking.spells_in(room)))
-  })
+  var rooms = List<RoomQuote>()
+  for index, room in booking.rooms {
+    invariant rooms.size == index
+    invariant every at, priced in rooms {
+      priced.is_for(booking, booking.rooms[at])
+        and priced.payment.total.units <= room_ceiling(booking, booking.rooms[at])
+    }
+
+    proof room_is_part_of_stay(booking, index)
+    rooms.push(price_room(booking, room, people.occupants(booking.spells_in(room))))
+  }
 
   proof total_is_within_ceiling(booking, rooms)
   Quote { rooms, payment: Payment.sum_of(rooms.map(room => room.payment)) }
@@ -67,6 +74,7 @@ fn price_room(booking: Booking, room: Room, occupants: [Occupant]) -> RoomQuote 
   span = booking.span_of(room)
   proof nights_are_within_ceiling(booking, room)
   occupancies = occupancy.by_night(room, span, occupants)
+  proof room_charges_are_within_ceiling(booking, room, occupancies)
   full_charges = room_charges(span, room.nightly_rates, occupancies)
   offer = choice.best_offer(booking, room, occupancies, full_charges)
   discounts = offers.discounts_from(offer, room.name, full_charges)

@@ -47,11 +47,27 @@ pub fn Span.first_night_outside(self, outer: Span) -> Date? {
 // The earliest of these nights that none of the parts has.
 pub fn Span.first_gap(self, parts: [Span]) -> Date? {
   claim (result is none) == @is_covered_by(parts)
-
-  var night = @arrival
-  for part in parts.sorted_by(each => each.arrival) {
-    if part.arrival <= night { night = max(night, part.departure) }
+  claim if result is some(date) {
+    gap = date.day_number()
+    @includes(gap)
+      and not any_includes(parts, gap)
+      and every earlier in @arrival..gap { any_includes(parts, earlier) }
   }
+
+  in_order = parts.sorted_by(each => each.arrival)
+  var night = @arrival
+  for at, part in in_order {
+    invariant night >= @arrival
+    invariant every earlier in @arrival..night { any_includes(parts, earlier) }
+    invariant every done in in_order[..at] { done.departure <= night }
+
+    if part.arrival > night { break }
+    prove parts.has(part)
+    night = max(night, part.departure)
+  }
+
+  prove every part in in_order { not part.includes(night) }
+  prove not any_includes(parts, night)
 
   if night < @departure { Date.from_day_number(night) } else { none }
 }
@@ -64,5 +80,9 @@ pub spec fn Span.fits_in(self, outer: Span) -> Bool {
 }
 
 pub spec fn Span.is_covered_by(self, parts: [Span]) -> Bool {
-  every night in @arrival..@departure { parts.any(part => part.includes(night)) }
+  every night in @arrival..@departure { any_includes(parts, night) }
+}
+
+pub spec fn any_includes(spans: [Span], night: Int) -> Bool {
+  any span in spans { span.includes(night) }
 }

@@ -1,0 +1,67 @@
+// Steps in the proofs about people and their spells. Callers don't need these.
+part of party
+
+spec fn Person.has(self, spell: Spell) -> Bool {
+  @age == spell.guest.age and @spells.has(spell.nights) and spell.nights.fits_in(@stay)
+}
+
+spec fn Person.comes_from(self, spells: [Spell], key: Str) -> Bool {
+  (any nights in @spells { nights.arrival == @stay.arrival })
+    and (any nights in @spells { nights.departure == @stay.departure })
+    and every nights in @spells { is_listed(spells, key, nights) }
+}
+
+spec fn is_listed(spells: [Spell], person: Str, nights: Span) -> Bool {
+  any spell in spells { spell.person == person and spell.nights == nights }
+}
+
+proof fn gap_is_a_break(party: Party, key: Text, night: Int) {
+  require party.people.has(key)
+  require party.people[key].stay.includes(night)
+    and not any_includes(party.people[key].spells, night)
+
+  claim not are_unbroken(party.spells)
+
+  prove not is_staying(party.spells, key, night)
+  prove any spell in party.spells { spell.person == key and spell.nights.departure <= night }
+  prove any spell in party.spells { spell.person == key and spell.nights.arrival > night }
+}
+
+proof fn covered_stays_are_unbroken(party: Party) {
+  require every _, person in party.people { person.stay.is_covered_by(person.spells) }
+
+  claim are_unbroken(party.spells)
+
+  prove every key, person in party.people {
+    every night in person.stay.arrival..person.stay.departure {
+      is_staying(party.spells, key, night)
+    }
+  }
+}
+
+proof fn stays_begin_on_first_nights(party: Party) {
+  claim every spell in party.spells {
+    party.people[spell.person].stay.arrival == first_night(spell, party.spells)
+  }
+}
+
+internal proof fn has_one_spell_a_night(spells: [Spell], person: Text, night: Int) {
+  require are_consistent(spells)
+  decreases spells.size
+
+  claim spells.count(spell => spell.person == person and spell.nights.includes(night))
+    == Int(is_staying(spells, person, night))
+
+  if spells.size > 0 {
+    has_one_spell_a_night(spells[..spells.size - 1], person, night)
+  }
+}
+
+internal proof fn present_guests(in_room: [Spell], all: [Spell], night: Int) {
+  decreases in_room.size
+
+  claim guests_of(present_on(occupants_for(in_room, all), night))
+    == in_room.filter(spell => spell.nights.includes(night)).map(spell => spell.guest)
+
+  if in_room.size > 0 { present_guests(in_room[..in_room.size - 1], all, night) }
+}

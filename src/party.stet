@@ -171,6 +171,37 @@ pub spec fn first_night(own: Spell, spells: [Spell]) -> DayNumber {
   if last.person == own.person { min(earliest, last.nights.arrival) } else { earliest }
 }
 
+// The latest departure of this spell and the same person's others.
+pub spec fn last_departure(own: Spell, spells: [Spell]) -> DayNumber {
+  opaque
+
+  claim result >= own.nights.departure and every spell in spells {
+    if spell.person == own.person { result >= spell.nights.departure }
+  }
+
+  claim result == own.nights.departure or any spell in spells {
+    spell.person == own.person and spell.nights.departure == result
+  }
+
+  last = spells.last() else return own.nights.departure
+  latest = last_departure(own, spells[..spells.size - 1])
+  if last.person == own.person { max(latest, last.nights.departure) } else { latest }
+}
+
+// One for each person, from their first arrival to their last departure.
+pub spec fn whole_stays(spells: [Spell]) -> [Spell] {
+  spells
+    .filter(spell => spell.nights.arrival == first_night(spell, spells))
+    .map(first => whole_stay(first, spells))
+}
+
+pub spec fn whole_stay(own: Spell, spells: [Spell]) -> Spell {
+  Spell {
+    ..own,
+    nights: Span { arrival: first_night(own, spells), departure: last_departure(own, spells) },
+  }
+}
+
 // `all` has the spells of every room.
 pub spec fn occupants_for(in_room: [Spell], all: [Spell]) -> [Occupant] {
   in_room.map(spell => Occupant {

@@ -65,3 +65,64 @@ internal proof fn present_guests(in_room: [Spell], all: [Spell], night: Int) {
 
   if in_room.size > 0 { present_guests(in_room[..in_room.size - 1], all, night) }
 }
+
+internal proof fn spells_agree(spells: [Spell], a: Spell, b: Spell) {
+  require are_consistent(spells) and spells.has(a) and spells.has(b) and a.person == b.person
+
+  claim a.guest.age == b.guest.age
+  claim whole_stay(a, spells).nights == whole_stay(b, spells).nights
+}
+
+internal proof fn stays_throughout(spells: [Spell], own: Spell, night: Int) {
+  require are_unbroken(spells) and spells.has(own)
+
+  claim is_staying(spells, own.person, night) == whole_stay(own, spells).nights.includes(night)
+}
+
+// Just one of a person's spells has their first night, so each person has one whole stay.
+internal proof fn has_one_whole_stay(spells: [Spell], own: Spell) {
+  require are_consistent(spells) and spells.has(own)
+  require every spell in spells { spell.nights.arrival < spell.nights.departure }
+
+  claim whole_stays(spells).count(stay => stay.person == own.person) == 1
+
+  first = first_night(own, spells)
+  has_one_spell_a_night(spells, own.person, first)
+  prove is_staying(spells, own.person, first)
+  prove every spell in spells {
+    (spell.person == own.person and spell.nights.arrival == first_night(spell, spells))
+      == (spell.person == own.person and spell.nights.includes(first))
+  } by {
+    if spell.person == own.person { spells_agree(spells, spell, own) }
+  }
+
+  count_same(
+    spells,
+    spell => spell.person == own.person and spell.nights.arrival == first_night(spell, spells),
+    spell => spell.person == own.person and spell.nights.includes(first),
+  )
+
+  counts_first_spells(spells, spells, own.person)
+}
+
+proof fn counts_first_spells(some_spells: [Spell], all: [Spell], person: Text) {
+  decreases some_spells.size
+
+  claim some_spells
+      .filter(spell => spell.nights.arrival == first_night(spell, all))
+      .map(first => whole_stay(first, all))
+      .count(stay => stay.person == person)
+    == some_spells.count(
+      spell => spell.person == person and spell.nights.arrival == first_night(spell, all)
+    )
+
+  if some_spells.size > 0 {
+    counts_first_spells(some_spells[..some_spells.size - 1], all, person)
+  }
+}
+
+internal proof fn whole_stays_are_listed(spells: [Spell]) {
+  claim every stay in whole_stays(spells) {
+    any spell in spells { stay == whole_stay(spell, spells) }
+  }
+}

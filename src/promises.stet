@@ -126,6 +126,29 @@ pub proof fn each_guest_is_counted_once(booking: Booking, night: Int) {
   }
 }
 
+// Nobody's missed between their first arrival and their last departure, or counted outside them.
+pub proof fn a_person_is_counted_on_just_their_own_nights(
+  booking: Booking,
+  name: Text,
+  night: Int,
+) {
+  spec person = person_named(name)
+  spec has_arrived = any spell in booking.spells() {
+    spell.person == person and spell.nights.arrival <= night
+  }
+
+  spec is_yet_to_leave = any spell in booking.spells() {
+    spell.person == person and night < spell.nights.departure
+  }
+
+  claim if Quote.of(booking) succeeds {
+    Quote.of(booking).guests_on(night).count(guest => person_named(guest.name) == person)
+      == if has_arrived and is_yet_to_leave { 1 } else { 0 }
+  }
+
+  if Quote.of(booking) succeeds { counts_the_spells(Quote.of(booking), booking, person, night) }
+}
+
 // The guests that the quote lists for the night with this day number, in all of its rooms.
 spec fn Quote.guests_on(self, night: Int) -> [Guest] {
   @rooms.flat_map(room => room.guests_on(night))
@@ -138,6 +161,39 @@ spec fn RoomQuote.guests_on(self, night: Int) -> [Guest] {
 spec fn RoomQuote.on(self, night: Int) -> Night? {
   at = @nights.find_where(each => each.date.day_number() == night) else return none
   @nights[at]
+}
+
+// Over the stay, a per-person tax is each person's price for each of their nights, up to its
+// `max_nights`. Nothing in that sum is about rooms.
+pub proof fn a_personal_tax_depends_on_the_people_alone(booking: Booking, at: Size) {
+  require at < booking.visitor_taxes.size
+
+  spec tax = booking.visitor_taxes[at]
+  claim if Quote.of(booking) succeeds and tax.levy is :per_person(prices) {
+    Quote.of(booking).tax_total(at)
+      == party.whole_stays(booking.spells()).sum(stay => tax_for_stay(stay, tax, prices))
+  }
+
+  if Quote.of(booking) succeeds and tax.levy is :per_person(prices) {
+    tax_adds_up_by_person(Quote.of(booking), booking, at, prices)
+  }
+}
+
+spec fn tax_for_stay(stay: Spell, tax: Tax, prices: AgePrices) -> Int {
+  prices.at(stay.guest.age).units * taxed_nights(tax, stay.nights.departure - stay.nights.arrival)
+}
+
+spec fn taxed_nights(tax: Tax, nights: Int) -> Int {
+  if tax.max_nights is some(limit) { min(nights, limit) } else { nights }
+}
+
+// What the quote charges for the tax at this position, in hundredths.
+spec fn Quote.tax_total(self, at: Int) -> Int {
+  @rooms.sum(room => room.nights.sum(night => night.tax(at)))
+}
+
+spec fn Night.tax(self, at: Int) -> Int {
+  if 0 <= at < @taxes.size { @taxes[at].amount.units } else { 0 }
 }
 
 // Offers never change what anyone pays for meals or in per-person tax.

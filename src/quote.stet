@@ -1,8 +1,8 @@
 // Prices a booking, room by room and night by night. `Quote.of` is the library's entry point.
 import json { Json }
-import time { Date }
+import time { Date, DayNumber }
 import ./ages { AgePrices, Guest }
-import ./booking { Booking, Room }
+import ./booking { Booking, Room, Tax }
 import ./charges
 import ./choice
 import ./money { Charge, Money, Payment }
@@ -12,7 +12,7 @@ import ./party { Occupant, Spell, guests_of, person_named }
 import ./problem { Problem }
 import ./span { Span }
 
-part promises, ceiling, lemmas, counting_lemmas
+part promises, ceiling, lemmas, counting_lemmas, tax_lemmas
 
 pub data Quote is Json { rooms: List<RoomQuote>, payment: Payment }
 

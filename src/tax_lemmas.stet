@@ -1,0 +1,278 @@
+// Steps in the proof of what a per-person tax comes to. The quote charges it by room and night.
+// These regroup it by night and spell, then by night and person, and then by person.
+part of quote
+
+proof fn tax_adds_up_by_person(quote: Quote, booking: Booking, at: Size, prices: AgePrices) {
+  require booking.is_sound() and quote.is_for(booking)
+  require at < booking.visitor_taxes.size and booking.visitor_taxes[at].levy == :per_person(prices)
+
+  spec tax = booking.visitor_taxes[at]
+  spec stays = party.whole_stays(booking.spells())
+  claim quote.tax_total(at) == stays.sum(stay => tax_for_stay(stay, tax, prices))
+
+  span = booking.span()
+  nights = range_list(span.arrival, span.departure)
+  spells_are_sound(booking)
+  tax_adds_up_by_night(quote, booking, at)
+  prove every night in nights {
+    quote.tax_on(at, night) == stays.sum(stay => owed_for(stay, stay.nights.arrival, tax, night))
+  } by {
+    night_adds_up_by_spell(quote, booking, at, night)
+    night_adds_up_by_person(booking.spells(), tax, night)
+  }
+
+  party.whole_stays_are_listed(booking.spells())
+  prove every stay in stays { stay.nights.fits_in(span) }
+  prove every stay in stays {
+    nights.sum(night => owed_for(stay, stay.nights.arrival, tax, night))
+      == tax_for_stay(stay, tax, prices)
+  } by {
+    stay_adds_up(stay, tax, prices, span.arrival, span.departure)
+  }
+
+  regroups_by_stay(stays, nights, tax)
+  sum_same(
+    nights,
+    night => quote.tax_on(at, night),
+    night => stays.sum(stay => owed_for(stay, stay.nights.arrival, tax, night)),
+  )
+
+  prove quote.tax_total(at)
+    == stays.sum(stay => nights.sum(night => owed_for(stay, stay.nights.arrival, tax, night)))
+  sum_same(
+    stays,
+    stay => nights.sum(night => owed_for(stay, stay.nights.arrival, tax, night)),
+    stay => tax_for_stay(stay, tax, prices),
+  )
+}
+
+proof fn regroups_by_stay(stays: [Spell], nights: [Int], tax: Tax) {
+  decreases nights.size
+
+  claim nights.sum(night => stays.sum(stay => owed_for(stay, stay.nights.arrival, tax, night)))
+    == stays.sum(stay => nights.sum(night => owed_for(stay, stay.nights.arrival, tax, night)))
+
+  if nights.size > 0 { regroups_by_stay(stays, nights[..nights.size - 1], tax) }
+}
+
+spec fn Quote.tax_on(self, at: Int, night: Int) -> Int {
+  @rooms.sum(room => room.tax_on(at, night))
+}
+
+spec fn RoomQuote.tax_on(self, at: Int, night: Int) -> Int {
+  if @on(night) is some(found) { found.tax(at) } else { 0 }
+}
+
+// What's owed on any night for a spell, or for a whole stay.
+spec fn owed_for(spell: Spell, first_night: DayNumber, tax: Tax, night: Int) -> Int {
+  occupant = Occupant { guest: spell.guest, nights: spell.nights, first_night }
+  if spell.nights.includes(night) { charges.owed_by(occupant, tax, night) } else { 0 }
+}
+
+spec fn owed_for_spells(spells: [Spell], all: [Spell], tax: Tax, night: Int) -> Int {
+  spells.sum(spell => owed_for(spell, party.first_night(spell, all), tax, night))
+}
+
+proof fn tax_adds_up_by_night(quote: Quote, booking: Booking, at: Size) {
+  require booking.is_sound() and quote.is_for(booking)
+
+  spec span = booking.span()
+  spec nights = range_list(span.arrival, span.departure)
+  claim quote.tax_total(at) == nights.sum(night => quote.tax_on(at, night))
+
+  prove every index, priced in quote.rooms {
+    priced.nights.sum(night => night.tax(at)) == nights.sum(night => priced.tax_on(at, night))
+  } by {
+    own = booking.span_of(booking.rooms[index])
+    prove priced.is_for(booking, booking.rooms[index]) and own.fits_in(span)
+    room_adds_up_by_night(priced, own.arrival, at, span.arrival, span.departure)
+  }
+
+  sum_by_rows_or_columns(
+    quote.rooms,
+    nights,
+    (priced, night) => priced.tax_on(at, night),
+    priced => priced.nights.sum(night => night.tax(at)),
+    night => quote.tax_on(at, night),
+  )
+}
+
+proof fn room_adds_up_by_night(priced: RoomQuote, arrival: Int, at: Int, from: Int, to: Int) {
+  require every index, night in priced.nights { night.date.day_number() == arrival + index }
+  require from <= arrival and from <= to
+  decreases to - from
+
+  claim range_list(from, to).sum(night => priced.tax_on(at, night))
+    == priced.nights[..min(max(to - arrival, 0), priced.nights.size)].sum(night => night.tax(at))
+
+  if from < to {
+    room_adds_up_by_night(priced, arrival, at, from, to - 1)
+    index = to - 1 - arrival
+    prove priced.tax_on(at, to - 1)
+      == if 0 <= index < priced.nights.size { priced.nights[index].tax(at) } else { 0 }
+  }
+}
+
+proof fn night_adds_up_by_spell(quote: Quote, booking: Booking, at: Size, night: Int) {
+  require booking.is_sound() and quote.is_for(booking)
+  require at < booking.visitor_taxes.size and booking.visitor_taxes[at].levy is :per_person(_)
+
+  spec tax = booking.visitor_taxes[at]
+  spec all = booking.spells()
+  claim quote.tax_on(at, night) == owed_for_spells(all, all, tax, night)
+
+  prove every index, room in booking.rooms {
+    quote.rooms[index].tax_on(at, night)
+      == owed_for_spells(booking.spells_of(room), all, tax, night)
+  } by {
+    finds_night(quote.rooms[index], booking, room, night)
+    occupants_owe_for_spells(booking.spells_of(room), all, tax, night)
+    prove quote.rooms[index].tax_on(at, night)
+      == booking.occupants_on(room, night).sum(each => charges.owed_by(each, tax, night))
+  }
+
+  prove quote.tax_on(at, night)
+    == booking.rooms.sum(room => owed_for_spells(booking.spells_of(room), all, tax, night))
+
+  rooms_owe_for_spells(booking, tax, night, booking.rooms.size)
+}
+
+proof fn occupants_owe_for_spells(spells: [Spell], all: [Spell], tax: Tax, night: Int) {
+  decreases spells.size
+
+  claim party.present_on(party.occupants_for(spells, all), night)
+      .sum(each => charges.owed_by(each, tax, night))
+    == owed_for_spells(spells, all, tax, night)
+
+  if spells.size > 0 {
+    occupants_owe_for_spells(spells[..spells.size - 1], all, tax, night)
+  }
+}
+
+proof fn rooms_owe_for_spells(booking: Booking, tax: Tax, night: Int, count: Int) {
+  require 0 <= count <= booking.rooms.size
+  decreases count
+
+  spec all = booking.spells()
+  claim booking.rooms[..count].sum(
+    room => owed_for_spells(booking.spells_of(room), all, tax, night)
+  )
+    == owed_for_spells(
+      booking.rooms[..count].flat_map(room => booking.spells_of(room)),
+      all,
+      tax,
+      night,
+    )
+
+  if count > 0 { rooms_owe_for_spells(booking, tax, night, count - 1) }
+}
+
+// Each spell is part of one whole stay, and each night of that is in one spell.
+proof fn night_adds_up_by_person(spells: [Spell], tax: Tax, night: Int) {
+  require party.are_consistent(spells) and party.are_unbroken(spells)
+  require every spell in spells { spell.nights.arrival < spell.nights.departure }
+
+  spec stays = party.whole_stays(spells)
+  claim owed_for_spells(spells, spells, tax, night)
+    == stays.sum(stay => owed_for(stay, stay.nights.arrival, tax, night))
+
+  party.whole_stays_are_listed(spells)
+  prove every spell in spells {
+    owed_for(spell, party.first_night(spell, spells), tax, night)
+      == stays.sum(stay => owed_as_part(spell, stay, tax, night))
+  } by {
+    spell_is_in_one_stay(spells, spell, tax, night)
+  }
+
+  prove every own in spells {
+    stay = party.whole_stay(own, spells)
+    owed_for(stay, stay.nights.arrival, tax, night)
+      == spells.sum(spell => owed_as_part(spell, stay, tax, night))
+  } by {
+    night_is_in_one_spell(spells, own, tax, night)
+  }
+
+  sum_by_rows_or_columns(
+    spells,
+    stays,
+    (spell, stay) => owed_as_part(spell, stay, tax, night),
+    spell => owed_for(spell, party.first_night(spell, spells), tax, night),
+    stay => owed_for(stay, stay.nights.arrival, tax, night),
+  )
+}
+
+spec fn owed_as_part(spell: Spell, stay: Spell, tax: Tax, night: Int) -> Int {
+  if spell.person == stay.person and spell.nights.includes(night) {
+    owed_for(stay, stay.nights.arrival, tax, night)
+  } else {
+    0
+  }
+}
+
+proof fn spell_is_in_one_stay(spells: [Spell], own: Spell, tax: Tax, night: Int) {
+  require party.are_consistent(spells) and spells.has(own)
+  require every spell in spells { spell.nights.arrival < spell.nights.departure }
+
+  spec stays = party.whole_stays(spells)
+  spec owed = owed_for(own, party.first_night(own, spells), tax, night)
+  claim stays.sum(stay => owed_as_part(own, stay, tax, night)) == owed
+
+  party.whole_stays_are_listed(spells)
+  party.has_one_whole_stay(spells, own)
+  prove every spell in spells {
+    owed_as_part(own, party.whole_stay(spell, spells), tax, night)
+      == if spell.person == own.person { owed } else { 0 }
+  } by {
+    if spell.person == own.person { party.spells_agree(spells, spell, own) }
+  }
+
+  sum_of_matches(
+    stays,
+    stay => stay.person == own.person,
+    stay => owed_as_part(own, stay, tax, night),
+    owed,
+  )
+}
+
+proof fn night_is_in_one_spell(spells: [Spell], own: Spell, tax: Tax, night: Int) {
+  require party.are_consistent(spells) and party.are_unbroken(spells) and spells.has(own)
+
+  spec stay = party.whole_stay(own, spells)
+  spec owed = owed_for(stay, stay.nights.arrival, tax, night)
+  claim spells.sum(spell => owed_as_part(spell, stay, tax, night)) == owed
+
+  party.has_one_spell_a_night(spells, own.person, night)
+  party.stays_throughout(spells, own, night)
+  sum_of_matches(
+    spells,
+    spell => spell.person == own.person and spell.nights.includes(night),
+    spell => owed_as_part(spell, stay, tax, night),
+    owed,
+  )
+}
+
+proof fn sum_of_matches(
+  spells: [Spell],
+  matches: fn(Spell) -> Bool,
+  term: fn(Spell) -> Int,
+  amount: Int,
+) {
+  require every spell in spells {
+    term(spell) == if matches(spell) { amount } else { 0 }
+  }
+
+  claim spells.sum(term) == spells.count(matches) * amount
+}
+
+proof fn stay_adds_up(stay: Spell, tax: Tax, prices: AgePrices, from: Int, to: Int) {
+  require tax.levy == :per_person(prices)
+    and from <= stay.nights.arrival <= stay.nights.departure
+    and from <= to
+  decreases to - from
+
+  spec stayed = max(min(to, stay.nights.departure) - stay.nights.arrival, 0)
+  claim range_list(from, to).sum(night => owed_for(stay, stay.nights.arrival, tax, night))
+    == prices.at(stay.guest.age).units * taxed_nights(tax, stayed)
+
+  if from < to { stay_adds_up(stay, tax, prices, from, to - 1) }
+}

@@ -200,9 +200,7 @@ fn Booking.validate_guests(self) -> Party {
     validate_spells(room.name, @span_of(room), spells)
     for listed, spell in spells {
       invariant people.spells == earlier + spells[..listed]
-      invariant party.are_consistent(people.spells)
 
-      prove (people.spells + [spell]).is_prefix_of(@spells())
       people.add(spell)
     }
   }

@@ -130,7 +130,6 @@ proof fn room_charges_are_within_ceiling(
   claim every index, rate in room.nightly_rates {
     rate.units + occupancies[index].extra_charges.units <= room_ceiling(booking, room)
   } by {
-    night_is_part_of_room(booking, room, index)
     occupancy.extras_are_at_most_full_price(
       room,
       guests_at(booking, room, index),

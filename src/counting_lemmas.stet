@@ -41,8 +41,6 @@ proof fn finds_night(priced: RoomQuote, booking: Booking, room: Room, night: Int
     priced.on(night) is none and booking.occupants_on(room, night).size == 0
   }
 
-  prove every at, each in priced.nights { each.date.day_number() == span.arrival + at }
-  prove every each in booking.occupants_of(room) { each.nights.fits_in(span) }
   if span.includes(night) {
     prove priced.nights[night - span.arrival].date.day_number() == night
   }
@@ -70,10 +68,8 @@ proof fn counts_the_spells(quote: Quote, booking: Booking, person: Text, night: 
     == Int(party.is_staying(booking.spells(), person, night))
 
   spells = booking.spells()
-  present = spells.filter(spell => spell.nights.includes(night))
   lists_the_party(quote, booking, night)
   rooms_hold_the_spells(booking, night, booking.rooms.size)
-  prove booking.party_on(night) == present.map(spell => spell.guest)
   spells_are_sound(booking)
   party.has_one_spell_a_night(spells, person, night)
   counts_by_name(spells, person, night)
@@ -104,17 +100,4 @@ proof fn spells_are_sound(booking: Booking) {
       spell.person == person_named(spell.guest.name) and spell.nights.fits_in(booking.span())
     }
   }
-}
-
-proof fn party_is_staying(booking: Booking, night: Int) {
-  require booking.is_sound()
-
-  claim every guest in booking.party_on(night) {
-    party.is_staying(booking.spells(), person_named(guest.name), night)
-  }
-
-  rooms_hold_the_spells(booking, night, booking.rooms.size)
-  spells_are_sound(booking)
-  prove booking.party_on(night)
-    == booking.spells().filter(spell => spell.nights.includes(night)).map(spell => spell.guest)
 }

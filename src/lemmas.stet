@@ -108,61 +108,13 @@ proof fn room_is_no_dearer(
   claim after.payment.total <= before.payment.total
 
   full = before.full_charges()
-  has_same_occupants(fewer, more, room)
   prove after.nights.size == before.nights.size
   prove every at, night in after.nights {
     night.date == before.nights[at].date and night.before_offer == before.nights[at].before_offer
-  } by {
-    prove night.is_for(more, room, at) and before.nights[at].is_for(fewer, room, at)
-    prove night.places == before.nights[at].places
   }
 
-  prove after.full_charges() == full
-  has_same_total(none, fewer, more, room, full)
   prove every offer in fewer.offers {
     choice.total_with(offer, fewer, room, full) == choice.total_with(offer, more, room, full)
-  } by {
-    has_same_total(offer, fewer, more, room, full)
-  }
-}
-
-proof fn has_same_occupants(a: Booking, b: Booking, room: Room) {
-  require identical(b, Booking { ..a, offers: b.offers })
-
-  claim a.span_of(room) == b.span_of(room) and a.occupants_of(room) == b.occupants_of(room)
-
-  prove every each in a.rooms { a.spells_of(each) == b.spells_of(each) }
-
-  flat_map_same(a.rooms, each => a.spells_of(each), b.rooms, each => b.spells_of(each))
-  prove a.spells() == b.spells() and a.spells_of(room) == b.spells_of(room)
-}
-
-proof fn has_same_total(offer: Offer?, a: Booking, b: Booking, room: Room, full: [RoomCharge]) {
-  require identical(b, Booking { ..a, offers: b.offers }) and full.size <= Size.max_items()
-
-  claim choice.total_with(offer, a, room, full) == choice.total_with(offer, b, room, full)
-
-  has_same_costs(a, b, room, full, offers.discounts_from(offer, room.name, full), full.size)
-}
-
-proof fn has_same_costs(
-  a: Booking,
-  b: Booking,
-  room: Room,
-  full: [RoomCharge],
-  discounts: [Money?],
-  count: Int,
-) {
-  require identical(b, Booking { ..a, offers: b.offers })
-  decreases count
-
-  claim choice.cost_of(a, room, full, discounts, count)
-    == choice.cost_of(b, room, full, discounts, count)
-  claim choice.personal_taxes(a, room, count) == choice.personal_taxes(b, room, count)
-
-  if count > 0 {
-    has_same_costs(a, b, room, full, discounts, count - 1)
-    has_same_occupants(a, b, room)
   }
 }
 
@@ -190,15 +142,7 @@ proof fn realistic_night(booking: Booking, room: Room, guests: [Guest], rate: Mo
 
   claim night_ceiling(booking, room, guests, rate) <= 2_000_000_000_000
 
-  realistic_prices(room.extra_guest, guests)
-  if room.meal_plan is some(plan) { realistic_prices(plan.prices, guests) }
   room_charge = room_charge_ceiling(room, guests, rate)
-  prove room_charge <= 100_100_000_000 and charges.meals_cost(room, guests) <= 100_000_000_000
-  prove every tax in booking.visitor_taxes {
-    0 <= charges.tax_ceiling(tax, guests, room_charge) <= 100_100_000_000
-  } by {
-    if tax.levy is :per_person(prices) { realistic_prices(prices, guests) }
-  }
 
   sum_bounds(
     booking.visitor_taxes,
@@ -206,10 +150,4 @@ proof fn realistic_night(booking: Booking, room: Room, guests: [Guest], rate: Mo
     0,
     100_100_000_000,
   )
-}
-
-proof fn realistic_prices(prices: AgePrices, guests: [Guest]) {
-  require are_realistic(prices)
-
-  claim prices.hundredths_for(guests) <= guests.size * realistic_price.units
 }

@@ -89,15 +89,12 @@ pub fn Party.validate_stays(self) {
       fail Problem.guest_without_room(person.name, night)
     }
   }
-
-  proof covered_stays_are_unbroken(self)
 }
 
 pub fn Party.occupants(self, spells: [Spell]) -> List<Occupant> {
   proved require every spell in spells { @spells.has(spell) }
   claim result == occupants_for(spells, @spells)
 
-  proof stays_begin_on_first_nights(self)
   spells.map(spell => {
     person = @people.get(spell.person) else panic("each spell was added to the party")
     Occupant { guest: spell.guest, nights: spell.nights, first_night: person.stay.arrival }

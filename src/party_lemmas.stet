@@ -21,28 +21,6 @@ proof fn gap_is_a_break(party: Party, key: Text, night: Int) {
     and not any_includes(party.people[key].spells, night)
 
   claim not are_unbroken(party.spells)
-
-  prove not is_staying(party.spells, key, night)
-  prove any spell in party.spells { spell.person == key and spell.nights.departure <= night }
-  prove any spell in party.spells { spell.person == key and spell.nights.arrival > night }
-}
-
-proof fn covered_stays_are_unbroken(party: Party) {
-  require every _, person in party.people { person.stay.is_covered_by(person.spells) }
-
-  claim are_unbroken(party.spells)
-
-  prove every key, person in party.people {
-    every night in person.stay.arrival..person.stay.departure {
-      is_staying(party.spells, key, night)
-    }
-  }
-}
-
-proof fn stays_begin_on_first_nights(party: Party) {
-  claim every spell in party.spells {
-    party.people[spell.person].stay.arrival == first_night(spell, party.spells)
-  }
 }
 
 internal proof fn has_one_spell_a_night(spells: [Spell], person: Text, night: Int) {
@@ -73,12 +51,6 @@ internal proof fn spells_agree(spells: [Spell], a: Spell, b: Spell) {
   claim whole_stay(a, spells).nights == whole_stay(b, spells).nights
 }
 
-internal proof fn stays_throughout(spells: [Spell], own: Spell, night: Int) {
-  require are_unbroken(spells) and spells.has(own)
-
-  claim is_staying(spells, own.person, night) == whole_stay(own, spells).nights.includes(night)
-}
-
 // Just one of a person's spells has their first night, so each person has one whole stay.
 internal proof fn has_one_whole_stay(spells: [Spell], own: Spell) {
   require are_consistent(spells) and spells.has(own)
@@ -88,19 +60,10 @@ internal proof fn has_one_whole_stay(spells: [Spell], own: Spell) {
 
   first = first_night(own, spells)
   has_one_spell_a_night(spells, own.person, first)
-  prove is_staying(spells, own.person, first)
   prove every spell in spells {
     (spell.person == own.person and spell.nights.arrival == first_night(spell, spells))
       == (spell.person == own.person and spell.nights.includes(first))
-  } by {
-    if spell.person == own.person { spells_agree(spells, spell, own) }
   }
-
-  count_same(
-    spells,
-    spell => spell.person == own.person and spell.nights.arrival == first_night(spell, spells),
-    spell => spell.person == own.person and spell.nights.includes(first),
-  )
 
   counts_first_spells(spells, spells, own.person)
 }

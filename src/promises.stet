@@ -116,7 +116,6 @@ pub proof fn each_guest_is_counted_once(booking: Booking, night: Int) {
   if Quote.of(booking) succeeds {
     quote = Quote.of(booking)
     lists_the_party(quote, booking, night)
-    party_is_staying(booking, night)
     prove every guest in booking.party_on(night) {
       quote.guests_on(night).count(other => person_named(other.name) == person_named(guest.name))
         == 1
@@ -217,7 +216,6 @@ pub proof fn offers_leave_meals_and_personal_taxes_alone(
   if Quote.of(a) succeeds and Quote.of(b) succeeds {
     covers_night(Quote.of(a), a, room, night)
     covers_night(Quote.of(b), b, room, night)
-    has_same_occupants(a, b, a.rooms[room])
   }
 }
 

@@ -51,10 +51,6 @@ pub fn Quote.of(booking: Booking) -> Quote fails Problem {
   var rooms = List<RoomQuote>()
   for index, room in booking.rooms {
     invariant rooms.size == index
-    invariant every at, priced in rooms {
-      priced.is_for(booking, booking.rooms[at])
-        and priced.payment.total.units <= room_ceiling(booking, booking.rooms[at])
-    }
 
     proof room_is_part_of_stay(booking, index)
     rooms.push(price_room(booking, room, people.occupants(booking.spells_in(room))))

@@ -58,16 +58,14 @@ pub fn Span.first_gap(self, parts: [Span]) -> Date? {
   var night = @arrival
   for at, part in in_order {
     invariant night >= @arrival
+
+    // Each night before `night` has a part, and no part so far has that one.
     invariant every earlier in @arrival..night { any_includes(parts, earlier) }
     invariant every done in in_order[..at] { done.departure <= night }
 
     if part.arrival > night { break }
-    prove parts.has(part)
     night = max(night, part.departure)
   }
-
-  prove every part in in_order { not part.includes(night) }
-  prove not any_includes(parts, night)
 
   if night < @departure { Date.from_day_number(night) } else { none }
 }

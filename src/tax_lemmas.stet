@@ -22,7 +22,6 @@ proof fn tax_adds_up_by_person(quote: Quote, booking: Booking, at: Size, prices:
   }
 
   party.whole_stays_are_listed(booking.spells())
-  prove every stay in stays { stay.nights.fits_in(span) }
   prove every stay in stays {
     nights.sum(night => owed_for(stay, stay.nights.arrival, tax, night))
       == tax_for_stay(stay, tax, prices)
@@ -39,11 +38,6 @@ proof fn tax_adds_up_by_person(quote: Quote, booking: Booking, at: Size, prices:
 
   prove quote.tax_total(at)
     == stays.sum(stay => nights.sum(night => owed_for(stay, stay.nights.arrival, tax, night)))
-  sum_same(
-    stays,
-    stay => nights.sum(night => owed_for(stay, stay.nights.arrival, tax, night)),
-    stay => tax_for_stay(stay, tax, prices),
-  )
 }
 
 proof fn regroups_by_stay(stays: [Spell], nights: [Int], tax: Tax) {
@@ -84,7 +78,6 @@ proof fn tax_adds_up_by_night(quote: Quote, booking: Booking, at: Size) {
     priced.nights.sum(night => night.tax(at)) == nights.sum(night => priced.tax_on(at, night))
   } by {
     own = booking.span_of(booking.rooms[index])
-    prove priced.is_for(booking, booking.rooms[index]) and own.fits_in(span)
     room_adds_up_by_night(priced, own.arrival, at, span.arrival, span.departure)
   }
 
@@ -127,12 +120,7 @@ proof fn night_adds_up_by_spell(quote: Quote, booking: Booking, at: Size, night:
   } by {
     finds_night(quote.rooms[index], booking, room, night)
     occupants_owe_for_spells(booking.spells_of(room), all, tax, night)
-    prove quote.rooms[index].tax_on(at, night)
-      == booking.occupants_on(room, night).sum(each => charges.owed_by(each, tax, night))
   }
-
-  prove quote.tax_on(at, night)
-    == booking.rooms.sum(room => owed_for_spells(booking.spells_of(room), all, tax, night))
 
   rooms_owe_for_spells(booking, tax, night, booking.rooms.size)
 }
@@ -217,7 +205,6 @@ proof fn spell_is_in_one_stay(spells: [Spell], own: Spell, tax: Tax, night: Int)
   spec owed = owed_for(own, party.first_night(own, spells), tax, night)
   claim stays.sum(stay => owed_as_part(own, stay, tax, night)) == owed
 
-  party.whole_stays_are_listed(spells)
   party.has_one_whole_stay(spells, own)
   prove every spell in spells {
     owed_as_part(own, party.whole_stay(spell, spells), tax, night)
@@ -242,7 +229,6 @@ proof fn night_is_in_one_spell(spells: [Spell], own: Spell, tax: Tax, night: Int
   claim spells.sum(spell => owed_as_part(spell, stay, tax, night)) == owed
 
   party.has_one_spell_a_night(spells, own.person, night)
-  party.stays_throughout(spells, own, night)
   sum_of_matches(
     spells,
     spell => spell.person == own.person and spell.nights.includes(night),

@@ -68,7 +68,8 @@ internal fn Booking.span(self) -> Span {
 }
 
 internal fn Booking.span_of(self, room: Room) -> Span {
-  claim result == @span().with_dates(room.arrival, room.departure)
+  claim result.arrival == (room.arrival else @arrival).day_number()
+  claim result.departure == (room.departure else @departure).day_number()
 
   @span().with_dates(room.arrival, room.departure)
 }
@@ -254,7 +255,8 @@ pub spec fn Booking.is_sound(self) -> Bool {
 }
 
 spec fn Booking.has_nights_for(self, room: Room) -> Bool {
-  @span_of(room).fits_in(@span()) and room.nightly_rates.size == @span_of(room).night_count()
+  span = @span_of(room)
+  span.fits_in(@span()) and room.nightly_rates.size == span.departure - span.arrival
 }
 
 internal spec fn Booking.is_occupied(self, room: Room) -> Bool {

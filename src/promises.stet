@@ -10,7 +10,7 @@ pub spec fn Quote.is_for(self, booking: Booking) -> Bool {
 
 pub spec fn RoomQuote.is_for(self, booking: Booking, room: Room) -> Bool {
   @name == room.name
-    and @nights.size == booking.span_of(room).night_count()
+    and @nights.size == booking.span_of(room).departure - booking.span_of(room).arrival
     and @payment.is_sum_of(@nights.map(night => night.payment))
     and @has_best_offer(booking, room)
     and every index, night in @nights { night.is_for(booking, room, index) }

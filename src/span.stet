@@ -6,11 +6,7 @@ import time { Date, DayNumber }
 pub data Span { arrival: DayNumber, departure: DayNumber }
 
 // This is less than 1 if the dates give no nights.
-pub fn Span.night_count(self) -> Int {
-  claim result == @departure - @arrival
-
-  @departure - @arrival
-}
+pub fn Span.night_count(self) -> Int { @departure - @arrival }
 
 pub fn Span.has(self, night: DayNumber) -> Bool {
   claim result == @includes(night)

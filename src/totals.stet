@@ -36,7 +36,9 @@ pub spec fn night_cost_of(
   night: Int,
   left: Int,
 ) -> Int {
-  claim if left >= 0 { result >= left }
+  claim if left >= 0 {
+    result >= left + charges.meals_cost(room, guests_of(occupants))
+  }
 
   meals = charges.meals_cost(room, guests_of(occupants))
   service = if booking.service is some(terms) {

@@ -62,7 +62,7 @@ None.
 - It's refused if two listings of a person share a night or give different ages, or a person has a
   night in no room between two of their listings. Sharing a night is "listed twice", whatever the ages.
 - A refusal names the room or the guest. If a night is outside the dates, or has no room or nobody in
-  it, the refusal names the earliest such night for them.
+  it, the refusal names the earliest such night of that booking, room, listing or person.
 - It's refused if two taxes have exactly the same name and the same kind of levy, whatever their
   amounts. One per-person part and one percentage may share a name.
 - It's refused if an offer's `rooms` is an empty list. Leaving `rooms` out means every room.

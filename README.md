@@ -89,22 +89,29 @@ listed under two spellings counts as two, and may be charged twice.
 It's proved which bookings `Quote.of` accepts:
 
 - It refuses a booking that has no nights or no rooms, a room with no guests or the wrong number of
-  rates, two rooms or two guests with the same name, two taxes with the same name and kind of levy, an
-  offer whose list of rooms is empty or has one that isn't booked, or a guest, room, meal plan, offer or
-  tax whose name is blank.
+  rates, two rooms with the same name, two taxes with the same name and kind of levy, an offer whose
+  list of rooms is empty or has one that isn't booked, or a guest, room, meal plan, offer or tax whose
+  name is blank.
+- It refuses a room with no nights or one outside the booking's, a guest with no nights or one outside
+  the room's, a night of the booking with no room, and a night of a room with nobody in it. It refuses
+  listings of a person that share a night, give different ages or leave a night in no room between them.
 - It quotes every other booking of up to 1,000 rooms, 1,000 nights, 1,000 guests in a room and 10 taxes,
-  with prices of up to 1,000,000. It quotes a larger one too, if that would come to no more than
-  92,233,720,368,547,758.07 with no offers, no included places and service and every percentage tax at
-  100% (src/ceiling.stet). Past that, sums are checked as they're made, and a booking is refused if one
-  overflows with the offer that applies.
+  with prices of up to 1,000,000. Each listing counts as a guest. It quotes a larger one too, if that
+  would come to no more than 92,233,720,368,547,758.07 with no offers, no included places and service
+  and every percentage tax at 100%, and no `max_nights` (src/ceiling.stet). Past that, sums are checked
+  as they're made, and a booking is refused if one overflows with the offer that applies.
 - It always ends, and never panics.
 
 These are proved of every quote that it returns (src/promises.stet):
 
-- It has every room and every night. Each night lists each of the party exactly once, in their own
-  room, and lists nobody else.
-- No guest has an included place while an older one in the room goes without, and nobody pays extra
-  while a place is empty. The others pay the price for their age.
+- It has every room, with just its own nights. Each of those lists just the guests who are there.
+- From their first arrival to their last departure, each person is listed exactly once each night, in
+  the room that they're booked into. They're listed on no other night.
+- On each night, no guest has an included place while an older one in the room goes without, and nobody
+  pays extra while a place is empty. The others pay the price for their age.
+- Meals are charged for those who are there, and a per-person tax for those of them who are within its
+  `max_nights`. Over the stay, that tax comes to each person's price for each of their nights, up to
+  `max_nights`, whichever rooms they sleep in.
 - A free-night offer removes as many room charges as were earned, each whole and on an eligible night,
   and no eligible night that's still charged is cheaper than a free one. A night whose room charge is
   0.00 neither earns a free night nor uses one up. A percentage offer takes its share off each eligible
@@ -114,13 +121,14 @@ These are proved of every quote that it returns (src/promises.stet):
 - The same booking with more offers is never quoted a higher total, for any room or for the stay.
 - Ties go to the guest who's listed first, the later night, and the offer that's listed first.
 - Changing the offers never changes the meals or the per-person taxes.
-- Service and percentage taxes are the right share of what the offer leaves.
+- Service and percentage taxes are the right share of what the offer leaves. Such a tax is 0.00 once
+  nobody in the room is within its `max_nights`.
 - Each charge counts once, as prepaid or as due on arrival, as the booking says. Those two add up to
   the total, for each night, each room and the stay.
 
 The proofs start at a `Booking` and stop at the `Quote`. They trust Stet's libraries, and assume that
-memory doesn't run out. It would at all of the limits together: the command needs 2 to 3.5 GB for 1,000
-rooms of four guests over 1,000 nights, and 4.5 GB with ten taxes.
+memory doesn't run out. It would at all of the limits together: the command needs 2.5 to 4 GB for 1,000
+rooms of four guests over 1,000 nights, and 4.7 GB for the table with ten taxes.
 
 Rules about a single value are checked at run time: no price, age or count is negative, a percentage is
 from 0 to 100, `one_in` and `at_most` are at least 1, no two children's prices are for the same age, and
@@ -129,7 +137,8 @@ such a value panics, before it gets to `Quote.of`.
 
 These are only tested:
 
-- Which `Problem` a refusal names, which spellings are the same name, and what counts as white space.
+- Which `Problem` a refusal names, and which room, guest and night.
+- Which spellings are the same name, and what counts as white space.
 - That past the size above, an offer whose total would overflow just loses to a better one.
 - The printed table. For generated bookings it's read back, to see that every guest and charge has its
   line, and that each column adds up to the totals printed under it.
@@ -137,5 +146,7 @@ These are only tested:
 - The order of the guests in a night's list, which is oldest first.
 - That another project can add the library, build a booking and read its quote.
 
-The tests also compare every part of a quote with a separate, plain model, and run a year's stay for 200
-rooms. Their generated bookings have several rooms and up to 35 nights, on any date (src/plans.tests).
+The tests also compare every part of a quote, and the refusals of mistyped dates, with separate, plain
+models. Their generated bookings have up to 35 nights, on any date, with rooms and guests that come and
+go (src/plans.tests). They run a year's stay for 200 rooms, and 100 guests who move on each of 1,000
+nights.

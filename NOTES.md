@@ -1,7 +1,12 @@
 # Notes
 
 ## Open questions
-None.
+- With `dearest_first`, should a child whose price is above the adult price take an adult's included
+  place? The request for that setting gives the places to the highest prices, but SPEC.md and rule 2 put
+  adults first, and it doesn't say that they change. So adults still come first. With one place, an
+  extra adult at 30 and a cot at 35, the mother is included and the baby pays 35, where going by price
+  alone would charge 30. An adult here is anyone who's too old for all of the room's extra-guest
+  children's prices, so that may be a 15-year-old.
 
 ## Rules that must always hold
 1. From our first arrival to our last departure, each of us is counted in exactly one room each night,
@@ -18,6 +23,8 @@ None.
 8. Every booking that has none of the mistakes listed below is quoted, within README.md's limits.
 9. Which rooms we sleep in never changes what the stay's per-person taxes come to, and none of us pays
    one for more than its `max_nights`.
+10. Turning a room's `dearest_first` on never raises a night's room charge before offers.
+11. It never changes meals or per-person taxes, or the quote of any other room.
 
 ## Other rules
 - A booking is in one currency, with two decimal places. A price with more is refused, not rounded.
@@ -33,8 +40,11 @@ None.
 - A quote lists only a room's own nights, and on each only those who are there. It gives their names
   and ages as in that night's listing, without their dates.
 - A person's age on their first arrival holds throughout. `under: 12` ends on the twelfth birthday.
-- The oldest child takes an included place that the adults leave, even if a younger one's extra charge
-  is higher, as it may be for a cot.
+- Without `dearest_first`, the oldest child takes an included place that the adults leave, even if a
+  younger one's extra charge is higher, as it may be for a cot.
+- With `dearest_first`, that place goes to the child whose extra-guest price is highest, and of those
+  with the same price, to the older. Meals and taxes play no part in that.
+- Each night lists its guests oldest first, whoever is included.
 - Of guests of the same age, the one whose spell is listed first in the room gets the included place.
 - A night's *room charge* is its rate plus its extra-guest charges, so a free night removes both.
 - Each room earns free nights from its own nights alone, and gets one offer. Offers don't combine.

@@ -34,6 +34,9 @@ pub fn AgePrices.at(self, age: Age) -> Money {
   band?.price else @adult
 }
 
+// Whether one of the children's prices is for this age.
+internal fn AgePrices.is_child(self, age: Age) -> Bool { @children.any(child => age < child.under) }
+
 // What these guests pay together for one night.
 internal fn AgePrices.total_for(self, guests: [Guest]) -> Money {
   claim succeeds == money.fits(@hundredths_for(guests))

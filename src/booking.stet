@@ -27,6 +27,7 @@ pub data Room is Json {
   meal_plan: MealPlan? = none,
   arrival: Date? = none,  // None means the booking's, here and for the departure.
   departure: Date? = none,
+  dearest_first: Bool = false,  // Places that the adults leave go by price, and not by age.
 }
 
 // Everyone in the room takes the plan on every night, whether or not they have an included place.

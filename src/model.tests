@@ -66,19 +66,27 @@ fn nights_before(stay: Booking, name: Str, date: Date) -> Int {
   })
 }
 
-// Each guest's rank is the number of guests who are older, or the same age and listed earlier.
+// Whether `one` gets an included place before `other`, wherever they're listed.
+fn goes_before(room: Room, one: Guest, other: Guest) -> Bool {
+  has_adult = room.extra_guest.children.all(band => max(one.age, other.age) >= band.under)
+  more = cents_at(room.extra_guest, one.age) - cents_at(room.extra_guest, other.age)
+  if room.dearest_first and not has_adult and more != 0 { more > 0 } else { one.age > other.age }
+}
+
+// Each guest's line comes after those who are older, or the same age and listed earlier.
 fn model_places(room: Room, guests: [Guest]) -> List<PlainPlace> {
   var places = List.filled(guests.size, PlainPlace { name: "", age: 0, extra: none })
   for at, guest in guests {
-    rank = guests.count(other => other.age > guest.age)
-      + guests[..at].count(other => other.age == guest.age)
+    earlier_twins = guests[..at].count(other => other.age == guest.age)
+    line = guests.count(other => other.age > guest.age) + earlier_twins
+    rank = guests.count(other => goes_before(room, other, guest)) + earlier_twins
     extra = if rank < room.included_places {
       none
     } else {
       some(cents_at(room.extra_guest, guest.age))
     }
 
-    places[rank] = PlainPlace { name: guest.name, age: guest.age, extra }
+    places[line] = PlainPlace { name: guest.name, age: guest.age, extra }
   }
 
   places

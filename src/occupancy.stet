@@ -2,7 +2,7 @@
 // what the others pay.
 import json { Json }
 import time { DayNumber }
-import ./ages { Guest }
+import ./ages { AgePrices, Guest }
 import ./booking { Booking, Room }
 import ./charges
 import ./money { Charge, Money }
@@ -90,15 +90,15 @@ pub spec fn can_add_up(room: Room, guests: [Guest]) -> Bool {
   money.fits(room.extra_guest.hundredths_for(guests) + charges.meals_cost(room, guests))
 }
 
-// Returns a place for each guest, oldest first. Going by age puts adults before children, wherever
-// the hotel draws that line. Guests of the same age keep the order that they were listed in.
+// Returns a place for each guest, oldest first. Guests of the same age keep the order that they
+// were listed in.
 pub fn assign_places(room: Room, guests: [Guest]) -> List<Place> {
   claim are_places_for(room, guests, result)
 
   var places = List<Place>()
-  oldest_first = guests.sorted_by(guest => -guest.age)
-  for rank, guest in oldest_first {
-    invariant places.map(place => place.guest) == oldest_first[..rank]
+  queue = queue_for_places(room, guests)
+  for rank, guest in queue {
+    invariant places.map(place => place.guest) == queue[..rank]
     invariant places.count(place => place.is_included) == min(room.included_places, rank)
     invariant every at, place in places {
       place.is_included == (at < room.included_places) and is_charged_for_place(room, place)
@@ -109,13 +109,29 @@ pub fn assign_places(room: Room, guests: [Guest]) -> List<Place> {
     places.push(Place { guest, is_included, extra_charge })
   }
 
+  if room.dearest_first { places.sort_by(place => -place.guest.age) }
   places
+}
+
+// The order in which the guests take the included places. Going by age puts adults before children,
+// wherever the hotel draws that line. Going by price alone wouldn't, since a cot may cost more than
+// an extra adult.
+fn queue_for_places(room: Room, guests: [Guest]) -> List<Guest> {
+  if not room.dearest_first { return guests.sorted_by(guest => -guest.age) }
+
+  prices = room.extra_guest
+  guests.sorted_by(guest => (prices.is_child(guest.age), -prices.at(guest.age).units, -guest.age))
 }
 
 pub spec fn are_places_for(room: Room, guests: [Guest], places: [Place]) -> Bool {
   counts_each_guest_once(guests, places)
     and fills_included_places(room, guests, places)
-    and includes_oldest_first(places)
+    and includes_adults_first(room.extra_guest, places)
+    and (if room.dearest_first {
+      includes_dearest_first(room.extra_guest, places)
+    } else {
+      includes_oldest_first(places)
+    })
     and includes_first_listed_of_an_age(guests, places)
     and every place in places { is_charged_for_place(room, place) }
 }
@@ -126,6 +142,35 @@ spec fn counts_each_guest_once(guests: [Guest], places: [Place]) -> Bool {
 
 spec fn fills_included_places(room: Room, guests: [Guest], places: [Place]) -> Bool {
   places.count(place => place.is_included) == min(room.included_places, guests.size)
+}
+
+spec fn is_adult(prices: AgePrices, guest: Guest) -> Bool {
+  every band in prices.children { guest.age >= band.under }
+}
+
+spec fn includes_adults_first(prices: AgePrices, places: [Place]) -> Bool {
+  every included in places {
+    every extra in places {
+      if included.is_included and not extra.is_included and is_adult(prices, extra.guest) {
+        is_adult(prices, included.guest)
+      }
+    }
+  }
+}
+
+// Only an adult is included ahead of someone who's dearer, or who's older and has the same price.
+spec fn includes_dearest_first(prices: AgePrices, places: [Place]) -> Bool {
+  every included in places {
+    every extra in places {
+      if included.is_included and not extra.is_included {
+        saved = prices.at(included.guest.age)
+        paid = prices.at(extra.guest.age)
+        saved > paid
+          or (saved == paid and included.guest.age >= extra.guest.age)
+          or (is_adult(prices, included.guest) and not is_adult(prices, extra.guest))
+      }
+    }
+  }
 }
 
 spec fn includes_oldest_first(places: [Place]) -> Bool {

@@ -31,6 +31,7 @@ pub data RoomPlan {
   rates: [Few; most_nights],
   trim: Trim,
   included_places: Few,
+  dearest_first: Bool,
   first_guest: GuestPlan,
   other_guests: List<GuestPlan>,
   extra_guest: PricesPlan,
@@ -125,6 +126,7 @@ fn RoomPlan.room(self, number: Int, arrival: Date, nights: Int) -> Room {
     }),
     arrival: @trim.late.map(_ => days_after(arrival, run.from)),
     departure: @trim.early.map(_ => days_after(arrival, run.to)),
+    dearest_first: @dearest_first,
   }
 }
 

@@ -48,7 +48,7 @@ nights, and a child moves in with her.
 | Part | Fields |
 |-|-|
 | Booking | `arrival`, `departure`, `rooms`, [`offers`], [`service`], [`visitor_taxes`] |
-| Room | `name`, `nightly_rates` (one for each of its nights), `included_places`, `extra_guest` (prices), `guests`, [`meal_plan`], [`due`, prepaid by default], [`arrival`], [`departure`] |
+| Room | `name`, `nightly_rates` (one for each of its nights), `included_places`, `extra_guest` (prices), `guests`, [`meal_plan`], [`due`, prepaid by default], [`arrival`], [`departure`], [`dearest_first`, false by default] |
 | Guest | `name`, `age` on their first arrival, [`arrival`], [`departure`] |
 | Prices | `adult`, [`children`, as in `[{"under": 12, "price": 20}]`]. They're for each guest and night, and the youngest band that fits applies |
 | Meal plan | `name`, `prices`, [`due`, with the room by default] |
@@ -72,8 +72,9 @@ listed under two spellings counts as two, and may be charged twice.
 
 `due` is `"prepaid"` or `"on_arrival"`. Each room is priced in this order:
 
-1. Each night, those who are there fill the included places, oldest first, and the others pay by age.
-   The rate and those charges make up the night's *room charge*.
+1. Each night, those who are there fill the included places, oldest first unless the room has
+   `dearest_first`, and the others pay by age. The rate and those charges make up the night's *room
+   charge*.
 2. It gets the one offer that gives it the lowest total, once steps 3 and 4 are counted. With
    `one_in: 4`, every four eligible nights earn a free one, and the cheapest eligible nights are the
    free ones. A night whose room charge is 0.00 isn't eligible for that.
@@ -81,6 +82,13 @@ listed under two spellings counts as two, and may be charged twice.
    meals.
 4. Taxes are added, for each guest or as a share of the remaining room charge. `max_nights` counts each
    person's own nights, in any room. A share is charged while anyone in the room is within it.
+
+With `"dearest_first": true`, a room's included places go to the guests whose extra-guest price is
+highest. So a baby whose cot is 25 is included ahead of a nine-year-old who pays 10. Of guests with the
+same price, the older gets the place, and of those of the same age, the one who's listed first. But adults
+still come before children, even if a child's price is higher than theirs. An adult is anyone who's too
+old for all of the children's prices in the room's `extra_guest`. Each night still lists its guests
+oldest first, so someone who pays may be listed above someone who's included.
 
 [NOTES.md](NOTES.md) has the smaller rules.
 

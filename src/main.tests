@@ -240,6 +240,40 @@ test "a mistake in a room's or a guest's dates is named" with scenarios {
   })
 }
 
+// Ann, Leo and Mia for four nights. `setting` is the JSON of `dearest_first`, if it's given.
+fn with_a_cot(setting: Str?) -> Text {
+  booking = `
+    {"arrival": "2027-07-01", "departure": "2027-07-05", "rooms": [{SETTING
+     "name": "Garden", "nightly_rates": [100, 100, 100, 100], "included_places": 2,
+     "extra_guest": {"adult": 30,
+       "children": [{"under": 12, "price": 10}, {"under": 3, "price": 25}]},
+     "guests": [{"name": "Mia", "age": 1}, {"name": "Leo", "age": 9}, {"name": "Ann", "age": 41}]}]}
+    `
+
+  booking.replace("SETTING", setting.map(value => "\"dearest_first\": {value},") else "")
+}
+
+test "dearest_first is read from the JSON, and is false if it's left out" with scenarios {
+  with_tool(() => {
+    table = run_command("", input: with_a_cot("true")).stdout.words().list().join(" ")
+    expect table.count("Ann, aged 41 included Leo, aged 9 10.00 Mia, aged 1 included") == 4
+    expect table.ends_with("Total for the stay 440.00 0.00 440.00")
+
+    left_out = run_command("--json", input: with_a_cot(none))
+    expect json.decode_strict<Quote>(left_out.stdout).payment.total == 500
+    expect run_command("--json", input: with_a_cot("false")) == left_out
+  })
+}
+
+test "a dearest_first that isn't true or false is refused" with scenarios {
+  setting = each(`"yes"`, `"true"`, "1", "0", "null", "[]")
+  with_tool(() => {
+    printed = run_command("", input: with_a_cot(setting))
+    expect (printed.exit_code, printed.stdout) == (1, "")
+    expect printed.stderr.contains("dearest_first")
+  })
+}
+
 test "a wrong option ends the command with 2, and prints no quote" with scenarios {
   with_tool(() => {
     printed = run_command("--jsn family.json")

@@ -327,3 +327,25 @@ test "each person has one run of nights, and pays per-person tax for it in whate
     expect tax_total(quoted, at) == owed.sum() == tax_total(together, at)
   }
 }
+
+test "dearest_first raises no room charge, and leaves meals, personal taxes and other rooms alone" (
+  plan: Plan,
+) {
+  var stay = plan.booking()
+  for changed in 0..stay.rooms.size {
+    stay.rooms[changed].dearest_first = false
+    off = Quote.of(stay).rooms
+    stay.rooms[changed].dearest_first = true
+    on = Quote.of(stay).rooms
+
+    expect on[..changed] == off[..changed] and on[changed + 1..] == off[changed + 1..]
+    for index, after in on[changed].nights {
+      before = off[changed].nights[index]
+      expect after.before_offer <= before.before_offer and after.meals == before.meals
+      expect after.places.map(place => place.guest) == before.places.map(place => place.guest)
+      for at, tax in stay.visitor_taxes {
+        if tax.levy is :per_person(_) { expect after.taxes[at] == before.taxes[at] }
+      }
+    }
+  }
+}

@@ -9,6 +9,8 @@ import ./money { Charge, Money }
 import ./party { Occupant, guests_of, present_on }
 import ./span { Span }
 
+part occupancy_lemmas
+
 // A guest's place in a room, and what they pay that night on top of the rate.
 pub data Place is Json { guest: Guest, is_included: Bool, extra_charge: Money }
 

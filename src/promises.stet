@@ -239,6 +239,36 @@ pub proof fn more_offers_never_raise_a_total(fewer: Booking, more: Booking) {
   }
 }
 
+// The two bookings differ only in that the room at this position has `dearest_first` in `on`.
+spec fn turns_dearest_first_on(off: Booking, on: Booking, changed: Int) -> Bool {
+  0 <= changed < off.rooms.size
+    and on.rooms.size == off.rooms.size
+    and identical(on, Booking { ..off, rooms: on.rooms })
+    and every at, room in off.rooms {
+      identical(on.rooms[at], Room { ..room, dearest_first: room.dearest_first or at == changed })
+    }
+}
+
+// A family never pays more for a night's room, before offers, because of `dearest_first`.
+pub proof fn dearest_first_never_raises_a_room_charge(
+  off: Booking,
+  on: Booking,
+  room: Size,
+  night: Size,
+) {
+  require turns_dearest_first_on(off, on, room)
+  require night < off.span_of(off.rooms[room]).night_count()
+
+  claim if Quote.of(off) succeeds and Quote.of(on) succeeds {
+    Quote.of(on).rooms[room].nights[night].before_offer
+      <= Quote.of(off).rooms[room].nights[night].before_offer
+  }
+
+  if Quote.of(off) succeeds and Quote.of(on) succeeds {
+    night_is_no_dearer(off, on, Quote.of(off), Quote.of(on), room, night)
+  }
+}
+
 // A night whose whole room charge was taken off bears no tax on the room, and if it has no meals
 // it bears no service either.
 pub proof fn nothing_is_added_to_a_free_room(

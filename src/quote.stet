@@ -12,7 +12,7 @@ import ./party { Occupant, Spell, guests_of, person_named }
 import ./problem { Problem }
 import ./span { Span }
 
-part promises, ceiling, lemmas, counting_lemmas, tax_lemmas
+part promises, ceiling, lemmas, counting_lemmas, tax_lemmas, dearest_lemmas
 
 pub data Quote is Json { rooms: List<RoomQuote>, payment: Payment }
 

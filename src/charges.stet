@@ -45,6 +45,7 @@ pub spec fn is_for_service(
 ) -> Bool {
   terms = service else return charged is none
   charged is some(charge)
+    and charge.name == "Service"
     and money.is_percent_of(
       charge.amount,
       room.amount.units + (meals?.amount else 0).units,

@@ -38,3 +38,68 @@ proof fn night_is_no_dearer(
     before.rooms[room].nights[night].places,
   )
 }
+
+// The bookings differ only in their rooms, and agree about who's in this one.
+spec fn agree_on(a: Booking, b: Booking, room: Room) -> Bool {
+  identical(b, Booking { ..a, rooms: b.rooms }) and a.occupants_of(room) == b.occupants_of(room)
+}
+
+proof fn room_is_the_same(a: Booking, b: Booking, room: Room, one: RoomQuote, other: RoomQuote) {
+  require agree_on(a, b, room) and one.is_for(a, room) and other.is_for(b, room)
+
+  claim one == other
+
+  prove every at, night in one.nights {
+    night.date == other.nights[at].date and night.before_offer == other.nights[at].before_offer
+  }
+
+  prove one.full_charges() == other.full_charges()
+
+  offer_is_the_same(a, b, room, one, other)
+  prove every at, night in one.nights { night == other.nights[at] } by {
+    prove one.nights.map(each => each.discount)[at] == other.nights.map(each => each.discount)[at]
+    night_is_the_same(a, b, room, at, night, other.nights[at])
+  }
+
+  prove one.nights == other.nights
+}
+
+proof fn offer_is_the_same(a: Booking, b: Booking, room: Room, one: RoomQuote, other: RoomQuote) {
+  require agree_on(a, b, room) and one.full_charges() == other.full_charges()
+  require one.has_best_offer(a, room) and other.has_best_offer(b, room)
+
+  claim one.offer == other.offer
+  claim one.nights.map(night => night.discount) == other.nights.map(night => night.discount)
+
+  full = one.full_charges()
+  total_is_the_same(a, b, room, full, none)
+  prove every offer in a.offers {
+    choice.total_with(offer, a, room, full) == choice.total_with(offer, b, room, full)
+  } by {
+    total_is_the_same(a, b, room, full, offer)
+  }
+}
+
+proof fn total_is_the_same(a: Booking, b: Booking, room: Room, full: [RoomCharge], offer: Offer?) {
+  require agree_on(a, b, room)
+
+  claim choice.total_with(offer, a, room, full) == choice.total_with(offer, b, room, full)
+}
+
+proof fn night_is_the_same(
+  a: Booking,
+  b: Booking,
+  room: Room,
+  index: Int,
+  one: Night,
+  other: Night,
+) {
+  require agree_on(a, b, room) and one.is_for(a, room, index) and other.is_for(b, room, index)
+  require one.discount == other.discount
+
+  claim one == other
+
+  prove one.room == other.room and one.meals == other.meals and one.service == other.service
+  prove every at, tax in one.taxes { tax == other.taxes[at] }
+  prove one.taxes == other.taxes
+}

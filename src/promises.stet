@@ -25,6 +25,7 @@ pub spec fn RoomQuote.has_best_offer(self, booking: Booking, room: Room) -> Bool
     some(name) => any offer in booking.offers {
       offer.name == name
         and offer.gives(room.name, full, discounts)
+        and discounts == offers.discounts_from(offer, room.name, full)
         and @has_lowest_total(offer, booking, room)
     }
   }
@@ -50,6 +51,7 @@ pub spec fn Night.is_for(self, booking: Booking, room: Room, index: Int) -> Bool
     and occupancy.are_places_for(room, guests_of(occupants), @places)
     and @before_offer == @rate + @places.sum(place => place.extra_charge)
     and @room.amount == @before_offer - (@discount else 0)
+    and @room.name == "Room"
     and @room.due == room.due
     and charges.is_for_meals(room, guests_of(occupants), @meals)
     and charges.is_for_service(booking.service, @room, @meals, @service)
@@ -266,6 +268,56 @@ pub proof fn dearest_first_never_raises_a_room_charge(
 
   if Quote.of(off) succeeds and Quote.of(on) succeeds {
     night_is_no_dearer(off, on, Quote.of(off), Quote.of(on), room, night)
+  }
+}
+
+// Who has the included places never changes what anyone pays for meals or in per-person tax.
+pub proof fn dearest_first_leaves_meals_and_personal_taxes_alone(
+  off: Booking,
+  on: Booking,
+  room: Size,
+  night: Size,
+) {
+  require turns_dearest_first_on(off, on, room)
+  require night < off.span_of(off.rooms[room]).night_count()
+
+  claim if Quote.of(off) succeeds and Quote.of(on) succeeds {
+    before = Quote.of(off).rooms[room].nights[night]
+    after = Quote.of(on).rooms[room].nights[night]
+    after.meals == before.meals and every at, tax in off.visitor_taxes {
+      if tax.levy is :per_person(_) { after.taxes[at] == before.taxes[at] }
+    }
+  }
+
+  if Quote.of(off) succeeds and Quote.of(on) succeeds {
+    keeps_the_occupants(off, on, room, room)
+    covers_night(Quote.of(off), off, room, night)
+    covers_night(Quote.of(on), on, room, night)
+  }
+}
+
+// One room's `dearest_first` changes nothing in the quote of another.
+pub proof fn dearest_first_leaves_other_rooms_alone(
+  off: Booking,
+  on: Booking,
+  changed: Size,
+  other: Size,
+) {
+  require turns_dearest_first_on(off, on, changed) and other < off.rooms.size and other != changed
+
+  claim if Quote.of(off) succeeds and Quote.of(on) succeeds {
+    Quote.of(on).rooms[other] == Quote.of(off).rooms[other]
+  }
+
+  if Quote.of(off) succeeds and Quote.of(on) succeeds {
+    keeps_the_occupants(off, on, changed, other)
+    room_is_the_same(
+      off,
+      on,
+      off.rooms[other],
+      Quote.of(off).rooms[other],
+      Quote.of(on).rooms[other],
+    )
   }
 }
 

@@ -7,10 +7,6 @@ proof fn keeps_the_occupants(off: Booking, on: Booking, changed: Int, at: Size) 
   claim on.occupants_of(on.rooms[at]) == off.occupants_of(off.rooms[at])
 
   flat_map_same(off.rooms, room => off.spells_of(room), on.rooms, room => on.spells_of(room))
-  prove on.occupants_of(on.rooms[at]) == off.occupants_of(off.rooms[at]) by {
-    unfold on.occupants_of(on.rooms[at])
-    unfold off.occupants_of(off.rooms[at])
-  }
 }
 
 proof fn night_is_no_dearer(
@@ -53,15 +49,10 @@ proof fn room_is_the_same(a: Booking, b: Booking, room: Room, one: RoomQuote, ot
     night.date == other.nights[at].date and night.before_offer == other.nights[at].before_offer
   }
 
-  prove one.full_charges() == other.full_charges()
-
   offer_is_the_same(a, b, room, one, other)
   prove every at, night in one.nights { night == other.nights[at] } by {
-    prove one.nights.map(each => each.discount)[at] == other.nights.map(each => each.discount)[at]
     night_is_the_same(a, b, room, at, night, other.nights[at])
   }
-
-  prove one.nights == other.nights
 }
 
 proof fn offer_is_the_same(a: Booking, b: Booking, room: Room, one: RoomQuote, other: RoomQuote) {
@@ -75,8 +66,6 @@ proof fn offer_is_the_same(a: Booking, b: Booking, room: Room, one: RoomQuote, o
   total_is_the_same(a, b, room, full, none)
   prove every offer in a.offers {
     choice.total_with(offer, a, room, full) == choice.total_with(offer, b, room, full)
-  } by {
-    total_is_the_same(a, b, room, full, offer)
   }
 }
 
@@ -99,7 +88,5 @@ proof fn night_is_the_same(
 
   claim one == other
 
-  prove one.room == other.room and one.meals == other.meals and one.service == other.service
-  prove every at, tax in one.taxes { tax == other.taxes[at] }
   prove one.taxes == other.taxes
 }

@@ -108,7 +108,6 @@ proof fn room_is_no_dearer(
   claim after.payment.total <= before.payment.total
 
   full = before.full_charges()
-  prove after.nights.size == before.nights.size
   prove every at, night in after.nights {
     night.date == before.nights[at].date and night.before_offer == before.nights[at].before_offer
   }

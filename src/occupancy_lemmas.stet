@@ -97,9 +97,6 @@ proof fn adults_fill_the_places(room: Room, guests: [Guest], places: [Place]) {
     every place in places { is_adult(prices, place.guest) or not place.is_included }
   }
 
-  permutation_sum(places.map(place => place.guest), guests, guest => Int(is_adult(prices, guest)))
   prove places.map(place => place.guest).count(guest => is_adult(prices, guest))
-    == guests.count(guest => is_adult(prices, guest))
-  prove places.count(place => is_adult(prices, place.guest))
     == guests.count(guest => is_adult(prices, guest))
 }

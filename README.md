@@ -115,8 +115,13 @@ These are proved of every quote that it returns (src/promises.stet):
 - It has every room, with just its own nights. Each of those lists just the guests who are there.
 - From their first arrival to their last departure, each person is listed exactly once each night, in
   the room that they're booked into. They're listed on no other night.
-- On each night, no guest has an included place while an older one in the room goes without, and nobody
-  pays extra while a place is empty. The others pay the price for their age.
+- On each night, no child has an included place while an adult in the room goes without, and nobody pays
+  extra while a place is empty. The others pay the price for their age.
+- Without `dearest_first`, no guest has a place while an older one goes without. With it, no guest has
+  one while someone goes without whose price is higher, or who's older and has the same price, except
+  that adults come before children.
+- Turning a room's `dearest_first` on never raises a night's room charge before offers. It never changes
+  the meals or the per-person taxes, or anything in the quote of another room.
 - Meals are charged for those who are there, and a per-person tax for those of them who are within its
   `max_nights`. Over the stay, that tax comes to each person's price for each of their nights, up to
   `max_nights`, whichever rooms they sleep in.
@@ -127,7 +132,8 @@ These are proved of every quote that it returns (src/promises.stet):
 - No other offer would give a room a lower total, and no offer takes off more than a night's room
   charge. The offer that's named is the one that was applied, and it saves something.
 - The same booking with more offers is never quoted a higher total, for any room or for the stay.
-- Ties go to the guest who's listed first, the later night, and the offer that's listed first.
+- Of guests of the same age, the one who's listed first is included. Other ties go to the later night,
+  and the offer that's listed first.
 - Changing the offers never changes the meals or the per-person taxes.
 - Service and percentage taxes are the right share of what the offer leaves. Such a tax is 0.00 once
   nobody in the room is within its `max_nights`.
@@ -156,5 +162,5 @@ These are only tested:
 
 The tests also compare every part of a quote, and the refusals of mistyped dates, with separate, plain
 models. Their generated bookings have up to 35 nights, on any date, with rooms and guests that come and
-go (src/plans.tests). They run a year's stay for 200 rooms, and 100 guests who move on each of 1,000
-nights.
+go (src/plans.tests). They run a year's stay for 200 rooms, 100 guests who move on each of 1,000 nights,
+and a room of 1,000 guests with `dearest_first`.

@@ -97,17 +97,17 @@ oldest first, so someone who pays may be listed above someone who's included.
 It's proved which bookings `Quote.of` accepts:
 
 - It refuses a booking that has no nights or no rooms, a room with no guests or the wrong number of
-  rates, two rooms with the same name, two taxes with the same name and kind of levy, an offer whose
-  list of rooms is empty or has one that isn't booked, or a guest, room, meal plan, offer or tax whose
-  name is blank.
+  rates, an offer whose list of rooms is empty or has one that isn't booked, or a guest, room, meal plan,
+  offer or tax whose name is blank.
+- It refuses two rooms with exactly the same name, and two taxes with exactly the same name and kind of
+  levy. "City tax" and "City Tax" are two taxes, and both are charged.
 - It refuses a room with no nights or one outside the booking's, a guest with no nights or one outside
   the room's, a night of the booking with no room, and a night of a room with nobody in it. It refuses
   listings of a person that share a night, give different ages or leave a night in no room between them.
 - It quotes every other booking of up to 1,000 rooms, 1,000 nights, 1,000 guests in a room and 10 taxes,
-  with prices of up to 1,000,000. Each listing counts as a guest. It quotes a larger one too, if that
-  would come to no more than 92,233,720,368,547,758.07 with no offers, no included places and service
-  and every percentage tax at 100%, and no `max_nights` (src/ceiling.stet). Past that, sums are checked
-  as they're made, and a booking is refused if one overflows with the offer that applies.
+  with prices of up to 1,000,000. Each listing counts as a guest. A larger one is quoted too, unless its
+  amounts could pass 92,233,720,368,547,758.07 (src/ceiling.stet says how that's reckoned). Then it's
+  either quoted correctly or refused.
 - It always ends, and never panics.
 
 These are proved of every quote that it returns (src/promises.stet):
@@ -116,33 +116,38 @@ These are proved of every quote that it returns (src/promises.stet):
 - From their first arrival to their last departure, each person is listed exactly once each night, in
   the room that they're booked into. They're listed on no other night.
 - On each night, no child has an included place while an adult in the room goes without, and nobody pays
-  extra while a place is empty. The others pay the price for their age.
-- Without `dearest_first`, no guest has a place while an older one goes without. With it, no guest has
-  one while someone goes without whose price is higher, or who's older and has the same price, except
-  that adults come before children.
+  extra while a place is empty. Those without a place pay the price for their age. An adult is anyone
+  who's too old for all of the children's prices in the room's `extra_guest`.
+- Without `dearest_first`, the places go to the oldest. With it, they go to adults, then to the children
+  whose price is highest, and at the same price to the older. Either way, of guests of the same age, the
+  one who's listed first gets the place.
 - Turning a room's `dearest_first` on never raises a night's room charge before offers. It never changes
-  the meals or the per-person taxes, or anything in the quote of another room.
+  the meals or the per-person taxes, or anything in the quote of another room. The total can still rise,
+  if a night that bears less tax becomes the free one.
 - Meals are charged for those who are there, and a per-person tax for those of them who are within its
   `max_nights`. Over the stay, that tax comes to each person's price for each of their nights, up to
   `max_nights`, whichever rooms they sleep in.
-- A free-night offer removes as many room charges as were earned, each whole and on an eligible night,
-  and no eligible night that's still charged is cheaper than a free one. A night whose room charge is
-  0.00 neither earns a free night nor uses one up. A percentage offer takes its share off each eligible
-  night.
-- No other offer would give a room a lower total, and no offer takes off more than a night's room
-  charge. The offer that's named is the one that was applied, and it saves something.
+- A free-night offer gives every free night that was earned. Each removes the whole room charge of one of
+  the cheapest eligible nights, and of two that cost the same, the later. A night whose room charge is
+  0.00 neither earns a free night nor uses one up.
+- A percentage offer takes its share off each eligible night. No offer takes off more than a night's
+  room charge.
+- Each room gets the offer that gives it the lowest total, and of two that tie, the one that's listed
+  first. The offer that's named is the one that was applied, and it saves something.
 - The same booking with more offers is never quoted a higher total, for any room or for the stay.
-- Of guests of the same age, the one who's listed first is included. Other ties go to the later night,
-  and the offer that's listed first.
 - Changing the offers never changes the meals or the per-person taxes.
-- Service and percentage taxes are the right share of what the offer leaves. Such a tax is 0.00 once
-  nobody in the room is within its `max_nights`.
+- Service is its share of the room charge after the offer, plus meals. So a free night still has service
+  on its meals.
+- A percentage tax is its share of the room charge after the offer. It's 0.00 on a night when nobody in
+  the room is within its `max_nights`.
 - Each charge counts once, as prepaid or as due on arrival, as the booking says. Those two add up to
   the total, for each night, each room and the stay.
 
-The proofs start at a `Booking` and stop at the `Quote`. They trust Stet's libraries, and assume that
-memory doesn't run out. It would at all of the limits together: the command needs 2.5 to 4 GB for 1,000
-rooms of four guests over 1,000 nights, and 4.7 GB for the table with ten taxes.
+The proofs start at a `Booking` and stop at the `Quote`, and they trust Stet's libraries. They know a
+person only by name, so someone who's listed under two spellings counts as two people.
+
+They also assume that there's enough memory, and a booking at all of the limits together won't fit. For
+1,000 rooms of four guests over 1,000 nights, the command needs 2 to 4 GB, or up to 6 GB with ten taxes.
 
 Rules about a single value are checked at run time: no price, age or count is negative, a percentage is
 from 0 to 100, `one_in` and `at_most` are at least 1, no two children's prices are for the same age, and
@@ -153,7 +158,7 @@ These are only tested:
 
 - Which `Problem` a refusal names, and which room, guest and night.
 - Which spellings are the same name, and what counts as white space.
-- That past the size above, an offer whose total would overflow just loses to a better one.
+- That an offer whose total is too large to add up doesn't stop a better offer from being quoted.
 - The printed table. For generated bookings it's read back, to see that every guest and charge has its
   line, and that each column adds up to the totals printed under it.
 - Reading and writing JSON, and the command's exit codes.

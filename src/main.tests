@@ -1,10 +1,10 @@
 // These tests run the real main on a simulated machine.
 import server/scenarios { CommandResult, run_command, start_command }
-import ./ages { Guest }
+import ./ages { ChildPrice, Guest }
 import ./booking { MealPlan, Room, Tax }
 import ./offers { Offer }
 import ./plans { Plan }
-import ./samples { breakfast, percent_off, room_at, stay_in }
+import ./samples { ann_with, breakfast, july, percent_off, room_at, stay_in }
 
 const family: Str = embed "../examples/family.json"
 const family_quote: Str = embed "../examples/family.txt"
@@ -40,6 +40,19 @@ fn expect_refusal(from: Str, to: Str, message: Str) {
 fn expect_booking_refused(booking: Booking, message: Str) {
   expect run_command("", input: json.encode(booking))
     == CommandResult { exit_code: 1, stderr: "stay-quote: {message}\n" }
+}
+
+// Expects a refusal whose message has these words.
+fn expect_refusal_with(input: Str, words: [Str]) {
+  printed = run_command("", input)
+  expect (printed.exit_code, printed.stdout) == (1, "")
+  for word in words { expect printed.stderr.contains(word) }
+}
+
+fn printed_quote(booking: Booking) -> Quote {
+  printed = run_command("--json", input: json.encode(booking))
+  expect (printed.exit_code, printed.stderr) == (0, "")
+  json.decode_strict<Quote>(printed.stdout)
 }
 
 test "the example is quoted from a file or from standard input" with scenarios {
@@ -208,6 +221,39 @@ test "a blank name is refused, and the message says whose it is" with scenarios 
   })
 }
 
+fn ann_and(name: Str, age: Int) -> Booking { stay_in([ann_with([Guest { name, age }])]) }
+
+test "a guest who's over 130 is refused, and the message names them and their room" with scenarios {
+  attic = Room {
+    ..room_at([80, 80], "Attic"),
+    arrival: july(3),
+    guests: [Guest { name: "Rosa", age: 1959 }],
+  }
+
+  two_rooms = stay_in([Room { ..ann_with([]), nightly_rates: [100, 100, 100, 100] }, attic])
+  with_tool(() => {
+    expect_refusal_with(json.encode(ann_and("Leo", 2018)), ["Leo", "Garden"])
+    expect_refusal_with(json.encode(ann_and("Rosa", 131)), ["Rosa", "Garden"])
+    expect_refusal_with(json.encode(two_rooms), ["Rosa", "Attic"])
+  })
+}
+
+test "ages from 0 to 130 are quoted, and a children's price may go past that" with scenarios {
+  var under_200 = ann_and("Rosa", 130)
+  under_200.rooms[0].extra_guest.children = [ChildPrice { under: 200, price: 10 }]
+
+  with_tool(() => {
+    expect printed_quote(ann_and("Leo", 9)).payment.total == 110
+    expect printed_quote(ann_and("Mia", 0)).payment.total == 110
+    expect printed_quote(under_200).payment.total == 110
+
+    quote = printed_quote(ann_and("Rosa", 130))
+    expect quote.payment.total == 130
+    expect quote.rooms[0].nights[0].places.map(place => "{place.guest.name} {place.extra_charge}")
+      == ["Rosa 0.00", "Ann 30.00"]
+  })
+}
+
 test "a family whose plans differ is quoted, and the quote doesn't repeat their dates"
     with scenarios {
   with_tool(() => {
@@ -222,9 +268,7 @@ test "a family whose plans differ is quoted, and the quote doesn't repeat their 
 
 // Expects a refusal that has these words, once `from` is replaced with `to` in that example.
 fn expect_plans_refused(from: Str, to: Str, words: [Str]) {
-  printed = run_command("", input: different_plans.replace(from, to))
-  expect (printed.exit_code, printed.stdout) == (1, "")
-  for word in words { expect printed.stderr.contains(word) }
+  expect_refusal_with(different_plans.replace(from, to), words)
 }
 
 test "a mistake in a room's or a guest's dates is named" with scenarios {

@@ -18,6 +18,17 @@ pub fn family_room(nightly_rates: [Money]) -> Room {
   Room { ..room_at(nightly_rates), guests: guests_aged([41, 39, 9, 2]) }
 }
 
+// One night at 100, with one place. Ann is listed first, and then the others.
+pub fn ann_with(others: [Guest]) -> Room {
+  Room {
+    name: "Garden",
+    nightly_rates: [100],
+    included_places: 1,
+    extra_guest: AgePrices { adult: 30, children: [ChildPrice { under: 12, price: 10 }] },
+    guests: [Guest { name: "Ann", age: 41 }] + others,
+  }
+}
+
 pub fn guests_aged(years: [Int]) -> List<Guest> {
   List.filled_by(years.size, at => Guest { name: "Guest {at + 1}", age: years[at] })
 }

@@ -105,6 +105,17 @@ spec fn are_realistic(prices: AgePrices) -> Bool {
   prices.adult <= realistic_price and prices.children.all(child => child.price <= realistic_price)
 }
 
+// Nobody is priced at an age that they can't be, such as their year of birth.
+pub proof fn no_listed_guest_is_over_130(booking: Booking) {
+  claim if Quote.of(booking) succeeds {
+    every room in Quote.of(booking).rooms {
+      every night in room.nights {
+        every place in night.places { 0 <= place.guest.age <= 130 }
+      }
+    }
+  }
+}
+
 // Whichever rooms they're in, each of the party is listed once on each of their nights, and
 // nobody else is.
 pub proof fn each_guest_is_counted_once(booking: Booking, night: Int) {

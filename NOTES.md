@@ -25,6 +25,7 @@
    one for more than its `max_nights`.
 10. Turning a room's `dearest_first` on never raises a night's room charge before offers.
 11. It never changes meals or per-person taxes, or the quote of any other room.
+12. No quote lists a guest who's over 130.
 
 ## Other rules
 - A booking is in one currency, with two decimal places. A price with more is refused, not rounded.
@@ -68,6 +69,8 @@
   Rooms' names are compared exactly.
 - It's refused if a room's dates go outside the booking's or give it no nights, or a guest's go outside
   the room's or give them no nights.
+- It's refused if a guest is over 130, and the refusal names the guest and the room. The `under` of a
+  children's price has no such limit.
 - It's refused if a night of the booking has no room, or a room has nobody in it on one of its nights.
 - It's refused if two listings of a person share a night or give different ages, or a person has a
   night in no room between two of their listings. Sharing a night is "listed twice", whatever the ages.

@@ -49,7 +49,7 @@ nights, and a child moves in with her.
 |-|-|
 | Booking | `arrival`, `departure`, `rooms`, [`offers`], [`service`], [`visitor_taxes`] |
 | Room | `name`, `nightly_rates` (one for each of its nights), `included_places`, `extra_guest` (prices), `guests`, [`meal_plan`], [`due`, prepaid by default], [`arrival`], [`departure`], [`dearest_first`, false by default] |
-| Guest | `name`, `age` on their first arrival, [`arrival`], [`departure`] |
+| Guest | `name`, `age` on their first arrival (0 to 130), [`arrival`], [`departure`] |
 | Prices | `adult`, [`children`, as in `[{"under": 12, "price": 20}]`]. They're for each guest and night, and the youngest band that fits applies |
 | Meal plan | `name`, `prices`, [`due`, with the room by default] |
 | Offer | `name`, `deal`, [`rooms`, by name], [`first_night`], [`last_night`] |
@@ -99,6 +99,7 @@ It's proved which bookings `Quote.of` accepts:
 - It refuses a booking that has no nights or no rooms, a room with no guests or the wrong number of
   rates, an offer whose list of rooms is empty or has one that isn't booked, or a guest, room, meal plan,
   offer or tax whose name is blank.
+- It refuses a guest who's over 130.
 - It refuses two rooms with exactly the same name, and two taxes with exactly the same name and kind of
   levy. "City tax" and "City Tax" are two taxes, and both are charged.
 - It refuses a room with no nights or one outside the booking's, a guest with no nights or one outside
@@ -113,6 +114,7 @@ It's proved which bookings `Quote.of` accepts:
 These are proved of every quote that it returns (src/promises.stet):
 
 - It has every room, with just its own nights. Each of those lists just the guests who are there.
+- It lists no guest who's over 130.
 - From their first arrival to their last departure, each person is listed exactly once each night, in
   the room that they're booked into. They're listed on no other night.
 - On each night, no child has an included place while an adult in the room goes without, and nobody pays

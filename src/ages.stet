@@ -7,6 +7,10 @@ import ./money { Money }
 // In whole years, on the day of the person's first arrival.
 pub type Age = Int where it >= 0, "can't be negative"
 
+// A greater age is a slip, such as a year of birth. It's a Problem and not part of Age, so that the
+// refusal can name the guest, and a children's price can still go past it.
+pub const max_guest_age = 130
+
 // Listings with the same name are one person, who moves from one to the next.
 pub data Guest is Json {
   name: Text,

@@ -1,7 +1,7 @@
 // What the reservations desk supplies.
 import json { Json }
 import time { Date }
-import ./ages { AgePrices, Guest }
+import ./ages { AgePrices, Guest, max_guest_age }
 import ./money { Due, Money, Percent }
 import ./offers { Offer }
 import ./party { Occupant, Party, Spell }
@@ -151,6 +151,7 @@ internal fn Booking.checked_party(self) -> Party fails Problem {
     fail Problem.night_without_room(night)
   }
 
+  @validate_ages()
   people = @validate_guests()
   @validate_taxes()
   people
@@ -182,6 +183,16 @@ fn Booking.validate_nights_of(self, room: Room) {
 
   if room.nightly_rates.size != span.night_count() {
     fail Problem.wrong_rate_count(room.name, room.nightly_rates.size, span.night_count())
+  }
+}
+
+fn Booking.validate_ages(self) {
+  claim succeeds == @has_possible_ages()
+
+  for room in @rooms {
+    for guest in room.guests {
+      if guest.age > max_guest_age { fail Problem.guest_too_old(guest.name, room.name, guest.age) }
+    }
   }
 }
 
@@ -248,6 +259,7 @@ pub spec fn Booking.is_sound(self) -> Bool {
     and @rooms.size >= 1
     and @names_everything()
     and @rooms.all_distinct(room => room.name)
+    and @has_possible_ages()
     and @has_one_stay_for_each_person()
     and every room in @rooms { @has_nights_for(room) and @is_occupied(room) }
     and @span().is_covered_by(@rooms.map(room => @span_of(room)))
@@ -289,6 +301,10 @@ spec fn Booking.names_everything(self) -> Bool {
         and room.guests.all(guest => not guest.name.is_blank())
         and if room.meal_plan is some(plan) { not plan.name.is_blank() }
     }
+}
+
+spec fn Booking.has_possible_ages(self) -> Bool {
+  @rooms.all(room => room.guests.all(guest => guest.age <= 130))
 }
 
 spec fn Booking.lists_no_tax_twice(self) -> Bool {

@@ -59,6 +59,17 @@ test "guests whose names are only alike are different people" {
   expect stay_in([Room { ..room_at([90]), guests }]).validate() succeeds
 }
 
+test "a year of birth in one of a person's listings is named, though their ages differ too" {
+  ages = each((9, 2018), (2018, 9))
+  spells: List<Guest> = [
+    Guest { name: "Leo", age: ages.0, departure: july(2) },
+    Guest { name: "Leo", age: ages.1, arrival: july(2) },
+  ]
+
+  stay = stay_in([Room { ..room_at([90, 90]), guests: spells }])
+  expect stay.validate() fails :guest_too_old("Leo", "Garden", 2018)
+}
+
 test "an offer can't name a room that isn't booked" {
   offer = Offer { ..fourth_night_free(), rooms: Set.of<Text>(["Garden", "Gardn"]) }
   expect Booking { ..stay_in([room_at([90])]), offers: [offer] }.validate() fails :unknown_room(

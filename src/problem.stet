@@ -1,5 +1,6 @@
 // Why a booking can't be quoted. A `night` is the earliest that's at fault for that room or guest.
 import time { Date }
+import ./ages { max_guest_age }
 
 pub type Problem =
   | no_nights(arrival: Date, departure: Date)
@@ -10,6 +11,7 @@ pub type Problem =
   | room_outside_booking(room: Text, night: Date)
   | night_without_room(night: Date)
   | no_guests(room: Text)
+  | guest_too_old(guest: Text, room: Text, age: Int)
   | guest_without_nights(guest: Text, room: Text)
   | guest_outside_room(guest: Text, room: Text, night: Date)
   | room_left_empty(room: Text, night: Date)
@@ -42,6 +44,8 @@ pub Problem is Shown {
         "room \"{room}\" is taken on the night of {night}, which is outside the booking's dates"
       :night_without_room(night) => "the booking has no room on the night of {night}"
       :no_guests(room) => "room \"{room}\" has no guests"
+      :guest_too_old(guest, room, age) =>
+        "guest \"{guest}\" in room \"{room}\" is aged {age}, but an age is at most {max_guest_age}"
       :guest_without_nights(guest, room) =>
         "guest \"{guest}\" has no nights in room \"{room}\", since their departure isn't after "
           + "their arrival"

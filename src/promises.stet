@@ -114,6 +114,8 @@ pub proof fn no_listed_guest_is_over_130(booking: Booking) {
       }
     }
   }
+
+  if Quote.of(booking) succeeds { lists_only_booked_guests(Quote.of(booking), booking) }
 }
 
 // Whichever rooms they're in, each of the party is listed once on each of their nights, and

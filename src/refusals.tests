@@ -32,6 +32,7 @@ fn sound_rooms() -> List<Room> {
 
 type RoomAt = Int where 0 <= it <= 1
 type GuestAt = Int where 0 <= it <= 2
+type GreatAge = Int where 129 <= it <= 132
 
 type Slip =
   | room_arrival(RoomAt, Day?)
@@ -39,6 +40,7 @@ type Slip =
   | guest_arrival(RoomAt, GuestAt, Day?)
   | guest_departure(RoomAt, GuestAt, Day?)
   | older(RoomAt, GuestAt)
+  | aged(RoomAt, GuestAt, GreatAge)
   | named_leo(RoomAt, GuestAt)
   | longer_booking
 
@@ -51,6 +53,7 @@ fn booking_with(slips: [Slip]) -> Booking {
       :guest_arrival(room, at, day) => stay.rooms[room].guests[at].arrival = day.map(july)
       :guest_departure(room, at, day) => stay.rooms[room].guests[at].departure = day.map(july)
       :older(room, at) => stay.rooms[room].guests[at].age += 1
+      :aged(room, at, age) => stay.rooms[room].guests[at].age = age
       :named_leo(room, at) => stay.rooms[room].guests[at].name = "Leo"
       :longer_booking => {
         stay.rooms[0].departure = stay.rooms[0].departure else july(6)
@@ -101,6 +104,10 @@ fn room_problems(stay: Booking, room: Room) -> List<Problem> {
 
   listings = listings_in(stay, room)
   for listing in listings {
+    if listing.age > 130 {
+      problems.push(:guest_too_old(listing.name, room.name, listing.age))
+    }
+
     if listing.nights.is_empty() {
       problems.push(:guest_without_nights(listing.name, room.name))
     }

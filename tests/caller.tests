@@ -111,6 +111,15 @@ test "a caller can give a room and a guest their own dates, and tell the mistake
   expect Quote.of(stay) fails Problem.guest_listed_twice("Sam")
 }
 
+test "a caller who builds a guest of over 130 gets a problem back" {
+  age = each(131, 2018, Int.max_value())
+  var stay = family()
+  stay.rooms[0].guests[1].age = age
+  expect Quote.of(stay) fails Problem.guest_too_old("Leo", "Garden", age)
+  expect "{Problem.guest_too_old("Leo", "Garden", 2018)}"
+    == `guest "Leo" in room "Garden" is aged 2018, but an age is at most 130`
+}
+
 test "a caller can tell the desk's slips apart" {
   var taxed_twice = family(), for_no_rooms = family(), unnamed = family()
   taxed_twice.visitor_taxes.append(family().visitor_taxes)

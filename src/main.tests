@@ -55,6 +55,8 @@ fn printed_quote(booking: Booking) -> Quote {
   json.decode_strict<Quote>(printed.stdout)
 }
 
+fn ann_and(name: Str, age: Int) -> Booking { stay_in([ann_with([Guest { name, age }])]) }
+
 test "the example is quoted from a file or from standard input" with scenarios {
   with_tool(() => {
     expect run_command("family.json") == CommandResult { stdout: family_quote }
@@ -203,25 +205,39 @@ test "an offer for no rooms is named, and one with no list is for every room" wi
 }
 
 test "a blank name is refused, and the message says whose it is" with scenarios {
+  name = each("", "  ", "\u{200e}")
   room = room_at([100])
   stay = stay_in([room])
-  with_guest = Room { ..room, guests: room.guests + [Guest { name: "  ", age: 30 }] }
-  with_meals = Room { ..room, meal_plan: MealPlan { ..breakfast(), name: "" } }
-  tax = Tax { name: "", levy: :percent_of_room(10) }
+  with_guest = Room { ..room, guests: room.guests + [Guest { name, age: 30 }] }
+  with_meals = Room { ..room, meal_plan: MealPlan { ..breakfast(), name } }
+  tax = Tax { name, levy: :percent_of_room(10) }
 
   with_tool(() => {
     expect_booking_refused(stay_in([with_guest]), `a guest in room "Garden" has a blank name`)
     expect_booking_refused(stay_in([with_meals]), `the meal plan of room "Garden" has a blank name`)
-    expect_booking_refused(stay_in([Room { ..room, name: "" }]), "a room has a blank name")
+    expect_booking_refused(stay_in([Room { ..room, name }]), "a room has a blank name")
     expect_booking_refused(
-      Booking { ..stay, offers: [percent_off("", 10)] },
+      Booking { ..stay, offers: [percent_off(name, 10)] },
       "an offer has a blank name",
     )
     expect_booking_refused(Booking { ..stay, visitor_taxes: [tax] }, "a tax has a blank name")
   })
 }
 
-fn ann_and(name: Str, age: Int) -> Booking { stay_in([ann_with([Guest { name, age }])]) }
+test "a guest whose name can't be seen is refused, and isn't charged" with scenarios {
+  name = each("\u{200e}", "\u{ad}", "\u{0}", "\u{3164}", "\u{202a}\u{202c}", " \u{200e} ")
+  with_tool(() => {
+    expect_booking_refused(ann_and(name, 41), `a guest in room "Garden" has a blank name`)
+  })
+}
+
+test "a name that has something to see is quoted as it was typed" with scenarios {
+  name = each("Ann\u{200e}", "李", "7", "\u{200f}دينا\u{200f}")
+  with_tool(() => {
+    quote = printed_quote(stay_in([Room { ..ann_with([]), guests: [Guest { name, age: 41 }] }]))
+    expect quote.payment.total == 100 and quote.rooms[0].nights[0].places[0].guest.name == name
+  })
+}
 
 test "a guest who's over 130 is refused, and the message names them and their room" with scenarios {
   attic = Room {

@@ -118,6 +118,25 @@ pub proof fn no_listed_guest_is_over_130(booking: Booking) {
   if Quote.of(booking) succeeds { lists_only_booked_guests(Quote.of(booking), booking) }
 }
 
+// Nobody is charged for a guest or a line whose name they can't see.
+pub proof fn every_name_in_a_quote_can_be_seen(booking: Booking) {
+  claim if Quote.of(booking) succeeds {
+    every room in Quote.of(booking).rooms { room.shows_every_name() }
+  }
+}
+
+spec fn RoomQuote.shows_every_name(self) -> Bool {
+  can_be_seen(@name)
+    and (if @offer is some(name) { can_be_seen(name) })
+    and every night in @nights { night.shows_every_name() }
+}
+
+spec fn Night.shows_every_name(self) -> Bool {
+  @places.all(place => can_be_seen(place.guest.name))
+    and (if @meals is some(meals) { can_be_seen(meals.name) })
+    and @taxes.all(tax => can_be_seen(tax.name))
+}
+
 // Whichever rooms they're in, each of the party is listed once on each of their nights, and
 // nobody else is.
 pub proof fn each_guest_is_counted_once(booking: Booking, night: Int) {

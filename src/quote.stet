@@ -6,6 +6,7 @@ import ./booking { Booking, Room, Tax }
 import ./charges
 import ./choice
 import ./money { Charge, Money, Payment }
+import ./names { can_be_seen }
 import ./occupancy { Occupancy, Place }
 import ./offers { Offer, RoomCharge }
 import ./party { Occupant, Spell, guests_of, person_named }

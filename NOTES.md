@@ -26,6 +26,7 @@
 10. Turning a room's `dearest_first` on never raises a night's room charge before offers.
 11. It never changes meals or per-person taxes, or the quote of any other room.
 12. No quote lists a guest who's over 130.
+13. No quote has a guest, room, meal plan, offer or tax whose name is blank.
 
 ## Other rules
 - A booking is in one currency, with two decimal places. A price with more is refused, not rounded.
@@ -79,8 +80,8 @@
 - It's refused if two taxes have exactly the same name and the same kind of levy, whatever their
   amounts. One per-person part and one percentage may share a name.
 - It's refused if an offer's `rooms` is an empty list. Leaving `rooms` out means every room.
-- It's refused if a guest, room, meal plan, offer or tax has a name that's empty or only white space.
-  That includes Unicode's other spaces, and zero-width ones.
+- It's refused if a guest, room, meal plan, offer or tax has a blank name. That's one that's empty, or has
+  only white space, control characters and Unicode's default ignorable code points.
 - Guests are told apart by name alone. Two listings are one person if they have the same name, ignoring
   case, spaces at either end, and whether an accent was typed apart from its letter. The Turkish ı and İ
   don't match I and i, and a doubled or invisible space makes another name.

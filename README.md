@@ -70,6 +70,12 @@ Guests are told apart by name alone, ignoring case and spaces at either end. Lis
 are one person, so label namesakes differently, as in "John Smith" and "John Smith Jr". One person who's
 listed under two spellings counts as two, and may be charged twice.
 
+The name of a guest, room, meal plan, offer or tax can't be *blank*. It's blank if it's empty, or if each
+of its characters is white space, a control character, or one that Unicode makes invisible (a default
+ignorable code point), such as a direction mark or a soft hyphen. That's the only limit on a name. Any
+other is accepted and kept as typed, even one that looks empty, as the blank Braille pattern U+2800 does.
+So "Ann" followed by a direction mark is accepted, and isn't the same guest as "Ann".
+
 `due` is `"prepaid"` or `"on_arrival"`. Each room is priced in this order:
 
 1. Each night, those who are there fill the included places, oldest first unless the room has
@@ -114,7 +120,7 @@ It's proved which bookings `Quote.of` accepts:
 These are proved of every quote that it returns (src/promises.stet):
 
 - It has every room, with just its own nights. Each of those lists just the guests who are there.
-- It lists no guest who's over 130.
+- It lists no guest who's over 130, and no guest, room, meal plan, offer or tax whose name is blank.
 - From their first arrival to their last departure, each person is listed exactly once each night, in
   the room that they're booked into. They're listed on no other night.
 - On each night, no child has an included place while an adult in the room goes without, and nobody pays
@@ -159,7 +165,9 @@ such a value panics, before it gets to `Quote.of`.
 These are only tested:
 
 - Which `Problem` a refusal names, and which room, guest and night.
-- Which spellings are the same name, and what counts as white space.
+- Which spellings are the same name.
+- That Stet's lists of white space and of default ignorable code points are Unicode's. Every character
+  is tried.
 - That an offer whose total is too large to add up doesn't stop a better offer from being quoted.
 - The printed table. For generated bookings it's read back, to see that every guest and charge has its
   line, and that each column adds up to the totals printed under it.

@@ -3,6 +3,7 @@ import json { Json }
 import time { Date }
 import ./ages { AgePrices, Guest, max_guest_age }
 import ./money { Due, Money, Percent }
+import ./names { can_be_seen, is_blank }
 import ./offers { Offer }
 import ./party { Occupant, Party, Spell }
 import ./problem { Problem }
@@ -161,15 +162,15 @@ fn Booking.validate_names(self) {
   claim succeeds == @names_everything()
 
   for room in @rooms {
-    if room.name.is_blank() { fail Problem.unnamed_room }
-    if room.guests.any(guest => guest.name.is_blank()) { fail Problem.unnamed_guest(room.name) }
-    if room.meal_plan is some(plan) and plan.name.is_blank() {
+    if is_blank(room.name) { fail Problem.unnamed_room }
+    if room.guests.any(guest => is_blank(guest.name)) { fail Problem.unnamed_guest(room.name) }
+    if room.meal_plan is some(plan) and is_blank(plan.name) {
       fail Problem.unnamed_meal_plan(room.name)
     }
   }
 
-  if @offers.any(offer => offer.name.is_blank()) { fail Problem.unnamed_offer }
-  if @visitor_taxes.any(tax => tax.name.is_blank()) { fail Problem.unnamed_tax }
+  if @offers.any(offer => is_blank(offer.name)) { fail Problem.unnamed_offer }
+  if @visitor_taxes.any(tax => is_blank(tax.name)) { fail Problem.unnamed_tax }
 }
 
 fn Booking.validate_nights_of(self, room: Room) {
@@ -294,12 +295,12 @@ internal spec fn Booking.has_one_stay_for_each_person(self) -> Bool {
 
 // Each line of the quote can say who or what it's for.
 spec fn Booking.names_everything(self) -> Bool {
-  @offers.all(offer => not offer.name.is_blank())
-    and @visitor_taxes.all(tax => not tax.name.is_blank())
+  @offers.all(offer => can_be_seen(offer.name))
+    and @visitor_taxes.all(tax => can_be_seen(tax.name))
     and every room in @rooms {
-      not room.name.is_blank()
-        and room.guests.all(guest => not guest.name.is_blank())
-        and if room.meal_plan is some(plan) { not plan.name.is_blank() }
+      can_be_seen(room.name)
+        and room.guests.all(guest => can_be_seen(guest.name))
+        and if room.meal_plan is some(plan) { can_be_seen(plan.name) }
     }
 }
 

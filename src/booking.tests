@@ -55,7 +55,7 @@ test "any two places in a party can't go to one name, even at different ages" {
 }
 
 test "guests whose names are only alike are different people" {
-  guests = ["Zoë", "Zoe", "Zoë Jr", "Zo ë"].map(name => Guest { name, age: 9 })
+  guests = ["Zoë", "Zoe", "Zoë Jr", "Zo ë", "Zoë\u{200e}"].map(name => Guest { name, age: 9 })
   expect stay_in([Room { ..room_at([90]), guests }]).validate() succeeds
 }
 
@@ -129,10 +129,20 @@ fn stay_naming(thing: Named, at: Int, name: Str) -> Booking {
   stay
 }
 
-test "no name may be empty, or only white space of any kind" {
+test "no name may be empty, or only white space and other characters that can't be seen" {
   thing = each(Named.all)
   at = each(0, 1)
-  blank = each("", "  ", "\t\r\n", "\u{b}\u{85}", "\u{a0}", "\u{2003}\u{2028}\u{3000}", "\u{200b}")
+  blank = each(
+    "",
+    "  ",
+    "\t\r\n",
+    "\u{b}\u{85}",
+    "\u{a0}",
+    "\u{2003}\u{2028}\u{3000}",
+    "\u{200b}",
+    "\u{200e}",
+    "\u{0}\u{ad} \u{3164}",
+  )
   stay = stay_naming(thing, at, blank)
 
   match thing {
@@ -152,9 +162,12 @@ test "two blank names are refused for being blank, and not for being the same" {
   expect stay_in([room_at([90], ""), room_at([80], "")]).validate() fails :unnamed_room
 }
 
-test "a name may have white space in it, or around it" {
-  expect stay_naming(each(Named.all), each(0, 1), each(" A ", "A B", "\u{3000}李", "-"))
-    .validate() succeeds
+test "a name may have white space or invisible characters in it, or around it" {
+  expect stay_naming(
+    each(Named.all),
+    each(0, 1),
+    each(" A ", "A B", "\u{3000}李", "-", "\u{200e}A\u{0}"),
+  ).validate() succeeds
 }
 
 test "of a guest who's listed twice and a room with no guests, the first is named" {

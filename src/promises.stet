@@ -123,6 +123,8 @@ pub proof fn every_name_in_a_quote_can_be_seen(booking: Booking) {
   claim if Quote.of(booking) succeeds {
     every room in Quote.of(booking).rooms { room.shows_every_name() }
   }
+
+  if Quote.of(booking) succeeds { lists_only_booked_guests(Quote.of(booking), booking) }
 }
 
 spec fn RoomQuote.shows_every_name(self) -> Bool {

@@ -25,8 +25,9 @@ The quote begins:
         City tax                             5.00
         Total for the night     38.50        5.00    43.50
 
-It exits with 1 for a mistake in the booking, 2 for a wrong option or a file that can't be read, and 3
-if the output was lost.
+It exits with 1 for a mistake in the booking, 2 for a wrong option or a file that can't be read, 3 if
+the output was lost, and 102 if it runs out of memory. NOTES.md lists
+[every cause of refusal](NOTES.md#every-cause-of-refusal).
 
 ## The library
 
@@ -37,6 +38,10 @@ Build a `Booking`, and pass it to `Quote.of`. That returns a `Quote`, or fails w
 touches no files and reads no clock. `stay_quote.format_table` lays a quote out as above.
 [examples/weekend.stet](examples/weekend.stet) is a whole program to start from, once you add `hotel/`
 to its import.
+
+To read a booking from JSON, `import json` and call `json.decode_strict<Booking>(text)`, as the command
+does. It fails with a `json.Error` if a field is misspelled. Don't use `json.decode`, which skips a field
+that it doesn't know, so that a misspelled `offers` silently costs the guests their offers.
 
 ## A booking
 
@@ -171,7 +176,8 @@ These are only tested:
 - That an offer whose total is too large to add up doesn't stop a better offer from being quoted.
 - The printed table. For generated bookings it's read back, to see that every guest and charge has its
   line, and that each column adds up to the totals printed under it.
-- Reading and writing JSON, and the command's exit codes.
+- Reading and writing JSON, and the command's exit codes. Each field is tried with values of every kind,
+  against NOTES.md's list of refusals. The exit code for running out of memory was only checked by hand.
 - The order of the guests in a night's list, which is oldest first.
 - That another project can add the library, build a booking and read its quote.
 

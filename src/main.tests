@@ -103,6 +103,24 @@ test "a field that's given twice is refused, since one of them would be lost" wi
   })
 }
 
+test "an offer can't name a room twice, since one was probably meant for another" with scenarios {
+  with_tool(() => {
+    expect_refusal(`["Garden"]`, `["Garden", "Garden"]`, `"offers[0].rooms[1]": appears twice`)
+  })
+}
+
+test "a whole number can't be written with a point" with scenarios {
+  reason = "must be a whole number, without a point"
+  with_tool(() => {
+    expect_refusal(`"age": 41`, `"age": 41.0`, `"rooms[0].guests[2].age": ` + reason)
+    expect_refusal(
+      `"included_places": 2`,
+      `"included_places": 2.0`,
+      `"rooms[0].included_places": ` + reason,
+    )
+  })
+}
+
 test "a mistake in a booking is named" with scenarios {
   with_tool(() => {
     expect_refusal("[120,", "[-120,", `"rooms[0].nightly_rates[0]": can't be negative`)

@@ -67,6 +67,12 @@ test "a caller can build each part of a booking, or read it from JSON" {
   expect family() == json.decode_strict<Booking>(family_json)
 }
 
+test "a caller who reads a booking as README.md says is told of a misspelled field" {
+  misspelled = family_json.replace(`"offers"`, `"ofers"`)
+  expect json.decode_strict<Booking>(misspelled) fails json.Error { .. }
+  expect json.decode<Booking>(misspelled).offers.is_empty()
+}
+
 test "a caller can read each part of a quote" {
   quote = Quote.of(family())
   garden: RoomQuote = quote.rooms[0]

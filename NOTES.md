@@ -1,12 +1,7 @@
 # Notes
 
 ## Open questions
-- With `dearest_first`, should a child whose price is above the adult price take an adult's included
-  place? The request for that setting gives the places to the highest prices, but SPEC.md and rule 2 put
-  adults first, and it doesn't say that they change. So adults still come first. With one place, an
-  extra adult at 30 and a cot at 35, the mother is included and the baby pays 35, where going by price
-  alone would charge 30. An adult here is anyone who's too old for all of the room's extra-guest
-  children's prices, so that may be a 15-year-old.
+None.
 
 ## Rules that must always hold
 1. From our first arrival to our last departure, each of us is counted in exactly one room each night,
@@ -46,11 +41,15 @@
 - Without `dearest_first`, the oldest child takes an included place that the adults leave, even if a
   younger one's extra charge is higher, as it may be for a cot.
 - With `dearest_first`, that place goes to the child whose extra-guest price is highest, and of those
-  with the same price, to the older. Meals and taxes play no part in that.
+  with the same price, to the older. Meals and taxes play no part in that. Adults stay first, even where
+  a child's price is higher. An adult is anyone who's too old for all of the children's prices in the
+  room's `extra_guest`.
 - Each night lists its guests oldest first, whoever is included.
 - Of guests of the same age, the one whose spell is listed first in the room gets the included place.
 - A night's *room charge* is its rate plus its extra-guest charges, so a free night removes both.
 - Each room earns free nights from its own nights alone, and gets one offer. Offers don't combine.
+- An offer whose dates miss the stay doesn't apply. It isn't a mistake, since a desk may send all of its
+  offers each time.
 - A night whose room charge is 0.00 isn't eligible for a free-night offer. It doesn't count toward a
   free night, and doesn't use one up. A percentage offer still lists it, with 0.00 off.
 - Of eligible nights that cost the same, the later is free.

@@ -1,5 +1,8 @@
 # Reviews
 
+The owner has settled cases 1 to 14 below. A guest of over 130 (12) and a name that can't be seen (11) are
+now refused, and NOTES.md lists every refusal (14). The other cases keep their answers.
+
 ## 2027-01-07, after `dearest_first` (a46bf9f)
 
 **No bug was found.**

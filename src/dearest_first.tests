@@ -54,6 +54,16 @@ test "a baby keeps her place from a cheaper child, who's still listed above her"
   expect_quote(garden([mia, leo, ann]), "Ann, Leo 10.00, Mia", 440)
 }
 
+test "a 15-year-old who's too old for the children's prices keeps his place from a dearer baby" {
+  room = Room {
+    ..garden([ann, Guest { name: "Sam", age: 15 }, mia], cot: 35),
+    nightly_rates: [100],
+  }
+
+  quote = Quote.of(stay_in([room]))
+  expect places_on(quote.rooms[0].nights[0]) == "Ann, Sam, Mia 35.00" and quote.payment.total == 135
+}
+
 test "the older child is included if the setting is false or left out" {
   expect_quote(Room { ..garden([mia, leo, ann]), dearest_first: false }, "Ann, Leo, Mia 25.00", 500)
   expect_quote(plain_room("Garden", 100, [mia, leo, ann]), "Ann, Leo, Mia 25.00", 500)

@@ -1,8 +1,8 @@
 import ./booking { MealPlan, Service, Tax }
 import ./offers { FreeNight }
 import ./samples {
-  breakfast, by_age, family_room, fourth_night_free, guests_aged, july, percent_off, room_at,
-  stay_in,
+  ann_with, breakfast, by_age, family_room, fourth_night_free, guests_aged, july, percent_off,
+  room_at, stay_in,
 }
 
 test "each room and night is listed, and they add up" {
@@ -57,6 +57,18 @@ test "each room earns its own free night" {
   rooms = [room_at([120, 90, 150, 130]), room_at([80, 80, 70, 80], "Attic")]
   quote = Quote.of(Booking { ..stay_in(rooms), offers: [fourth_night_free()] })
   expect quote.rooms.map(room => room.payment.total) == [400, 240]
+}
+
+test "an offer whose dates miss the stay doesn't apply, and isn't a mistake" {
+  last_year = Offer {
+    ..fourth_night_free(),
+    first_night: Date { year: 2026, month: 7, day: 1 },
+    last_night: Date { year: 2026, month: 7, day: 31 },
+  }
+
+  room = Room { ..ann_with([]), nightly_rates: [100, 100, 100, 100] }
+  quote = Quote.of(Booking { ..stay_in([room]), offers: [last_year] })
+  expect quote.payment.total == 400 and quote.rooms[0].offer is none
 }
 
 test "two rooms for two nights don't make a fourth night" {

@@ -48,12 +48,9 @@ proof fn night_lists_only_booked_guests(night: Night, booking: Booking, room: Ro
   claim every place in night.places { is_booked_in(room, place.guest) }
 
   occupants = booking.occupants_of(room)
-  prove every occupant in occupants { is_booked_in(room, occupant.guest) } by {
-    unfold booking.occupants_of(room)
-  }
+  prove every occupant in occupants { is_booked_in(room, occupant.guest) }
 
   present = guests_of(booking.occupants_on(room, booking.night_of(room, index)))
-  prove every guest in present { is_booked_in(room, guest) }
   prove every place in night.places { present.has(place.guest) }
 }
 

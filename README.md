@@ -77,9 +77,9 @@ listed under two spellings counts as two, and may be charged twice.
 
 The name of a guest, room, meal plan, offer or tax can't be *blank*. It's blank if it's empty, or if each
 of its characters is white space, a control character, or one that Unicode makes invisible (a default
-ignorable code point), such as a direction mark or a soft hyphen. That's the only limit on a name. Any
-other is accepted and kept as typed, even one that looks empty, as the blank Braille pattern U+2800 does.
-So "Ann" followed by a direction mark is accepted, and isn't the same guest as "Ann".
+ignorable code point), such as a direction mark or a soft hyphen. That rule is the limit of the check.
+Any other name is accepted and kept as typed, even one that looks empty, such as the Braille pattern
+U+2800. "Ann" followed by a direction mark is accepted too, and isn't the same guest as "Ann".
 
 `due` is `"prepaid"` or `"on_arrival"`. Each room is priced in this order:
 

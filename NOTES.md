@@ -10,66 +10,39 @@ None.
    extra while a place is empty.
 3. A free night removes the cheapest eligible room charge, and that's always more than 0.00. We get
    every free night that we earned.
-4. An offer leaves meals and per-person taxes alone.
-5. Offers come off before service and taxes are worked out, and never take off more than the room
-   charge.
-6. What's prepaid and what's due on arrival add up to the total, and the total is just what's listed.
-7. Adding an offer to a booking never raises the total of any room or of the stay.
-8. Every booking that has none of the mistakes under "Every cause of refusal" is quoted, within
+4. An offer comes off the room charge before service and taxes are worked out. It never takes off more
+   than that charge, and it leaves meals and per-person taxes alone.
+5. What's prepaid and what's due on arrival add up to the total, and the total is just what's listed.
+6. Adding an offer to a booking never raises the total of any room or of the stay.
+7. Every booking that has none of the mistakes under "Every cause of refusal" is quoted, within
    README.md's limits.
-9. Which rooms we sleep in never changes what the stay's per-person taxes come to, and none of us pays
+8. Which rooms we sleep in never changes what the stay's per-person taxes come to, and none of us pays
    one for more than its `max_nights`.
-10. Turning a room's `dearest_first` on never raises a night's room charge before offers.
-11. It never changes meals or per-person taxes, or the quote of any other room.
-12. No quote lists a guest who's over 130.
-13. No quote has a guest, room, meal plan, offer or tax whose name is blank.
+9. Turning a room's `dearest_first` on never raises a night's room charge before offers, and never
+   changes meals, per-person taxes or the quote of any other room.
+10. No quote lists a guest who's over 130, or a guest, room, meal plan, offer or tax whose name is blank.
 
 ## Other rules
-- A booking is in one currency, with two decimal places.
-- Each share that a percentage gives is rounded for its own room and night, to the nearest hundredth,
-  and a half goes up.
+- A booking is in one currency, with two decimal places. Each share that a percentage gives is rounded
+  for its own room and night, to the nearest hundredth, and a half goes up.
 - The desk decides who sleeps in which room, and an empty place in one room doesn't cover a guest in
   another.
-- A room or a guest may have its own arrival, departure or both. Left out, a room's date is the
-  booking's, and a guest's is the room's. The night of arrival counts, and that of departure doesn't.
-- A guest who moves is listed once for each spell, in any rooms and in any order, and is one person.
-- Each night, a room's included places are filled afresh from those who are there. Only they pay its
-  extra-guest charges, meals and per-person taxes.
-- A quote lists only a room's own nights, and on each only those who are there. It gives their names
-  and ages as in that night's listing, without their dates.
-- A person's age on their first arrival holds throughout. `under: 12` ends on the twelfth birthday.
-- Without `dearest_first`, the oldest child takes an included place that the adults leave, even if a
-  younger one's extra charge is higher, as it may be for a cot.
-- With `dearest_first`, that place goes to the child whose extra-guest price is highest, and of those
-  with the same price, to the older. Meals and taxes play no part in that. Adults stay first, even where
-  a child's price is higher. An adult is anyone who's too old for all of the children's prices in the
-  room's `extra_guest`.
-- Each night lists its guests oldest first, whoever is included.
-- Of guests of the same age, the one whose spell is listed first in the room gets the included place.
-- A night's *room charge* is its rate plus its extra-guest charges, so a free night removes both.
-- Each room earns free nights from its own nights alone, and gets one offer. Offers don't combine.
-- An offer whose dates miss the stay doesn't apply. It isn't a mistake, since a desk may send all of its
-  offers each time.
-- A night whose room charge is 0.00 isn't eligible for a free-night offer. It doesn't count toward a
-  free night, and doesn't use one up. A percentage offer still lists it, with 0.00 off.
-- Of eligible nights that cost the same, the later is free.
-- Free nights are the cheapest of all the room's eligible nights, not of each run of four. An offer's
-  first and last nights are both eligible, and a night outside them doesn't count toward a free one.
-- A room gets the offer that gives it the lowest total, with its meals, service and taxes, prepaid and
-  on arrival together. So another offer may raise one of those two parts. Of offers that give the same
-  total, the one that's listed first applies. One that saves nothing isn't shown.
-- Service is a share of the room charge after the offer, plus meals. So a free night still has service
-  on its meals.
-- A tax's `max_nights` counts each person's own nights, from their first in any room, free nights
-  included. A per-person tax is charged for those who are still within it. A percentage tax is charged
-  in full if anyone in the room that night is, whatever their age. Other nights list the tax as 0.00.
-- No tax is charged on meals, service or another tax.
+- A person's listings may come in any order. The quote gives their name as it's typed in that night's
+  listing, and leaves out their dates.
+- An accent that's typed apart from its letter doesn't make another name, but a doubled or invisible
+  space does. The Turkish ı and İ don't match I and i.
+- A price with `under: 12` is for ages up to 11. A birthday during the stay changes no price.
+- An offer's first and last nights are both eligible. One whose dates miss the stay isn't a mistake,
+  since a desk may send all of its offers each time.
+- A room earns free nights from its own eligible nights alone. The free ones are the cheapest of them
+  all, not of each run of four, and of two that cost the same, the later is free.
+- Of offers that give a room the same total, the one that's listed first applies. One that saves
+  nothing isn't shown.
+- A free night counts toward a tax's `max_nights`, and a guest of any age keeps a percentage tax going.
+- A tax that has stopped is listed as 0.00, and so is a percentage offer on a night that costs nothing.
 - A refusal names the room or the guest, and both for a guest who's over 130. If a night is outside the
   dates, or has no room or nobody in it, the refusal names the earliest such night of that booking, room,
   listing or person.
-- Guests are told apart by name alone. Two listings are one person if they have the same name, ignoring
-  case, spaces at either end, and whether an accent was typed apart from its letter. The Turkish ı and İ
-  don't match I and i, and a doubled or invisible space makes another name.
 
 ### Every cause of refusal
 A booking is refused for any of these mistakes, and for nothing else.

@@ -1,3 +1,4 @@
+import ./quote { Quote }
 import ./samples { breakfast, fourth_night_free, july, percent_off, room_at, stay_in }
 
 test "the departure has to be after the arrival" {
@@ -179,4 +180,48 @@ test "of a guest who's listed twice and a room with no guests, the first is name
   empty = Room { ..room_at([80], "Attic"), guests: [] }
   expect stay_in([twice, empty]).validate() fails :guest_listed_twice("ben")
   expect stay_in([empty, twice]).validate() fails :no_guests("Attic")
+}
+
+fn expect_first_mistake(stay: Booking, message: Str) {
+  _ = Quote.of(stay) catch problem {
+    expect "{problem}" == message
+    return
+  }
+
+  panic("the booking was quoted")
+}
+
+test "the mistakes in a booking are named one at a time, in a set order" {
+  ann = Guest { name: "Ann", age: 41 }
+  tax = Tax { name: "City tax", levy: :per_person(AgePrices { adult: 2 }) }
+  var stay = Booking {
+    arrival: july(1),
+    departure: july(3),
+    rooms: [
+      Room { ..room_at([100]), guests: [ann, ann], departure: july(2) },
+      Room { ..room_at([80, 80]), guests: [Guest { name: "Ben", age: 200 }], departure: july(2) },
+    ],
+    offers: [Offer { ..percent_off(" ", 10), rooms: Set.of<Text>(["Gardn"]) }],
+    visitor_taxes: [tax, tax],
+  }
+
+  expect_first_mistake(stay, "an offer has a blank name")
+  stay.offers[0].name = "Sale"
+  expect_first_mistake(stay, `two rooms are named "Garden"`)
+  stay.rooms[1].name = "Attic"
+  expect_first_mistake(stay, `room "Attic" has 2 rates for 1 night`)
+  stay.rooms[1].nightly_rates = [80]
+  expect_first_mistake(stay, `offer "Sale" is for room "Gardn", which isn't in the booking`)
+  stay.offers[0].rooms = Set.of<Text>(["Garden"])
+  expect_first_mistake(stay, "the booking has no room on the night of 2027-07-02")
+  stay.departure = july(2)
+  expect_first_mistake(stay, `guest "Ben" in room "Attic" is aged 200, but an age is at most 130`)
+  stay.rooms[1].guests[0].age = 39
+  expect_first_mistake(stay, `guest "Ann" is listed twice`)
+  stay.rooms[0].guests = [ann]
+  expect_first_mistake(stay, `tax "City tax" is listed twice`)
+  stay.visitor_taxes = [tax]
+
+  payment = Quote.of(stay).payment
+  expect (payment.prepaid, payment.on_arrival, payment.total) == (170, 4, 174)
 }

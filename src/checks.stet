@@ -1,0 +1,147 @@
+// Refuses a booking that has a mistake. checks_spec.stet says which bookings those are.
+part of booking
+
+// Refuses a booking whose parts don't fit together.
+pub fn Booking.validate(self) fails Problem {
+  claim succeeds == @is_sound()
+
+  _ = @checked_party()
+}
+
+// Validates the booking, and returns the people that its listings add up to.
+internal fn Booking.checked_party(self) -> Party fails Problem {
+  claim succeeds == @is_sound()
+  claim if succeeds { result.spells == @spells() }
+
+  if @night_count() < 1 { fail Problem.no_nights(@arrival, @departure) }
+  if @rooms.is_empty() { fail Problem.no_rooms }
+
+  // This comes first, since the other problems say where they are by name.
+  @validate_names()
+
+  var room_names = Set<Text>()
+  for at, room in @rooms {
+    invariant room_names.keys() == @rooms[..at].map(each => each.name)
+
+    if not room_names.add(room.name) { fail Problem.room_listed_twice(room.name) }
+    @validate_nights_of(room)
+  }
+
+  // An empty list or a misspelled name would silently cost the guests their offer.
+  for offer in @offers {
+    names = offer.rooms else continue
+    if names.is_empty() { fail Problem.offer_for_no_rooms(offer.name) }
+    for name in names {
+      if not room_names.has(name) { fail Problem.unknown_room(offer.name, name) }
+    }
+  }
+
+  // Without these steps, the claim takes a much longer search.
+  prove @rooms.all_distinct(room => room.name)
+  prove every offer in @offers { @has_rooms_for(offer) }
+
+  if @span().first_gap(@rooms.map(room => @span_of(room))) is some(night) {
+    fail Problem.night_without_room(night)
+  }
+
+  @validate_ages()
+  people = @validate_guests()
+  @validate_taxes()
+  people
+}
+
+fn Booking.validate_names(self) {
+  claim succeeds == @names_everything()
+
+  for room in @rooms {
+    if is_blank(room.name) { fail Problem.unnamed_room }
+    if room.guests.any(guest => is_blank(guest.name)) { fail Problem.unnamed_guest(room.name) }
+    if room.meal_plan is some(plan) and is_blank(plan.name) {
+      fail Problem.unnamed_meal_plan(room.name)
+    }
+  }
+
+  if @offers.any(offer => is_blank(offer.name)) { fail Problem.unnamed_offer }
+  if @visitor_taxes.any(tax => is_blank(tax.name)) { fail Problem.unnamed_tax }
+}
+
+fn Booking.validate_nights_of(self, room: Room) {
+  claim succeeds == @has_nights_for(room)
+
+  span = @span_of(room)
+  if span.night_count() < 1 { fail Problem.room_without_nights(room.name) }
+  if span.first_night_outside(@span()) is some(night) {
+    fail Problem.room_outside_booking(room.name, night)
+  }
+
+  if room.nightly_rates.size != span.night_count() {
+    fail Problem.wrong_rate_count(room.name, room.nightly_rates.size, span.night_count())
+  }
+}
+
+fn Booking.validate_ages(self) {
+  claim succeeds == @has_possible_ages()
+
+  for room in @rooms {
+    for guest in room.guests {
+      if guest.age > max_guest_age { fail Problem.guest_too_old(guest.name, room.name, guest.age) }
+    }
+  }
+}
+
+fn Booking.validate_guests(self) -> Party {
+  claim succeeds == (@rooms.all(room => @is_occupied(room)) and @has_one_stay_for_each_person())
+  claim if succeeds { result.spells == @spells() }
+
+  var people = Party()
+  for at, room in @rooms {
+    invariant people.spells == @rooms[..at].flat_map(each => @spells_of(each))
+    invariant party.are_consistent(people.spells)
+    invariant @rooms[..at].all(each => @is_occupied(each))
+
+    spells = @spells_in(room)
+    spec earlier = people.spells
+    prove (earlier + spells).is_prefix_of(@spells())
+
+    validate_spells(room.name, @span_of(room), spells)
+    for listed, spell in spells {
+      invariant people.spells == earlier + spells[..listed]
+
+      people.add(spell)
+    }
+  }
+
+  people.validate_stays()
+  people
+}
+
+fn validate_spells(room: Str, span: Span, spells: [Spell]) {
+  claim succeeds == are_spells_for(span, spells)
+
+  if spells.is_empty() { fail Problem.no_guests(room) }
+  for spell in spells {
+    if spell.nights.night_count() < 1 { fail Problem.guest_without_nights(spell.guest.name, room) }
+    if spell.nights.first_night_outside(span) is some(night) {
+      fail Problem.guest_outside_room(spell.guest.name, room, night)
+    }
+  }
+
+  if span.first_gap(spells.map(spell => spell.nights)) is some(night) {
+    fail Problem.room_left_empty(room, night)
+  }
+}
+
+// A tax that's listed twice would be charged twice. But one tax may have a part of each kind.
+fn Booking.validate_taxes(self) {
+  claim succeeds == @lists_no_tax_twice()
+
+  var listed = Set<(Text, Bool)>()
+  for at, tax in @visitor_taxes {
+    invariant listed.keys()
+      == @visitor_taxes[..at].map(each => (each.name, each.levy is :percent_of_room(_)))
+
+    if not listed.add((tax.name, tax.levy is :percent_of_room(_))) {
+      fail Problem.tax_listed_twice(tax.name)
+    }
+  }
+}

@@ -42,7 +42,7 @@ None.
 - A tax that has stopped is listed as 0.00, and so is a percentage offer on a night that costs nothing.
 - A refusal names the room or the guest, and both for a guest who's over 130. If a night is outside the
   dates, or has no room or nobody in it, the refusal names the earliest such night of that booking, room,
-  listing or person.
+  listing or person. Of several mistakes, it names the first in the order of src/checks.stet.
 
 ### Every cause of refusal
 A booking is refused for any of these mistakes, and for nothing else.

@@ -8,46 +8,43 @@ pub fn Booking.validate(self) fails Problem {
   _ = @checked_party()
 }
 
-// Validates the booking, and returns the people that its listings add up to.
+// Validates the booking, and returns the people that its listings add up to. The desk hears only of
+// the first mistake that's found, so a change to this order changes what it's told.
 internal fn Booking.checked_party(self) -> Party fails Problem {
   claim succeeds == @is_sound()
   claim if succeeds { result.spells == @spells() }
 
-  if @night_count() < 1 { fail Problem.no_nights(@arrival, @departure) }
-  if @rooms.is_empty() { fail Problem.no_rooms }
-
-  // This comes first, since the other problems say where they are by name.
-  @validate_names()
-
-  var room_names = Set<Text>()
-  for at, room in @rooms {
-    invariant room_names.keys() == @rooms[..at].map(each => each.name)
-
-    if not room_names.add(room.name) { fail Problem.room_listed_twice(room.name) }
-    @validate_nights_of(room)
-  }
-
-  // An empty list or a misspelled name would silently cost the guests their offer.
-  for offer in @offers {
-    names = offer.rooms else continue
-    if names.is_empty() { fail Problem.offer_for_no_rooms(offer.name) }
-    for name in names {
-      if not room_names.has(name) { fail Problem.unknown_room(offer.name, name) }
-    }
-  }
-
-  // Without these steps, the claim takes a much longer search.
-  prove @rooms.all_distinct(room => room.name)
-  prove every offer in @offers { @has_rooms_for(offer) }
-
-  if @span().first_gap(@rooms.map(room => @span_of(room))) is some(night) {
-    fail Problem.night_without_room(night)
-  }
-
+  @validate_not_empty()
+  @validate_names()  // This comes early, since the later problems say where they are by name.
+  @validate_rooms()
+  @validate_offers()
+  @validate_room_each_night()
   @validate_ages()
-  people = @validate_guests()
+
+  // Each room's listings are checked against that room, and then against those that came before.
+  var people = Party()
+  for at, room in @rooms {
+    invariant people.spells == @rooms[..at].flat_map(each => @spells_of(each))
+    invariant party.are_consistent(people.spells)
+    invariant @rooms[..at].all(each => @is_occupied(each))
+
+    spells = @spells_in(room)
+    prove (people.spells + spells).is_prefix_of(@spells())
+
+    validate_spells(room.name, @span_of(room), spells)
+    people.add_all(spells)
+  }
+
+  people.validate_stays()
   @validate_taxes()
   people
+}
+
+fn Booking.validate_not_empty(self) {
+  claim succeeds == @has_nights_and_rooms()
+
+  if @night_count() < 1 { fail Problem.no_nights(@arrival, @departure) }
+  if @rooms.is_empty() { fail Problem.no_rooms }
 }
 
 fn Booking.validate_names(self) {
@@ -65,6 +62,19 @@ fn Booking.validate_names(self) {
   if @visitor_taxes.any(tax => is_blank(tax.name)) { fail Problem.unnamed_tax }
 }
 
+fn Booking.validate_rooms(self) {
+  claim succeeds
+    == (@rooms.all_distinct(room => room.name) and @rooms.all(room => @has_nights_for(room)))
+
+  var names = Set<Text>()
+  for at, room in @rooms {
+    invariant names.keys() == @rooms[..at].map(each => each.name)
+
+    if not names.add(room.name) { fail Problem.room_listed_twice(room.name) }
+    @validate_nights_of(room)
+  }
+}
+
 fn Booking.validate_nights_of(self, room: Room) {
   claim succeeds == @has_nights_for(room)
 
@@ -79,6 +89,28 @@ fn Booking.validate_nights_of(self, room: Room) {
   }
 }
 
+// An empty list of rooms or a misspelled one would silently cost the guests their offer.
+fn Booking.validate_offers(self) {
+  claim succeeds == @offers.all(offer => @has_rooms_for(offer))
+
+  booked = Set.of(@rooms.map(room => room.name))
+  for offer in @offers {
+    names = offer.rooms else continue
+    if names.is_empty() { fail Problem.offer_for_no_rooms(offer.name) }
+    for name in names {
+      if not booked.has(name) { fail Problem.unknown_room(offer.name, name) }
+    }
+  }
+}
+
+fn Booking.validate_room_each_night(self) {
+  claim succeeds == @has_room_each_night()
+
+  if @span().first_gap(@rooms.map(room => @span_of(room))) is some(night) {
+    fail Problem.night_without_room(night)
+  }
+}
+
 fn Booking.validate_ages(self) {
   claim succeeds == @has_possible_ages()
 
@@ -87,32 +119,6 @@ fn Booking.validate_ages(self) {
       if guest.age > max_guest_age { fail Problem.guest_too_old(guest.name, room.name, guest.age) }
     }
   }
-}
-
-fn Booking.validate_guests(self) -> Party {
-  claim succeeds == (@rooms.all(room => @is_occupied(room)) and @has_one_stay_for_each_person())
-  claim if succeeds { result.spells == @spells() }
-
-  var people = Party()
-  for at, room in @rooms {
-    invariant people.spells == @rooms[..at].flat_map(each => @spells_of(each))
-    invariant party.are_consistent(people.spells)
-    invariant @rooms[..at].all(each => @is_occupied(each))
-
-    spells = @spells_in(room)
-    spec earlier = people.spells
-    prove (earlier + spells).is_prefix_of(@spells())
-
-    validate_spells(room.name, @span_of(room), spells)
-    for listed, spell in spells {
-      invariant people.spells == earlier + spells[..listed]
-
-      people.add(spell)
-    }
-  }
-
-  people.validate_stays()
-  people
 }
 
 fn validate_spells(room: Str, span: Span, spells: [Spell]) {

@@ -40,8 +40,23 @@ pub fn Party.new() -> Party {
   Party { people: Map(), spells: proof_only([]) }
 }
 
+// Refuses the first of these spells that disagrees with an earlier one.
+pub fn Party.add_all(edit self, spells: [Spell]) {
+  proved require are_consistent(@spells)
+  proved require every spell in spells { spell.nights.arrival < spell.nights.departure }
+  claim succeeds == are_consistent(old @spells + spells)
+  claim if succeeds { @spells == old @spells + spells }
+
+  spec earlier = @spells
+  for at, spell in spells {
+    invariant @spells == earlier + spells[..at] and are_consistent(@spells)
+
+    @add(spell)
+  }
+}
+
 // Someone who's listed twice for a night would be charged twice.
-pub fn Party.add(edit self, spell: Spell) {
+fn Party.add(edit self, spell: Spell) {
   proved require spell.nights.arrival < spell.nights.departure
   claim succeeds == every earlier in old @spells { agree(earlier, spell) }
   claim if succeeds { @spells == old @spells + [spell] }

@@ -1,5 +1,8 @@
 import ./quote { Quote }
-import ./samples { breakfast, fourth_night_free, july, percent_off, room_at, stay_in }
+import ./samples {
+  amounts, ann, ben, breakfast, expect_refused, fourth_night_free, garden, july, percent_off,
+  room_at, stay_in,
+}
 
 test "the departure has to be after the arrival" {
   booking = Booking { arrival: july(5), departure: july(each(4, 5)), rooms: [room_at([])] }
@@ -182,46 +185,54 @@ test "of a guest who's listed twice and a room with no guests, the first is name
   expect stay_in([empty, twice]).validate() fails :no_guests("Attic")
 }
 
-fn expect_first_mistake(stay: Booking, message: Str) {
-  _ = Quote.of(stay) catch problem {
-    expect "{problem}" == message
-    return
-  }
-
-  panic("the booking was quoted")
-}
-
 test "the mistakes in a booking are named one at a time, in a set order" {
-  ann = Guest { name: "Ann", age: 41 }
   tax = Tax { name: "City tax", levy: :per_person(AgePrices { adult: 2 }) }
   var stay = Booking {
     arrival: july(1),
     departure: july(3),
     rooms: [
-      Room { ..room_at([100]), guests: [ann, ann], departure: july(2) },
-      Room { ..room_at([80, 80]), guests: [Guest { name: "Ben", age: 200 }], departure: july(2) },
+      Room { ..garden([ann, ann], [100]), departure: july(2) },
+      Room { ..garden([Guest { ..ben, age: 200 }], [80, 80]), departure: july(2) },
     ],
     offers: [Offer { ..percent_off(" ", 10), rooms: Set.of<Text>(["Gardn"]) }],
     visitor_taxes: [tax, tax],
   }
 
-  expect_first_mistake(stay, "an offer has a blank name")
-  stay.offers[0].name = "Sale"
-  expect_first_mistake(stay, `two rooms are named "Garden"`)
-  stay.rooms[1].name = "Attic"
-  expect_first_mistake(stay, `room "Attic" has 2 rates for 1 night`)
-  stay.rooms[1].nightly_rates = [80]
-  expect_first_mistake(stay, `offer "Sale" is for room "Gardn", which isn't in the booking`)
-  stay.offers[0].rooms = Set.of<Text>(["Garden"])
-  expect_first_mistake(stay, "the booking has no room on the night of 2027-07-02")
-  stay.departure = july(2)
-  expect_first_mistake(stay, `guest "Ben" in room "Attic" is aged 200, but an age is at most 130`)
-  stay.rooms[1].guests[0].age = 39
-  expect_first_mistake(stay, `guest "Ann" is listed twice`)
-  stay.rooms[0].guests = [ann]
-  expect_first_mistake(stay, `tax "City tax" is listed twice`)
-  stay.visitor_taxes = [tax]
+  expect_refused(stay, :unnamed_offer, "an offer has a blank name")
 
-  payment = Quote.of(stay).payment
-  expect (payment.prepaid, payment.on_arrival, payment.total) == (170, 4, 174)
+  stay.offers[0].name = "Sale"
+  expect_refused(stay, :room_listed_twice("Garden"), `two rooms are named "Garden"`)
+
+  stay.rooms[1].name = "Attic"
+  expect_refused(stay, :wrong_rate_count("Attic", 2, 1), `room "Attic" has 2 rates for 1 night`)
+
+  stay.rooms[1].nightly_rates = [80]
+  expect_refused(
+    stay,
+    :unknown_room("Sale", "Gardn"),
+    `offer "Sale" is for room "Gardn", which isn't in the booking`,
+  )
+
+  stay.offers[0].rooms = Set.of<Text>(["Garden"])
+  expect_refused(
+    stay,
+    :night_without_room(july(2)),
+    "the booking has no room on the night of 2027-07-02",
+  )
+
+  stay.departure = july(2)
+  expect_refused(
+    stay,
+    :guest_too_old("Ben", "Attic", 200),
+    `guest "Ben" in room "Attic" is aged 200, but an age is at most 130`,
+  )
+
+  stay.rooms[1].guests[0].age = 39
+  expect_refused(stay, :guest_listed_twice("Ann"), `guest "Ann" is listed twice`)
+
+  stay.rooms[0].guests = [ann]
+  expect_refused(stay, :tax_listed_twice("City tax"), `tax "City tax" is listed twice`)
+
+  stay.visitor_taxes = [tax]
+  expect amounts(Quote.of(stay)) == (170, 4, 174)
 }

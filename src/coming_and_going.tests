@@ -5,62 +5,25 @@ import ./money { Money }
 import ./offers { FreeNight, Offer }
 import ./problem { Problem }
 import ./quote { Quote, RoomQuote }
-import ./samples { by_age, july, percent_off }
-
-const ann = Guest { name: "Ann", age: 41 }
-const ben = Guest { name: "Ben", age: 39 }
-const leo = Guest { name: "Leo", age: 9 }
-const rosa = Guest { name: "Rosa", age: 68 }
-
-fn garden(guests: [Guest]) -> Room {
-  Room {
-    name: "Garden",
-    nightly_rates: [100, 100, 100, 100],
-    included_places: 2,
-    extra_guest: AgePrices { adult: 30, children: [ChildPrice { under: 12, price: 10 }] },
-    guests,
-  }
+import ./samples {
+  amounts, ann, ben, by_age, expect_refused, garden, july, leo, one_free_in, percent_off, places_in,
+  rosa,
 }
 
 // It's taken for the last two nights.
 fn attic(guests: [Guest]) -> Room {
-  Room { ..garden(guests), name: "Attic", nightly_rates: [80, 70], arrival: july(3) }
+  Room { ..garden(guests, [80, 70]), name: "Attic", arrival: july(3) }
 }
 
 fn four_nights(rooms: [Room]) -> Booking { Booking { arrival: july(1), departure: july(5), rooms } }
 
-fn one_free_in(one_in: Int) -> Offer {
-  Offer { name: "Free night", deal: :free_night(FreeNight { one_in }) }
-}
-
 fn room_totals(quote: Quote) -> List<Money> { quote.rooms.map(room => room.payment.total) }
-
-// Each of the room's nights, as its guests and what they pay extra.
-fn places_in(room: RoomQuote) -> List<Text> {
-  room.nights.map(
-    night => night.places
-      .map(place => {
-        if place.is_included { place.guest.name } else { "{place.guest.name} {place.extra_charge}" }
-      })
-      .join(", ")
-  )
-}
 
 fn night_totals(room: RoomQuote) -> List<Money> { room.nights.map(night => night.payment.total) }
 
 // What the first tax comes to on each night of each room.
 fn taxes(quote: Quote) -> List<List<Money>> {
   quote.rooms.map(room => room.nights.map(night => night.taxes[0].amount))
-}
-
-// The command prints a problem's text, and exits with 1.
-fn expect_refused(stay: Booking, problem: Problem, message: Str) {
-  _ = Quote.of(stay) catch found {
-    expect found == problem and "{found}" == message
-    return
-  }
-
-  panic("the booking was quoted")
 }
 
 test "a second room lists its own nights, and earns free nights from them alone" {
@@ -108,14 +71,14 @@ test "a room's dates have to give it a night" {
 }
 
 test "every night of the booking needs a room" {
-  short = Room { ..garden([ann]), departure: july(4), nightly_rates: [100, 100, 100] }
+  short = Room { ..garden([ann], [100, 100, 100]), departure: july(4) }
   expect_refused(
     four_nights([short]),
     :night_without_room(july(4)),
     "the booking has no room on the night of 2027-07-04",
   )
 
-  first_night = Room { ..garden([ann]), departure: july(2), nightly_rates: [100] }
+  first_night = Room { ..garden([ann], [100]), departure: july(2) }
   expect Quote.of(four_nights([attic([rosa]), first_night])) fails Problem.night_without_room(
     july(2)
   )
@@ -205,15 +168,11 @@ fn leo_moves(
   }
 }
 
-fn payment(quote: Quote) -> (Money, Money, Money) {
-  (quote.payment.prepaid, quote.payment.on_arrival, quote.payment.total)
-}
-
 test "moving doesn't restart a per-person tax, in any order of the rooms or spelling of the name" {
   name = each("Leo", "leo")
   stay = leo_moves(in_attic: Guest { ..leo, name })
   quote = Quote.of(stay)
-  expect taxes(quote) == [[6, 6, 4, 0], [4, 2]] and payment(quote) == (570, 22, 592)
+  expect taxes(quote) == [[6, 6, 4, 0], [4, 2]] and amounts(quote) == (570, 22, 592)
   expect places_in(quote.rooms[0])
     == ["Ann, Ben, Leo 10.00", "Ann, Ben, Leo 10.00", "Ann, Ben", "Ann, Ben"]
   expect places_in(quote.rooms[1]) == ["Rosa, {name}", "Rosa, {name}"]
@@ -224,14 +183,14 @@ test "moving doesn't restart a per-person tax, in any order of the rooms or spel
 
 test "a percentage tax is charged while anyone in the room is within its nights" {
   tax = Tax { name: "City tax", levy: :percent_of_room(10), max_nights: 3 }
-  first = Room { ..garden([ann, ben]), departure: july(3), nightly_rates: [100, 100] }
+  first = Room { ..garden([ann, ben], [100, 100]), departure: july(3) }
   var stay = Booking { ..four_nights([first, attic([ann, ben])]), visitor_taxes: [tax] }
-  expect taxes(Quote.of(stay)) == [[10, 10], [8, 0]] and payment(Quote.of(stay)) == (350, 28, 378)
+  expect taxes(Quote.of(stay)) == [[10, 10], [8, 0]] and amounts(Quote.of(stay)) == (350, 28, 378)
 
   stay.rooms[1].guests.push(Guest { ..rosa, arrival: july(4) })
   joined = Quote.of(stay)
   expect joined.rooms[1].nights[1].room.amount == 100
-  expect taxes(joined) == [[10, 10], [8, 10]] and payment(joined) == (380, 38, 418)
+  expect taxes(joined) == [[10, 10], [8, 10]] and amounts(joined) == (380, 38, 418)
 }
 
 test "a guest may come back to the same room" {
@@ -262,7 +221,7 @@ test "a person needs a room on each night between their listings" {
 
 test "the earliest of a person's nights in no room is named" {
   spells = [5, 3, 1].map(day => Guest { ..leo, arrival: july(day), departure: july(day + 1) })
-  room = Room { ..garden([ann] + spells[..]), nightly_rates: List.filled(5, 100) }
+  room = garden([ann] + spells[..], [100; 5])
   expect Quote.of(Booking {
     ..four_nights([room]),
     departure: july(6),

@@ -4,7 +4,7 @@ import ./ages { ChildPrice, Guest }
 import ./booking { MealPlan, Room, Tax }
 import ./offers { Offer }
 import ./plans { Plan }
-import ./samples { ann_with, breakfast, july, percent_off, room_at, stay_in }
+import ./samples { ann, breakfast, garden, july, percent_off, room_at, stay_in }
 
 const family: Str = embed "../examples/family.json"
 const family_quote: Str = embed "../examples/family.txt"
@@ -55,7 +55,10 @@ fn printed_quote(booking: Booking) -> Quote {
   json.decode_strict<Quote>(printed.stdout)
 }
 
-fn ann_and(name: Str, age: Int) -> Booking { stay_in([ann_with([Guest { name, age }])]) }
+// One night in the Garden, with just one included place for the two of them.
+fn ann_and(name: Str, age: Int) -> Booking {
+  stay_in([Room { ..garden([ann, Guest { name, age }], [100]), included_places: 1 }])
+}
 
 test "the example is quoted from a file or from standard input" with scenarios {
   with_tool(() => {
@@ -252,7 +255,7 @@ test "a guest whose name can't be seen is refused, and isn't charged" with scena
 test "a name that has something to see is quoted as it was typed" with scenarios {
   name = each("Ann\u{200e}", "李", "7", "\u{200f}دينا\u{200f}")
   with_tool(() => {
-    quote = printed_quote(stay_in([Room { ..ann_with([]), guests: [Guest { name, age: 41 }] }]))
+    quote = printed_quote(stay_in([garden([Guest { name, age: 41 }], [100])]))
     expect quote.payment.total == 100 and quote.rooms[0].nights[0].places[0].guest.name == name
   })
 }
@@ -264,7 +267,7 @@ test "a guest who's over 130 is refused, and the message names them and their ro
     guests: [Guest { name: "Rosa", age: 1959 }],
   }
 
-  two_rooms = stay_in([Room { ..ann_with([]), nightly_rates: [100, 100, 100, 100] }, attic])
+  two_rooms = stay_in([garden([ann]), attic])
   with_tool(() => {
     expect_refusal_with(json.encode(ann_and("Leo", 2018)), ["Leo", "Garden"])
     expect_refusal_with(json.encode(ann_and("Rosa", 131)), ["Rosa", "Garden"])

@@ -1,8 +1,8 @@
 import ./booking { MealPlan, Service, Tax }
 import ./offers { FreeNight }
 import ./samples {
-  ann_with, breakfast, by_age, family_room, fourth_night_free, guests_aged, july, percent_off,
-  room_at, stay_in,
+  amounts, ann, breakfast, by_age, family_room, fourth_night_free, garden, guests_aged, july,
+  percent_off, room_at, stay_in,
 }
 
 test "each room and night is listed, and they add up" {
@@ -13,8 +13,7 @@ test "each room and night is listed, and they add up" {
   expect quote.rooms[1].nights.map(night => night.date) == [july(1), july(2)]
   expect quote.rooms[1].nights.map(night => night.payment.total) == [70, 80.50]
   expect quote.rooms.map(room => room.payment.total) == [220, 150.50]
-  expect (quote.payment.prepaid, quote.payment.on_arrival, quote.payment.total)
-    == (220, 150.50, 370.50)
+  expect amounts(quote) == (220, 150.50, 370.50)
 }
 
 test "a stay runs over a leap day" {
@@ -66,8 +65,7 @@ test "an offer whose dates miss the stay doesn't apply, and isn't a mistake" {
     last_night: Date { year: 2026, month: 7, day: 31 },
   }
 
-  room = Room { ..ann_with([]), nightly_rates: [100, 100, 100, 100] }
-  quote = Quote.of(Booking { ..stay_in([room]), offers: [last_year] })
+  quote = Quote.of(Booking { ..stay_in([garden([ann])]), offers: [last_year] })
   expect quote.payment.total == 400 and quote.rooms[0].offer is none
 }
 
@@ -111,20 +109,17 @@ test "a room that's paid on arrival needs no prepayment for its meals or service
   expect (quote.payment.prepaid, quote.payment.on_arrival) == (0, 170.50)
 }
 
-// The first room's offer, and what's prepaid, due on arrival and due in all.
-fn outcome(booking: Booking) -> (Text?, Money, Money, Money) {
-  quote = Quote.of(booking)
-  (quote.rooms[0].offer, quote.payment.prepaid, quote.payment.on_arrival, quote.payment.total)
-}
-
 test "the offer with the lowest total applies, though another takes more off the room" {
   sale = percent_off("Sale", 12)
   eighth = Offer { name: "Eighth night free", deal: :free_night(FreeNight { one_in: 8 }) }
   stay = Booking { ..stay_in([room_at([100; 8])]), offers: each([sale, eighth], [eighth, sale]) }
   tax = Tax { name: "City tax", levy: :percent_of_room(10), max_nights: 7 }
 
-  expect outcome(Booking { ..stay, visitor_taxes: [tax] }) == ("Sale", 704, 61.60, 765.60)
-  expect outcome(stay) == ("Eighth night free", 700, 0, 700)
+  taxed = Quote.of(Booking { ..stay, visitor_taxes: [tax] })
+  expect taxed.rooms[0].offer == "Sale" and amounts(taxed) == (704, 61.60, 765.60)
+
+  untaxed = Quote.of(stay)
+  expect untaxed.rooms[0].offer == "Eighth night free" and amounts(untaxed) == (700, 0, 700)
 }
 
 test "of offers that give the same total, the first listed applies" {
@@ -133,8 +128,11 @@ test "of offers that give the same total, the first listed applies" {
   tax = Tax { name: "City tax", levy: :percent_of_room(25), max_nights: 1 }
   stay = Booking { ..stay_in([room_at([100, 100])]), visitor_taxes: [tax] }
 
-  expect outcome(Booking { ..stay, offers: [a, b] }) == ("A", 180, 20, 200)
-  expect outcome(Booking { ..stay, offers: [b, a] }) == ("B", 175, 25, 200)
+  a_first = Quote.of(Booking { ..stay, offers: [a, b] })
+  expect a_first.rooms[0].offer == "A" and amounts(a_first) == (180, 20, 200)
+
+  b_first = Quote.of(Booking { ..stay, offers: [b, a] })
+  expect b_first.rooms[0].offer == "B" and amounts(b_first) == (175, 25, 200)
 }
 
 test "a night that costs nothing doesn't use up the free night" {
@@ -146,7 +144,8 @@ test "a night that costs nothing doesn't use up the free night" {
 
 test "a night that costs nothing doesn't count toward a free night" {
   stay = Booking { ..stay_in([room_at([90, 0, 90, 90])]), offers: [fourth_night_free()] }
-  expect outcome(stay) == (none, 270, 0, 270)
+  quote = Quote.of(stay)
+  expect quote.rooms[0].offer is none and amounts(quote) == (270, 0, 270)
 }
 
 test "a night with no rate is eligible if an extra guest pays for it" {
@@ -173,6 +172,6 @@ test "a tax may have a percentage and a per-person part under one name" {
     Tax { name: "City tax", levy: :per_person(AgePrices { adult: 2 }) },
   ]
 
-  expect outcome(Booking { ..stay_in([room_at([100])]), visitor_taxes: taxes })
-    == (none, 100, 12, 112)
+  quote = Quote.of(Booking { ..stay_in([room_at([100])]), visitor_taxes: taxes })
+  expect quote.rooms[0].offer is none and amounts(quote) == (100, 12, 112)
 }

@@ -47,7 +47,7 @@ that it doesn't know, so that a misspelled `offers` silently costs the guests th
 
 The library's types and the JSON have the same fields. Those in brackets may be left out.
 [examples/family.json](examples/family.json) uses most of them. In
-[examples/different_plans.json](examples/different_plans.json), a grandmother takes a second room for two
+[examples/changing_rooms.json](examples/changing_rooms.json), a grandmother takes a second room for two
 nights, and a child moves in with her.
 
 | Part | Fields |

@@ -9,8 +9,8 @@ import ./samples { ann, breakfast, garden, july, percent_off, room_at, stay_in }
 const family: Str = embed "../examples/family.json"
 const family_quote: Str = embed "../examples/family.txt"
 
-const different_plans: Str = embed "../examples/different_plans.json"
-const different_plans_quote: Str = embed "../examples/different_plans.txt"
+const changing_rooms: Str = embed "../examples/changing_rooms.json"
+const changing_rooms_quote: Str = embed "../examples/changing_rooms.txt"
 
 const first_night_as_json = `
   { "rooms": [ { "name": "Garden", "offer": "Fourth night free",
@@ -31,22 +31,9 @@ fn with_tool(scene: fn()) {
   scenarios.run(main, autostart: false, files: [("family.json", family)], scene)
 }
 
-// Expects the example to be refused with this message, once `from` is replaced with `to` in it.
-fn expect_refusal(from: Str, to: Str, message: Str) {
-  expect run_command("", input: family.replace(from, to))
-    == CommandResult { exit_code: 1, stderr: "stay-quote: {message}\n" }
-}
-
-fn expect_booking_refused(booking: Booking, message: Str) {
-  expect run_command("", input: json.encode(booking))
-    == CommandResult { exit_code: 1, stderr: "stay-quote: {message}\n" }
-}
-
-// Expects a refusal whose message has these words.
-fn expect_refusal_with(input: Str, words: [Str]) {
-  printed = run_command("", input)
-  expect (printed.exit_code, printed.stdout) == (1, "")
-  for word in words { expect printed.stderr.contains(word) }
+// Expects the command to refuse this input with this message, and to print no quote.
+fn expect_refusal(input: Str, message: Str) {
+  expect run_command("", input) == CommandResult { exit_code: 1, stderr: "stay-quote: {message}\n" }
 }
 
 fn printed_quote(booking: Booking) -> Quote {
@@ -99,8 +86,7 @@ test "the command prints the library's quote for any sound booking" (plan: Plan)
 test "a field that's given twice is refused, since one of them would be lost" with scenarios {
   with_tool(() => {
     expect_refusal(
-      `"due": "on_arrival"`,
-      `"guests": [{"name": "Tom", "age": 3}]`,
+      family.replace(`"due": "on_arrival"`, `"guests": [{"name": "Tom", "age": 3}]`),
       `"rooms[1].guests": appears twice`,
     )
   })
@@ -108,17 +94,22 @@ test "a field that's given twice is refused, since one of them would be lost" wi
 
 test "an offer can't name a room twice, since one was probably meant for another" with scenarios {
   with_tool(() => {
-    expect_refusal(`["Garden"]`, `["Garden", "Garden"]`, `"offers[0].rooms[1]": appears twice`)
+    expect_refusal(
+      family.replace(`["Garden"]`, `["Garden", "Garden"]`),
+      `"offers[0].rooms[1]": appears twice`,
+    )
   })
 }
 
 test "a whole number can't be written with a point" with scenarios {
   reason = "must be a whole number, without a point"
   with_tool(() => {
-    expect_refusal(`"age": 41`, `"age": 41.0`, `"rooms[0].guests[2].age": ` + reason)
     expect_refusal(
-      `"included_places": 2`,
-      `"included_places": 2.0`,
+      family.replace(`"age": 41`, `"age": 41.0`),
+      `"rooms[0].guests[2].age": ` + reason,
+    )
+    expect_refusal(
+      family.replace(`"included_places": 2`, `"included_places": 2.0`),
       `"rooms[0].included_places": ` + reason,
     )
   })
@@ -126,61 +117,63 @@ test "a whole number can't be written with a point" with scenarios {
 
 test "a mistake in a booking is named" with scenarios {
   with_tool(() => {
-    expect_refusal("[120,", "[-120,", `"rooms[0].nightly_rates[0]": can't be negative`)
     expect_refusal(
-      "[120,",
-      "[120.005,",
+      family.replace("[120,", "[-120,"),
+      `"rooms[0].nightly_rates[0]": can't be negative`,
+    )
+    expect_refusal(
+      family.replace("[120,", "[120.005,"),
       `"rooms[0].nightly_rates[0]": must have at most 2 digits after the point`,
     )
     expect_refusal(
-      `"departure"`,
-      `"offer": [], "departure"`,
+      family.replace(`"departure"`, `"offer": [], "departure"`),
       `line 3: offer isn't allowed here. Did you mean offers?`,
     )
     expect_refusal(
-      `"percent_off": 10`,
-      `"percent_off": 101`,
+      family.replace(`"percent_off": 10`, `"percent_off": 101`),
       `"offers[1].deal.percent_off": must be from 0 to 100`,
     )
     expect_refusal(
-      `"one_in": 4`,
-      `"one_in": 0`,
+      family.replace(`"one_in": 4`, `"one_in": 0`),
       `"offers[0].deal.free_night.one_in": must be at least 1`,
     )
-    expect_refusal(`"age": 2}`, `"age": -2}`, `"rooms[0].guests[0].age": can't be negative`)
     expect_refusal(
-      `"max_nights": 7`,
-      `"max_nights": -1`,
+      family.replace(`"age": 2}`, `"age": -2}`),
+      `"rooms[0].guests[0].age": can't be negative`,
+    )
+    expect_refusal(
+      family.replace(`"max_nights": 7`, `"max_nights": -1`),
       `"visitor_taxes[0].max_nights": can't be negative`,
     )
     expect_refusal(
-      `"included_places": 2`,
-      `"included_places": -1`,
+      family.replace(`"included_places": 2`, `"included_places": -1`),
       `"rooms[0].included_places": can't be negative`,
     )
-    expect_refusal(`"percent": 10`, `"percent": -1`, `"service.percent": must be from 0 to 100`)
     expect_refusal(
-      `"percent": 10`,
-      `"percent": 10.00001`,
+      family.replace(`"percent": 10`, `"percent": -1`),
+      `"service.percent": must be from 0 to 100`,
+    )
+    expect_refusal(
+      family.replace(`"percent": 10`, `"percent": 10.00001`),
       `"service.percent": must have at most 4 digits after the point`,
     )
     expect_refusal(
-      `["Garden"]`,
-      `["Gardn"]`,
+      family.replace(`["Garden"]`, `["Gardn"]`),
       `offer "Fourth night free" is for room "Gardn", which isn't in the booking`,
     )
-    expect_refusal(`"Sam"`, `"leo"`, `guest "leo" is listed twice`)
+    expect_refusal(family.replace(`"Sam"`, `"leo"`), `guest "leo" is listed twice`)
     expect_refusal(
-      `"last_night"`,
-      `"first_night": "2027-07-03", "last_night"`,
+      family.replace(`"last_night"`, `"first_night": "2027-07-03", "last_night"`),
       `"offers[1]": has its last night before its first`,
     )
-    expect_refusal("[120, ", "[", `room "Garden" has 3 rates for 4 nights`)
-    expect_refusal(`"Attic"`, `"Garden"`, `two rooms are named "Garden"`)
-    expect_refusal("[120,", "[92233720368547758.07,", "the amounts are too large to add up")
+    expect_refusal(family.replace("[120, ", "["), `room "Garden" has 3 rates for 4 nights`)
+    expect_refusal(family.replace(`"Attic"`, `"Garden"`), `two rooms are named "Garden"`)
     expect_refusal(
-      "2027-07-05",
-      "2027-06-05",
+      family.replace("[120,", "[92233720368547758.07,"),
+      "the amounts are too large to add up",
+    )
+    expect_refusal(
+      family.replace("2027-07-05", "2027-06-05"),
       "the departure, 2027-06-05, isn't after the arrival, 2027-07-01",
     )
   })
@@ -188,13 +181,12 @@ test "a mistake in a booking is named" with scenarios {
 
 test "a booking with no rooms, or a room with no guests, is named" with scenarios {
   with_tool(() => {
-    expect run_command(
-      "",
-      input: `{"arrival": "2027-07-01", "departure": "2027-07-02", "rooms": []}`,
-    ) == CommandResult { exit_code: 1, stderr: "stay-quote: the booking has no rooms\n" }
     expect_refusal(
-      `{"name": "Rosa", "age": 68}, {"name": "Sam", "age": 15}`,
-      "",
+      `{"arrival": "2027-07-01", "departure": "2027-07-02", "rooms": []}`,
+      "the booking has no rooms",
+    )
+    expect_refusal(
+      family.replace(`{"name": "Rosa", "age": 68}, {"name": "Sam", "age": 15}`, ""),
       `room "Attic" has no guests`,
     )
   })
@@ -207,7 +199,7 @@ test "a tax that's listed twice is named, whatever its amounts" with scenarios {
   ]
 
   stay = Booking { ..stay_in([room_at([100])]), visitor_taxes: taxes }
-  with_tool(() => expect_booking_refused(stay, `tax "City tax" is listed twice`))
+  with_tool(() => expect_refusal(json.encode(stay), `tax "City tax" is listed twice`))
 }
 
 test "an offer for no rooms is named, and one with no list is for every room" with scenarios {
@@ -217,11 +209,11 @@ test "an offer for no rooms is named, and one with no list is for every room" wi
 
   expect Quote.of(stay).payment.total == 90
   with_tool(() => {
-    expect_booking_refused(
-      Booking { ..stay, offers: [Offer { ..offer, rooms: Set<Text>() }] },
+    expect_refusal(
+      json.encode(Booking { ..stay, offers: [Offer { ..offer, rooms: Set<Text>() }] }),
       message,
     )
-    expect_refusal(`"last_night"`, `"rooms": [], "last_night"`, message)
+    expect_refusal(family.replace(`"last_night"`, `"rooms": [], "last_night"`), message)
   })
 }
 
@@ -234,21 +226,24 @@ test "a blank name is refused, and the message says whose it is" with scenarios 
   tax = Tax { name, levy: :percent_of_room(10) }
 
   with_tool(() => {
-    expect_booking_refused(stay_in([with_guest]), `a guest in room "Garden" has a blank name`)
-    expect_booking_refused(stay_in([with_meals]), `the meal plan of room "Garden" has a blank name`)
-    expect_booking_refused(stay_in([Room { ..room, name }]), "a room has a blank name")
-    expect_booking_refused(
-      Booking { ..stay, offers: [percent_off(name, 10)] },
+    expect_refusal(json.encode(stay_in([with_guest])), `a guest in room "Garden" has a blank name`)
+    expect_refusal(
+      json.encode(stay_in([with_meals])),
+      `the meal plan of room "Garden" has a blank name`,
+    )
+    expect_refusal(json.encode(stay_in([Room { ..room, name }])), "a room has a blank name")
+    expect_refusal(
+      json.encode(Booking { ..stay, offers: [percent_off(name, 10)] }),
       "an offer has a blank name",
     )
-    expect_booking_refused(Booking { ..stay, visitor_taxes: [tax] }, "a tax has a blank name")
+    expect_refusal(json.encode(Booking { ..stay, visitor_taxes: [tax] }), "a tax has a blank name")
   })
 }
 
 test "a guest whose name can't be seen is refused, and isn't charged" with scenarios {
   name = each("\u{200e}", "\u{ad}", "\u{0}", "\u{3164}", "\u{202a}\u{202c}", " \u{200e} ")
   with_tool(() => {
-    expect_booking_refused(ann_and(name, 41), `a guest in room "Garden" has a blank name`)
+    expect_refusal(json.encode(ann_and(name, 41)), `a guest in room "Garden" has a blank name`)
   })
 }
 
@@ -269,9 +264,18 @@ test "a guest who's over 130 is refused, and the message names them and their ro
 
   two_rooms = stay_in([garden([ann]), attic])
   with_tool(() => {
-    expect_refusal_with(json.encode(ann_and("Leo", 2018)), ["Leo", "Garden"])
-    expect_refusal_with(json.encode(ann_and("Rosa", 131)), ["Rosa", "Garden"])
-    expect_refusal_with(json.encode(two_rooms), ["Rosa", "Attic"])
+    expect_refusal(
+      json.encode(ann_and("Leo", 2018)),
+      `guest "Leo" in room "Garden" is aged 2018, but an age is at most 130`,
+    )
+    expect_refusal(
+      json.encode(ann_and("Rosa", 131)),
+      `guest "Rosa" in room "Garden" is aged 131, but an age is at most 130`,
+    )
+    expect_refusal(
+      json.encode(two_rooms),
+      `guest "Rosa" in room "Attic" is aged 1959, but an age is at most 130`,
+    )
   })
 }
 
@@ -291,33 +295,48 @@ test "ages from 0 to 130 are quoted, and a children's price may go past that" wi
   })
 }
 
-test "a family whose plans differ is quoted, and the quote doesn't repeat their dates"
+test "a family that changes rooms is quoted, and the quote doesn't repeat their dates"
     with scenarios {
   with_tool(() => {
-    expect run_command("", input: different_plans)
-      == CommandResult { stdout: different_plans_quote }
+    expect run_command("", input: changing_rooms) == CommandResult { stdout: changing_rooms_quote }
 
-    printed = run_command("--json", input: different_plans).stdout
+    printed = run_command("--json", input: changing_rooms).stdout
     expect json.decode_strict<Quote>(printed).payment.total == 592
     expect not printed.contains("departure") and not printed.contains(`"arrival"`)
   })
 }
 
-// Expects a refusal that has these words, once `from` is replaced with `to` in that example.
-fn expect_plans_refused(from: Str, to: Str, words: [Str]) {
-  expect_refusal_with(different_plans.replace(from, to), words)
-}
-
 test "a mistake in a room's or a guest's dates is named" with scenarios {
   leo_leaves = `"departure": "2027-07-03"`
   with_tool(() => {
-    expect_plans_refused(leo_leaves, `"departure": "2027-07-04"`, ["Leo", "listed twice"])
-    expect_plans_refused(leo_leaves, `"departure": "2027-07-02"`, ["Leo", "2027-07-02"])
-    expect_plans_refused(`"age": 9}`, `"age": 10}`, ["Leo"])
-    expect_plans_refused(`68`, `68, "arrival": "2027-07-02"`, ["Rosa"])
-    expect_plans_refused(`68`, `68, "departure": "2027-07-03"`, ["Rosa"])
-    expect_plans_refused("[80, 70]", `[80, 70, 70], "departure": "2027-07-06"`, ["Attic"])
-    expect_plans_refused("[80, 70]", "[80, 70, 70, 70]", ["Attic", "4 rates for 2 nights"])
+    expect_refusal(
+      changing_rooms.replace(leo_leaves, `"departure": "2027-07-04"`),
+      `guest "Leo" is listed twice`,
+    )
+    expect_refusal(
+      changing_rooms.replace(leo_leaves, `"departure": "2027-07-02"`),
+      `guest "Leo" is in no room on the night of 2027-07-02, between two of their listings`,
+    )
+    expect_refusal(
+      changing_rooms.replace(`"age": 9}`, `"age": 10}`),
+      `guest "Leo" is aged 9 in one listing and 10 in another`,
+    )
+    expect_refusal(
+      changing_rooms.replace(`68`, `68, "arrival": "2027-07-02"`),
+      `guest "Rosa" is in room "Attic" on the night of 2027-07-02, which is outside its dates`,
+    )
+    expect_refusal(
+      changing_rooms.replace(`68`, `68, "departure": "2027-07-03"`),
+      `guest "Rosa" has no nights in room "Attic", since their departure isn't after their arrival`,
+    )
+    expect_refusal(
+      changing_rooms.replace("[80, 70]", `[80, 70, 70], "departure": "2027-07-06"`),
+      `room "Attic" is taken on the night of 2027-07-05, which is outside the booking's dates`,
+    )
+    expect_refusal(
+      changing_rooms.replace("[80, 70]", "[80, 70, 70, 70]"),
+      `room "Attic" has 4 rates for 2 nights`,
+    )
   })
 }
 
@@ -348,11 +367,8 @@ test "dearest_first is read from the JSON, and is false if it's left out" with s
 
 test "a dearest_first that isn't true or false is refused" with scenarios {
   setting = each(`"yes"`, `"true"`, "1", "0", "null", "[]")
-  with_tool(() => {
-    printed = run_command("", input: with_a_cot(setting))
-    expect (printed.exit_code, printed.stdout) == (1, "")
-    expect printed.stderr.contains("dearest_first")
-  })
+  reason = if setting == "null" { "is null" } else { "must be true or false" }
+  with_tool(() => expect_refusal(with_a_cot(setting), `"rooms[0].dearest_first": ` + reason))
 }
 
 test "a wrong option ends the command with 2, and prints no quote" with scenarios {

@@ -1,7 +1,11 @@
+// Which of several offers a room gets.
+import ./ages { Guest }
 import ./booking { Service }
 import ./offers { FreeNight }
 import ./quote { Quote }
-import ./samples { fourth_night_free, july, percent_off, room_at, stay_in }
+import ./samples {
+  amounts, ann, ben, fourth_night_free, garden, july, percent_off, room_at, stay_in,
+}
 
 // The name of the offer that a room with these rates gets.
 fn best(on_offer: [Offer], rates: [Money]) -> Text? {
@@ -20,6 +24,43 @@ test "a percentage and a free night don't combine, and the first wins a tie" {
   expect best(both, [100, 100, 100, 100]) == "Sale"
   expect best(both.reversed(), [100, 100, 100, 100]) == "Fourth night free"
   expect best(both.reversed(), [100, 100, 100, 99]) == "Sale"
+}
+
+test "the offer with the lowest total applies, though another takes more off the room" {
+  sale = percent_off("Sale", 12)
+  eighth = Offer { name: "Eighth night free", deal: :free_night(FreeNight { one_in: 8 }) }
+  stay = Booking { ..stay_in([room_at([100; 8])]), offers: each([sale, eighth], [eighth, sale]) }
+  tax = Tax { name: "City tax", levy: :percent_of_room(10), max_nights: 7 }
+
+  taxed = Quote.of(Booking { ..stay, visitor_taxes: [tax] })
+  expect taxed.rooms[0].offer == "Sale" and amounts(taxed) == (704, 61.60, 765.60)
+
+  untaxed = Quote.of(stay)
+  expect untaxed.rooms[0].offer == "Eighth night free" and amounts(untaxed) == (700, 0, 700)
+}
+
+test "of offers that give the same total, the first listed applies" {
+  a = Offer { ..percent_off("A", 20), last_night: july(1) }
+  b = Offer { ..percent_off("B", 25), first_night: july(2) }
+  tax = Tax { name: "City tax", levy: :percent_of_room(25), max_nights: 1 }
+  stay = Booking { ..stay_in([room_at([100, 100])]), visitor_taxes: [tax] }
+
+  a_first = Quote.of(Booking { ..stay, offers: [a, b] })
+  expect a_first.rooms[0].offer == "A" and amounts(a_first) == (180, 20, 200)
+
+  b_first = Quote.of(Booking { ..stay, offers: [b, a] })
+  expect b_first.rooms[0].offer == "B" and amounts(b_first) == (175, 25, 200)
+}
+
+test "offers are compared with the tax that a late arrival brings back" {
+  second = Offer { ..percent_off("Second night", 21), first_night: july(2), last_night: july(2) }
+  last = Offer { ..percent_off("Last night", 20), first_night: july(4) }
+  tax = Tax { name: "City tax", levy: :percent_of_room(10), max_nights: 1 }
+  stay = Booking { ..stay_in([garden([ann])]), offers: [second, last], visitor_taxes: [tax] }
+  joined = Booking { ..stay, rooms: [garden([ann, Guest { ..ben, arrival: july(4) }])] }
+
+  expect Quote.of(stay).rooms[0].offer == "Second night"
+  expect Quote.of(joined).rooms[0].offer == "Last night"
 }
 
 // Each takes 20.01 off, but the second night's service would be rounded up without it.

@@ -2,12 +2,10 @@
 import ./ages { AgePrices, ChildPrice, Guest }
 import ./booking { Booking, MealPlan, Room, Tax }
 import ./money { Money }
-import ./offers { FreeNight, Offer }
 import ./problem { Problem }
 import ./quote { Quote, RoomQuote }
 import ./samples {
-  amounts, ann, ben, by_age, expect_refused, garden, july, leo, one_free_in, percent_off, places_in,
-  rosa,
+  amounts, ann, ben, by_age, expect_refused, garden, july, leo, one_free_in, places_in, rosa,
 }
 
 // It's taken for the last two nights.
@@ -112,17 +110,6 @@ test "a tax's nights count from each guest's own arrival" {
 
   expect taxes(Quote.of(Booking { ..stay, visitor_taxes: [per_person] })) == [[2, 0, 1, 0]]
   expect taxes(Quote.of(Booking { ..stay, visitor_taxes: [percentage] })) == [[10, 0, 10, 0]]
-}
-
-test "offers are compared with the tax that a late arrival brings back" {
-  second = Offer { ..percent_off("Second night", 21), first_night: july(2), last_night: july(2) }
-  last = Offer { ..percent_off("Last night", 20), first_night: july(4) }
-  tax = Tax { name: "City tax", levy: :percent_of_room(10), max_nights: 1 }
-  stay = Booking { ..four_nights([garden([ann])]), offers: [second, last], visitor_taxes: [tax] }
-  joined = Booking { ..stay, rooms: [garden([ann, Guest { ..ben, arrival: july(4) }])] }
-
-  expect Quote.of(stay).rooms[0].offer == "Second night"
-  expect Quote.of(joined).rooms[0].offer == "Last night"
 }
 
 test "a guest's dates can't go outside the room's" {

@@ -1,5 +1,4 @@
 import ./booking { MealPlan, Service, Tax }
-import ./offers { FreeNight }
 import ./samples {
   amounts, ann, breakfast, by_age, family_room, fourth_night_free, garden, guests_aged, july,
   percent_off, room_at, stay_in,
@@ -107,32 +106,6 @@ test "a room that's paid on arrival needs no prepayment for its meals or service
   room = Room { ..family_room([100]), meal_plan: breakfast(), due: :on_arrival }
   quote = Quote.of(Booking { ..stay_in([room]), service: Service { percent: 10 } })
   expect (quote.payment.prepaid, quote.payment.on_arrival) == (0, 170.50)
-}
-
-test "the offer with the lowest total applies, though another takes more off the room" {
-  sale = percent_off("Sale", 12)
-  eighth = Offer { name: "Eighth night free", deal: :free_night(FreeNight { one_in: 8 }) }
-  stay = Booking { ..stay_in([room_at([100; 8])]), offers: each([sale, eighth], [eighth, sale]) }
-  tax = Tax { name: "City tax", levy: :percent_of_room(10), max_nights: 7 }
-
-  taxed = Quote.of(Booking { ..stay, visitor_taxes: [tax] })
-  expect taxed.rooms[0].offer == "Sale" and amounts(taxed) == (704, 61.60, 765.60)
-
-  untaxed = Quote.of(stay)
-  expect untaxed.rooms[0].offer == "Eighth night free" and amounts(untaxed) == (700, 0, 700)
-}
-
-test "of offers that give the same total, the first listed applies" {
-  a = Offer { ..percent_off("A", 20), last_night: july(1) }
-  b = Offer { ..percent_off("B", 25), first_night: july(2) }
-  tax = Tax { name: "City tax", levy: :percent_of_room(25), max_nights: 1 }
-  stay = Booking { ..stay_in([room_at([100, 100])]), visitor_taxes: [tax] }
-
-  a_first = Quote.of(Booking { ..stay, offers: [a, b] })
-  expect a_first.rooms[0].offer == "A" and amounts(a_first) == (180, 20, 200)
-
-  b_first = Quote.of(Booking { ..stay, offers: [b, a] })
-  expect b_first.rooms[0].offer == "B" and amounts(b_first) == (175, 25, 200)
 }
 
 test "a night that costs nothing doesn't use up the free night" {

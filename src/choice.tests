@@ -63,6 +63,24 @@ test "offers are compared with the tax that a late arrival brings back" {
   expect Quote.of(joined).rooms[0].offer == "Last night"
 }
 
+test "one more offer may lower the total and still raise what's prepaid" {
+  second = Offer { ..percent_off("Second night", 50), first_night: july(2) }
+  first = Offer { ..percent_off("First night", 48), last_night: july(1) }
+  tax = Tax { name: "City tax", levy: :percent_of_room(10), max_nights: 1 }
+  stay = Booking { ..stay_in([garden([ann], [100, 100])]), visitor_taxes: [tax] }
+  expect amounts(Quote.of(Booking { ..stay, offers: [second] })) == (150, 10, 160)
+
+  both = Quote.of(Booking { ..stay, offers: [second, first] })
+  expect both.rooms[0].offer == "First night" and amounts(both) == (152, 5.20, 157.20)
+}
+
+test "offers for different nights don't combine either" {
+  early = Offer { ..fourth_night_free(), name: "Early", last_night: july(4) }
+  late = Offer { ..fourth_night_free(), name: "Late", first_night: july(5) }
+  quote = Quote.of(Booking { ..stay_in([garden([ann], [100; 8])]), offers: [early, late] })
+  expect quote.rooms[0].offer == "Early" and quote.payment.total == 700
+}
+
 // Each takes 20.01 off, but the second night's service would be rounded up without it.
 test "a hundredth that's saved in rounding decides between offers" {
   first = Offer { ..percent_off("First night", 20), last_night: july(1) }

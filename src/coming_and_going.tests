@@ -6,6 +6,7 @@ import ./problem { Problem }
 import ./quote { Quote, RoomQuote }
 import ./samples {
   amounts, ann, ben, by_age, expect_refused, garden, july, leo, one_free_in, places_in, rosa,
+  stay_in,
 }
 
 // It's taken for the last two nights.
@@ -188,6 +189,14 @@ test "a guest may come back to the same room" {
 
   expect night_totals(quote.rooms[0]) == [110, 100, 100, 110]
   expect room_totals(quote) == [420, 150] and quote.payment.total == 570
+}
+
+test "someone who comes back under a new name pays a tax's nights again" {
+  first_visit = Guest { ..rosa, departure: july(3) }
+  second_visit = Guest { ..rosa, name: "Rosa (second visit)", arrival: july(4) }
+  tax = Tax { name: "City tax", levy: :per_person(AgePrices { adult: 2 }), max_nights: 2 }
+  stay = stay_in([garden([ann, first_visit, second_visit], [100; 5])])
+  expect amounts(Quote.of(Booking { ..stay, visitor_taxes: [tax] })) == (500, 12, 512)
 }
 
 test "two listings of a person can't share a night, whatever their ages" {

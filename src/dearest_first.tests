@@ -103,6 +103,22 @@ test "a different night may be the free one" {
   expect off.payment.total == 305
 }
 
+test "the total may rise, if a night that bears no tax becomes the free one" {
+  room = room_with_cot([ann, leo, Guest { ..mia, arrival: july(2) }], cot: 12)
+  var stay = Booking {
+    ..stay_in([Room { ..room, nightly_rates: [100, 110, 110, 89] }]),
+    offers: [fourth_night_free()],
+    visitor_taxes: [Tax { name: "City tax", levy: :percent_of_room(10), max_nights: 2 }],
+  }
+
+  expect amounts(Quote.of(stay)) == (345, 24.40, 369.40)
+
+  stay.rooms[0].dearest_first = true
+  on = Quote.of(stay)
+  expect on.rooms[0].nights.map(night => night.discount) == [none, none, none, 99]
+  expect amounts(on) == (340, 34, 374)
+}
+
 test "meals and taxes don't decide who's included, and service follows the room charge" {
   breakfast = MealPlan { name: "Breakfast", prices: by_age(20, 18) }
   quote = Quote.of(Booking {

@@ -1,7 +1,7 @@
 import ./booking { MealPlan, Service, Tax }
 import ./samples {
-  amounts, ann, breakfast, by_age, family_room, fourth_night_free, garden, guests_aged, july,
-  percent_off, room_at, stay_in,
+  amounts, ann, ben, breakfast, by_age, family_room, fourth_night_free, garden, guests_aged, july,
+  one_free_in, percent_off, room_at, stay_in,
 }
 
 test "each room and night is listed, and they add up" {
@@ -68,6 +68,13 @@ test "an offer whose dates miss the stay doesn't apply, and isn't a mistake" {
   expect quote.payment.total == 400 and quote.rooms[0].offer is none
 }
 
+test "rooms whose names differ only in case are two rooms, and an offer may be for one" {
+  rooms = [garden([ann], [100]), Room { ..garden([ben], [100]), name: "garden" }]
+  sale = Offer { ..percent_off("Sale", 10), rooms: Set.of<Text>(["garden"]) }
+  quote = Quote.of(Booking { ..stay_in(rooms), offers: [sale] })
+  expect quote.rooms.map(room => room.offer) == [none, "Sale"] and quote.payment.total == 190
+}
+
 test "two rooms for two nights don't make a fourth night" {
   rooms = [room_at([100, 100]), room_at([100, 100], "Attic")]
   expect Quote.of(Booking { ..stay_in(rooms), offers: [fourth_night_free()] }).payment.total == 400
@@ -100,6 +107,24 @@ test "a percentage tax is charged on what the offer leaves" {
 test "a tax may stop after some nights, and a free night is one of them" {
   expect nightly_tax(Tax { name: "City tax", levy: :per_person(by_age(3, 1)), max_nights: 3 })
     == [7, 7, 7, 0]
+}
+
+test "if every night is free and no night is taxed, just the meals and their service are left" {
+  meal_plan = MealPlan { name: "Breakfast", prices: AgePrices { adult: 12 } }
+  quote = Quote.of(Booking {
+    ..stay_in([Room { ..garden([ann], [100, 100]), meal_plan }]),
+    offers: [one_free_in(1)],
+    service: Service { percent: 10 },
+    visitor_taxes: [
+      Tax { name: "Bed tax", levy: :percent_of_room(5) },
+      Tax { name: "City tax", levy: :per_person(AgePrices { adult: 2 }), max_nights: 0 },
+    ],
+  })
+
+  nights = quote.rooms[0].nights
+  expect nights.map(night => night.discount) == [100, 100]
+  expect nights.map(night => night.taxes.map(tax => tax.amount)) == [[0, 0], [0, 0]]
+  expect amounts(quote) == (26.40, 0, 26.40)
 }
 
 test "a room that's paid on arrival needs no prepayment for its meals or service" {

@@ -8,7 +8,7 @@ import ./occupancy { Occupancy }
 import ./offers { Offer, RoomCharge }
 import ./party { Occupant, guests_of }
 
-part totals
+part choice_spec
 
 // Offers don't combine. Returns the first of those that give the lowest total, or none if no offer
 // saves anything.

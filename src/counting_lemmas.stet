@@ -30,50 +30,6 @@ proof fn lists_the_room(priced: RoomQuote, booking: Booking, room: Room, night: 
   finds_night(priced, booking, room, night)
 }
 
-proof fn lists_only_booked_guests(quote: Quote, booking: Booking) {
-  require quote.is_for(booking)
-
-  claim every at, room in booking.rooms {
-    every index, night in quote.rooms[at].nights {
-      every place in night.places { is_booked_in(room, place.guest) }
-    }
-  } by {
-    night_lists_only_booked_guests(night, booking, room, index)
-  }
-}
-
-proof fn night_lists_only_booked_guests(night: Night, booking: Booking, room: Room, index: Int) {
-  require night.is_for(booking, room, index)
-
-  claim every place in night.places { is_booked_in(room, place.guest) }
-
-  occupants = booking.occupants_of(room)
-  prove every occupant in occupants { is_booked_in(room, occupant.guest) }
-
-  present = guests_of(booking.occupants_on(room, booking.night_of(room, index)))
-  prove every place in night.places { present.has(place.guest) }
-}
-
-spec fn is_booked_in(room: Room, guest: Guest) -> Bool {
-  any booked in room.guests { booked.name == guest.name and booked.age == guest.age }
-}
-
-// A room's quote has an entry for each of its own nights, and nobody's in it on any other.
-proof fn finds_night(priced: RoomQuote, booking: Booking, room: Room, night: Int) {
-  require booking.is_occupied(room) and priced.is_for(booking, room)
-
-  spec span = booking.span_of(room)
-  claim if span.includes(night) {
-    priced.on(night) is some(found) and found.is_for(booking, room, night - span.arrival)
-  } else {
-    priced.on(night) is none and booking.occupants_on(room, night).size == 0
-  }
-
-  if span.includes(night) {
-    prove priced.nights[night - span.arrival].date.day_number() == night
-  }
-}
-
 // Those who are in the first `count` rooms are those of their spells that have the night.
 proof fn rooms_hold_the_spells(booking: Booking, night: Int, count: Int) {
   require 0 <= count <= booking.rooms.size

@@ -9,8 +9,6 @@ import ./money { Charge, Money }
 import ./party { Occupant, guests_of, present_on }
 import ./span { Span }
 
-part occupancy_lemmas
-
 // A guest's place in a room, and what they pay that night on top of the rate.
 pub data Place is Json { guest: Guest, is_included: Bool, extra_charge: Money }
 
@@ -138,19 +136,19 @@ pub spec fn are_places_for(room: Room, guests: [Guest], places: [Place]) -> Bool
     and every place in places { is_charged_for_place(room, place) }
 }
 
-spec fn counts_each_guest_once(guests: [Guest], places: [Place]) -> Bool {
+pub spec fn counts_each_guest_once(guests: [Guest], places: [Place]) -> Bool {
   is_permutation(places.map(place => place.guest), guests)
 }
 
-spec fn fills_included_places(room: Room, guests: [Guest], places: [Place]) -> Bool {
+pub spec fn fills_included_places(room: Room, guests: [Guest], places: [Place]) -> Bool {
   places.count(place => place.is_included) == min(room.included_places, guests.size)
 }
 
-spec fn is_adult(prices: AgePrices, guest: Guest) -> Bool {
+pub spec fn is_adult(prices: AgePrices, guest: Guest) -> Bool {
   every band in prices.children { guest.age >= band.under }
 }
 
-spec fn includes_adults_first(prices: AgePrices, places: [Place]) -> Bool {
+pub spec fn includes_adults_first(prices: AgePrices, places: [Place]) -> Bool {
   every included in places {
     every extra in places {
       if included.is_included and not extra.is_included and is_adult(prices, extra.guest) {

@@ -7,13 +7,15 @@ import ./charges
 import ./choice
 import ./money { Charge, Money, Payment }
 import ./names { can_be_seen }
-import ./occupancy { Occupancy, Place }
+import ./occupancy { Occupancy, Place, is_adult }
 import ./offers { Offer, RoomCharge }
 import ./party { Occupant, Spell, guests_of, person_named }
 import ./problem { Problem }
 import ./span { Span }
 
-part promises, ceiling, lemmas, counting_lemmas, tax_lemmas, dearest_lemmas
+part promises, ceiling
+part age_and_name_lemmas, ceiling_lemmas, counting_lemmas, dearest_first_lemmas, night_lemmas
+part offer_lemmas, tax_lemmas
 
 pub data Quote is Json { rooms: List<RoomQuote>, payment: Payment }
 

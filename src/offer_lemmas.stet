@@ -1,29 +1,5 @@
-// Steps in the proofs of promises.stet. Callers don't need these.
+// Steps in the proofs that a room gets its best offer, and that more offers never raise a total.
 part of quote
-
-proof fn room_is_part_of_stay(booking: Booking, at: Size) {
-  require at < booking.rooms.size
-
-  claim room_ceiling(booking, booking.rooms[at]) <= stay_ceiling(booking)
-  claim every spell in booking.spells_of(booking.rooms[at]) { booking.spells().has(spell) }
-}
-
-// What the promise about a whole quote says of one night's meals and taxes.
-proof fn covers_night(quote: Quote, booking: Booking, room: Size, night: Size) {
-  require quote.is_for(booking) and room < booking.rooms.size
-  require night < booking.span_of(booking.rooms[room]).night_count()
-
-  spec booked = booking.rooms[room]
-  spec day = booking.night_of(booked, night)
-  spec occupants = booking.occupants_on(booked, day)
-  claim room < quote.rooms.size and night < quote.rooms[room].nights.size
-  claim charges.is_for_meals(booked, guests_of(occupants), quote.rooms[room].nights[night].meals)
-  claim quote.rooms[room].nights[night].taxes.size == booking.visitor_taxes.size
-  claim every at, tax in booking.visitor_taxes {
-    priced = quote.rooms[room].nights[night]
-    charges.is_for_tax(tax, occupants, day, priced.room.amount, priced.taxes[at])
-  }
-}
 
 // What's charged for the first `count` nights is what the offers were compared by.
 proof fn nights_add_up(
@@ -115,38 +91,4 @@ proof fn room_is_no_dearer(
   prove every offer in fewer.offers {
     choice.total_with(offer, fewer, room, full) == choice.total_with(offer, more, room, full)
   }
-}
-
-// A night has at most 14 charges of about 10^11 hundredths, and there are 1,000 nights in each of
-// 1,000 rooms. The bounds are rounded up from that.
-proof fn realistic_ceiling_fits(booking: Booking) {
-  require is_realistic(booking)
-
-  claim money.fits(stay_ceiling(booking))
-
-  prove every room in booking.rooms { room_ceiling(booking, room) <= 2_000_000_000_000_000 } by {
-    prove every index, rate in room.nightly_rates {
-      ceiling_at(booking, room, index) <= 2_000_000_000_000
-    } by {
-      realistic_night(booking, room, guests_at(booking, room, index), rate)
-    }
-  }
-
-  sum_bounds(booking.rooms, room => room_ceiling(booking, room), 0, 2_000_000_000_000_000)
-}
-
-proof fn realistic_night(booking: Booking, room: Room, guests: [Guest], rate: Money) {
-  require is_realistic(booking) and is_realistic_room(room) and rate <= realistic_price
-  require guests.size <= room.guests.size
-
-  claim night_ceiling(booking, room, guests, rate) <= 2_000_000_000_000
-
-  room_charge = room_charge_ceiling(room, guests, rate)
-
-  sum_bounds(
-    booking.visitor_taxes,
-    tax => charges.tax_ceiling(tax, guests, room_charge),
-    0,
-    100_100_000_000,
-  )
 }

@@ -1,102 +1,0 @@
-// Shows that `dearest_first` is the cheapest way to fill a room's places with its adults first.
-//
-// Suppose that each included place cost a fee. That adds the same to every way of filling them. If
-// the fee is the highest price that a child pays with `dearest_first`, then that way gives each
-// child the lower of their price and the fee, and no other way can do better.
-part of occupancy
-
-pub proof fn dearest_first_is_cheapest(
-  room: Room,
-  other_room: Room,
-  guests: [Guest],
-  places: [Place],
-  others: [Place],
-) {
-  require room.dearest_first and identical(room, Room { ..other_room, dearest_first: true })
-  require are_places_for(room, guests, places) and are_places_for(other_room, guests, others)
-
-  claim places.sum(place => place.extra_charge.units)
-    <= others.sum(place => place.extra_charge.units)
-
-  prices = room.extra_guest
-  has_room = guests.count(guest => is_adult(prices, guest)) <= room.included_places
-  fee = if has_room { highest_extra(places) } else { prices.adult.units }
-
-  adults_fill_the_places(room, guests, places)
-  adults_fill_the_places(other_room, guests, others)
-  prove every place in places {
-    with_fee(place, fee) == least_with_fee(prices, place.guest, fee, has_room)
-  }
-
-  prove every place in others {
-    with_fee(place, fee) >= least_with_fee(prices, place.guest, fee, has_room)
-  }
-
-  sum_same(
-    places,
-    place => with_fee(place, fee),
-    place => least_with_fee(prices, place.guest, fee, has_room),
-  )
-  sum_le(
-    others,
-    place => least_with_fee(prices, place.guest, fee, has_room),
-    place => with_fee(place, fee),
-  )
-  permutation_sum(
-    places.map(place => place.guest),
-    guests,
-    guest => least_with_fee(prices, guest, fee, has_room),
-  )
-  permutation_sum(
-    others.map(place => place.guest),
-    guests,
-    guest => least_with_fee(prices, guest, fee, has_room),
-  )
-  fees_add_up(places, fee)
-  fees_add_up(others, fee)
-}
-
-spec fn with_fee(place: Place, fee: Int) -> Int {
-  place.extra_charge.units + if place.is_included { fee } else { 0 }
-}
-
-// `has_room` is whether there's an included place for every adult.
-spec fn least_with_fee(prices: AgePrices, guest: Guest, fee: Int, has_room: Bool) -> Int {
-  price = prices.at(guest.age).units
-  if is_adult(prices, guest) { fee } else if has_room { min(price, fee) } else { price }
-}
-
-spec fn highest_extra(places: [Place]) -> Int {
-  claim result >= 0 and every place in places { place.extra_charge.units <= result }
-  claim result == 0 or any place in places { place.extra_charge.units == result }
-
-  last = places.last() else return 0
-  max(highest_extra(places[..places.size - 1]), last.extra_charge.units)
-}
-
-proof fn fees_add_up(places: [Place], fee: Int) {
-  decreases places.size
-
-  claim places.sum(place => with_fee(place, fee))
-    == places.sum(place => place.extra_charge.units)
-      + fee * places.count(place => place.is_included)
-
-  if places.size > 0 { fees_add_up(places[..places.size - 1], fee) }
-}
-
-// Either every adult is included, or no child is.
-proof fn adults_fill_the_places(room: Room, guests: [Guest], places: [Place]) {
-  spec prices = room.extra_guest
-
-  require counts_each_guest_once(guests, places) and fills_included_places(room, guests, places)
-  require includes_adults_first(prices, places)
-
-  claim if guests.count(guest => is_adult(prices, guest)) <= room.included_places {
-    every place in places { place.is_included or not is_adult(prices, place.guest) }
-  } else {
-    every place in places { is_adult(prices, place.guest) or not place.is_included }
-  }
-
-  prove places.map(place => place.guest).count(guest => is_adult(prices, guest))
-    == guests.count(guest => is_adult(prices, guest))
-}

@@ -20,26 +20,30 @@ proof fn taxes_are_within_ceiling(
 proof fn charges_are_within_ceiling(
   booking: Booking,
   room: Room,
-  occupants: [Occupant],
-  night: Night,
+  present: Occupancy,
+  day: Int,
+  rate: Money,
+  room_charge: Charge,
+  service: Charge?,
+  taxes: [Charge],
 ) {
-  spec guests = guests_of(occupants)
+  spec guests = guests_of(present.occupants)
 
-  require night.room.amount.units <= room_charge_ceiling(room, guests, night.rate)
-  require charges.is_for_meals(room, guests, night.meals)
-  require charges.is_for_service(booking.service, night.room, night.meals, night.service)
-  require night.taxes.size == booking.visitor_taxes.size
+  require room_charge.amount.units <= room_charge_ceiling(room, guests, rate)
+  require charges.is_for_meals(room, guests, present.meals)
+  require charges.is_for_service(booking.service, room_charge, present.meals, service)
+  require taxes.size == booking.visitor_taxes.size
   require every at, tax in booking.visitor_taxes {
-    charges.is_for_tax(tax, occupants, night.date.day_number(), night.room.amount, night.taxes[at])
+    charges.is_for_tax(tax, present.occupants, day, room_charge.amount, taxes[at])
   }
 
-  claim ([night.room] + listed(night.meals) + listed(night.service) + night.taxes).sum(
+  claim ([room_charge] + listed(present.meals) + listed(service) + taxes).sum(
     charge => charge.amount.units
-  ) <= night_ceiling(booking, room, guests, night.rate)
+  ) <= night_ceiling(booking, room, guests, rate)
 
-  most = room_charge_ceiling(room, guests, night.rate)
+  most = room_charge_ceiling(room, guests, rate)
 
-  prove night.taxes.sum(tax => tax.amount.units)
+  prove taxes.sum(tax => tax.amount.units)
     <= booking.visitor_taxes.sum(tax => charges.tax_ceiling(tax, guests, most))
 }
 

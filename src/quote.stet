@@ -36,11 +36,13 @@ pub data Night is Json {
 }
 
 // Everything that's paid for this night apart from the room charge.
-pub fn Night.other_charges(self) -> List<Charge> {
+pub fn Night.other_charges(self) -> List<Charge> { list_charges(@meals, @service, @taxes) }
+
+fn list_charges(meals: Charge?, service: Charge?, taxes: [Charge]) -> List<Charge> {
   var others = List<Charge>()
-  if @meals is some(meals) { others.push(meals) }
-  if @service is some(service) { others.push(service) }
-  others + @taxes
+  if meals is some(charge) { others.push(charge) }
+  if service is some(charge) { others.push(charge) }
+  others + taxes
 }
 
 pub fn Quote.of(booking: Booking) -> Quote fails Problem {
@@ -130,30 +132,33 @@ fn price_night(
       and result.discount == discount
   }
 
-  charge = Charge { name: "Room", amount: full.amount - (discount else 0), due: room.due }
+  rate = room.nightly_rates[index]
   day = full.date.day_number()
+  charge = Charge { name: "Room", amount: full.amount - (discount else 0), due: room.due }
+
   spec guests = guests_of(present.occupants)
   proof occupancy.extras_are_at_most_full_price(room, guests, present.places)
-  proof taxes_are_within_ceiling(booking, room, guests, room.nightly_rates[index], charge.amount)
+  proof taxes_are_within_ceiling(booking, room, guests, rate, charge.amount)
   prove (present.meals?.amount else 0).units == charges.meals_cost(room, guests)
-  var night = Night {
+  service = charges.for_service(booking.service, charge, present.meals)
+  taxes = booking.visitor_taxes.map(
+    tax => charges.for_tax(tax, present.occupants, present.latest_first_night, day, charge.amount)
+  )
+
+  proof charges_are_within_ceiling(booking, room, present, day, rate, charge, service, taxes)
+  payment = Payment.of([charge] + list_charges(present.meals, service, taxes))
+  Night {
     date: full.date,
-    rate: room.nightly_rates[index],
+    rate,
     places: present.places,
     before_offer: full.amount,
     discount,
     room: charge,
     meals: present.meals,
-    service: charges.for_service(booking.service, charge, present.meals),
-    taxes: booking.visitor_taxes.map(
-      tax => charges.for_tax(tax, present.occupants, present.latest_first_night, day, charge.amount)
-    ),
-    payment: Payment.zero(),
+    service,
+    taxes,
+    payment,
   }
-
-  proof charges_are_within_ceiling(booking, room, present.occupants, night)
-  night.payment = Payment.of([night.room] + night.other_charges())
-  night
 }
 
 fn room_charges(span: Span, rates: [Money], occupancies: [Frozen<Occupancy>]) -> List<RoomCharge> {

@@ -1,9 +1,12 @@
-// What's charged for a night beside the room itself.
+// What's charged for a night beside the room itself. The `for_` functions give the lines of a
+// quote. Offers are compared by the `_amount` functions that those call, which allocate no names.
 import time { DayNumber }
-import ./ages { Guest }
+import ./ages { AgePrices, Guest }
 import ./booking { Room, Service, Tax }
 import ./money { Charge, Money }
+import ./occupancy { Occupancy }
 import ./party { Occupant, guests_of }
+import ./problem { Problem }
 
 pub fn for_meals(room: Room, guests: [Guest]) -> Charge? {
   claim succeeds == money.fits(meals_cost(room, guests))
@@ -33,8 +36,13 @@ pub fn for_service(service: Service?, room: Charge, meals: Charge?) -> Charge? {
   claim if succeeds { is_for_service(service, room, meals, result) }
 
   terms = try service
-  amount = money.percent_of(money.add(room.amount, meals?.amount else 0), terms.percent)
+  amount = service_amount(terms, room.amount, meals) else fail Problem.too_large
   Charge { name: "Service", amount, due: terms.due else room.due }
+}
+
+// It's none if the room charge and the meals are too large to add up.
+pub fn service_amount(terms: Service, room_charge: Money, meals: Charge?) -> Money? {
+  money.percent_of(try room_charge.checked_add(meals?.amount else 0), terms.percent)
 }
 
 pub spec fn is_for_service(
@@ -55,30 +63,46 @@ pub spec fn is_for_service(
 }
 
 // `room_charge` is what's left after the offer.
-pub fn for_tax(
-  tax: Tax,
-  occupants: [Occupant],
-  latest_first_night: DayNumber?,
-  night: DayNumber,
-  room_charge: Money,
-) -> Charge {
-  proved require is_latest(latest_first_night, occupants)
-  claim if money.fits(tax_ceiling(tax, guests_of(occupants), room_charge.units)) { succeeds }
-  claim if succeeds { is_for_tax(tax, occupants, night, room_charge, result) }
+pub fn for_tax(tax: Tax, present: Occupancy, night: DayNumber, room_charge: Money) -> Charge {
+  proved require is_latest(present.latest_first_night, present.occupants)
+  claim if money.fits(tax_ceiling(tax, guests_of(present.occupants), room_charge.units)) {
+    succeeds
+  }
 
-  amount: Money = match tax.levy {
-    _ if has_stopped(tax, latest_first_night, night) => 0
-    :per_person(prices) => money.sum(occupants.map(each => {
-      if has_stopped(tax, each.first_night, night) { 0 } else { prices.at(each.guest.age) }
-    }))
-    :percent_of_room(percent) => money.percent_of(room_charge, percent)
+  claim if succeeds {
+    is_for_tax(tax, present.occupants, night, room_charge, result)
+  }
+
+  amount = match tax.levy {
+    :per_person(prices) => personal_tax_amount(tax, prices, present, night)
+    :percent_of_room(_) => room_tax_amount(tax, present, night, room_charge)
   }
 
   Charge { name: tax.name, amount, due: tax.due }
 }
 
+fn personal_tax_amount(tax: Tax, prices: AgePrices, present: Occupancy, night: DayNumber) -> Money {
+  if has_stopped(tax, present.latest_first_night, night) { return 0 }
+
+  money.sum(present.occupants.map(each => {
+    if has_stopped(tax, each.first_night, night) { 0 } else { prices.at(each.guest.age) }
+  }))
+}
+
+// The part of a tax that an offer can change, which is 0 for a per-person tax.
+pub fn room_tax_amount(
+  tax: Tax,
+  present: Occupancy,
+  night: DayNumber,
+  room_charge: Money,
+) -> Money {
+  :percent_of_room(percent) = tax.levy else return 0
+  if has_stopped(tax, present.latest_first_night, night) { return 0 }
+  money.percent_of(room_charge, percent)
+}
+
 // Whether the tax has stopped for someone with this first night. None means that nobody's there.
-pub fn has_stopped(tax: Tax, first_night: DayNumber?, night: DayNumber) -> Bool {
+fn has_stopped(tax: Tax, first_night: DayNumber?, night: DayNumber) -> Bool {
   first = first_night else return true
   tax.max_nights is some(taxed_nights) and night - first >= taxed_nights
 }

@@ -94,8 +94,8 @@ fn night_cost(
   claim is_cost(result, night_cost_of(booking, room, present.occupants, night, left.units))
 
   var total: Money = try left.checked_add(present.meals?.amount else 0)
-  if booking.service is some(service) {
-    total = try total.checked_add(money.percent_of(total, service.percent))
+  if booking.service is some(terms) {
+    total = try total.checked_add(try charges.service_amount(terms, left, present.meals))
   }
 
   spec untaxed = total.units
@@ -105,10 +105,7 @@ fn night_cost(
         each => room_tax(each, present.occupants, night, left.units)
       )
 
-    if tax.levy is :percent_of_room(percent)
-        and not charges.has_stopped(tax, present.latest_first_night, night) {
-      total = try total.checked_add(money.percent_of(left, percent))
-    }
+    total = try total.checked_add(charges.room_tax_amount(tax, present, night, left))
   }
 
   total

@@ -18,7 +18,10 @@ pub data Occupancy {
   places: List<Place>,
   extra_charges: Money,
   meals: Charge?,
-  latest_first_night: DayNumber?,  // A tax stops for the room once it has for this occupant.
+
+  // The latest of the occupants' first nights. Once a tax has stopped for that occupant, it has for
+  // them all. Keeping it saves going through them again for each night, tax and offer.
+  latest_first_night: DayNumber?,
 }
 
 // Returns one for each of the room's nights. Nights share one until somebody comes or goes.

@@ -141,9 +141,7 @@ fn price_night(
   proof taxes_are_within_ceiling(booking, room, guests, rate, charge.amount)
   prove (present.meals?.amount else 0).units == charges.meals_cost(room, guests)
   service = charges.for_service(booking.service, charge, present.meals)
-  taxes = booking.visitor_taxes.map(
-    tax => charges.for_tax(tax, present.occupants, present.latest_first_night, day, charge.amount)
-  )
+  taxes = booking.visitor_taxes.map(tax => charges.for_tax(tax, present, day, charge.amount))
 
   proof charges_are_within_ceiling(booking, room, present, day, rate, charge, service, taxes)
   payment = Payment.of([charge] + list_charges(present.meals, service, taxes))

@@ -22,7 +22,7 @@ proof fn night_lists_only_booked_guests(night: Night, booking: Booking, room: Ro
   occupants = booking.occupants_of(room)
   prove every occupant in occupants { is_booked_in(room, occupant.guest) }
 
-  present = guests_of(booking.occupants_on(room, booking.night_of(room, index)))
+  present = guests_of(booking.occupants_on(room, booking.day_of(room, index)))
   prove every place in night.places { present.has(place.guest) }
 }
 

@@ -39,5 +39,5 @@ spec fn room_charge_ceiling(room: Room, guests: [Guest], rate: Money) -> Int {
 }
 
 spec fn guests_at(booking: Booking, room: Room, index: Int) -> [Guest] {
-  guests_of(booking.occupants_on(room, booking.night_of(room, index)))
+  guests_of(booking.occupants_on(room, booking.day_of(room, index)))
 }

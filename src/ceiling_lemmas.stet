@@ -55,17 +55,17 @@ proof fn nights_are_within_ceiling(booking: Booking, room: Room) {
   spec span = booking.span_of(room)
   claim if money.fits(room_ceiling(booking, room))
       and room.nightly_rates.size == span.night_count() {
-    every night in span.arrival..span.departure {
-      occupancy.can_add_up(room, guests_of(booking.occupants_on(room, night)))
+    every day in span.arrival..span.departure {
+      occupancy.can_add_up(room, guests_of(booking.occupants_on(room, day)))
     }
   }
 
-  prove every night in span.arrival..span.departure {
+  prove every day in span.arrival..span.departure {
     if money.fits(room_ceiling(booking, room)) and room.nightly_rates.size == span.night_count() {
-      occupancy.can_add_up(room, guests_of(booking.occupants_on(room, night)))
+      occupancy.can_add_up(room, guests_of(booking.occupants_on(room, day)))
     }
   } by {
-    night_is_part_of_room(booking, room, night - span.arrival)
+    night_is_part_of_room(booking, room, day - span.arrival)
   }
 }
 

@@ -63,48 +63,41 @@ pub spec fn is_for_service(
 }
 
 // `room_charge` is what's left after the offer.
-pub fn for_tax(tax: Tax, present: Occupancy, night: DayNumber, room_charge: Money) -> Charge {
+pub fn for_tax(tax: Tax, present: Occupancy, day: DayNumber, room_charge: Money) -> Charge {
   proved require is_latest(present.latest_first_night, present.occupants)
   claim if money.fits(tax_ceiling(tax, guests_of(present.occupants), room_charge.units)) {
     succeeds
   }
 
-  claim if succeeds {
-    is_for_tax(tax, present.occupants, night, room_charge, result)
-  }
+  claim if succeeds { is_for_tax(tax, present.occupants, day, room_charge, result) }
 
   amount = match tax.levy {
-    :per_person(prices) => personal_tax_amount(tax, prices, present, night)
-    :percent_of_room(_) => room_tax_amount(tax, present, night, room_charge)
+    :per_person(prices) => personal_tax_amount(tax, prices, present, day)
+    :percent_of_room(_) => room_tax_amount(tax, present, day, room_charge)
   }
 
   Charge { name: tax.name, amount, due: tax.due }
 }
 
-fn personal_tax_amount(tax: Tax, prices: AgePrices, present: Occupancy, night: DayNumber) -> Money {
-  if has_stopped(tax, present.latest_first_night, night) { return 0 }
+fn personal_tax_amount(tax: Tax, prices: AgePrices, present: Occupancy, day: DayNumber) -> Money {
+  if has_stopped(tax, present.latest_first_night, day) { return 0 }
 
   money.sum(present.occupants.map(each => {
-    if has_stopped(tax, each.first_night, night) { 0 } else { prices.at(each.guest.age) }
+    if has_stopped(tax, each.first_night, day) { 0 } else { prices.at(each.guest.age) }
   }))
 }
 
 // The part of a tax that an offer can change, which is 0 for a per-person tax.
-pub fn room_tax_amount(
-  tax: Tax,
-  present: Occupancy,
-  night: DayNumber,
-  room_charge: Money,
-) -> Money {
+pub fn room_tax_amount(tax: Tax, present: Occupancy, day: DayNumber, room_charge: Money) -> Money {
   :percent_of_room(percent) = tax.levy else return 0
-  if has_stopped(tax, present.latest_first_night, night) { return 0 }
+  if has_stopped(tax, present.latest_first_night, day) { return 0 }
   money.percent_of(room_charge, percent)
 }
 
 // Whether the tax has stopped for someone with this first night. None means that nobody's there.
-fn has_stopped(tax: Tax, first_night: DayNumber?, night: DayNumber) -> Bool {
+fn has_stopped(tax: Tax, first_night: DayNumber?, day: DayNumber) -> Bool {
   first = first_night else return true
-  tax.max_nights is some(taxed_nights) and night - first >= taxed_nights
+  tax.max_nights is some(taxed_nights) and day - first >= taxed_nights
 }
 
 pub spec fn is_latest(first_night: DayNumber?, occupants: [Occupant]) -> Bool {
@@ -125,13 +118,13 @@ pub spec fn tax_ceiling(tax: Tax, guests: [Guest], room_charge: Int) -> Int {
 pub spec fn is_for_tax(
   tax: Tax,
   occupants: [Occupant],
-  night: Int,
+  day: Int,
   room_charge: Money,
   charge: Charge,
 ) -> Bool {
   charge.name == tax.name and charge.due == tax.due and match tax.levy {
-    :per_person(_) => charge.amount.units == occupants.sum(each => owed_by(each, tax, night))
-    :percent_of_room(percent) => if occupants.any(each => is_within(each, tax, night)) {
+    :per_person(_) => charge.amount.units == occupants.sum(each => owed_by(each, tax, day))
+    :percent_of_room(percent) => if occupants.any(each => is_within(each, tax, day)) {
       money.is_percent_of(charge.amount, room_charge.units, percent)
     } else {
       charge.amount == 0
@@ -140,10 +133,10 @@ pub spec fn is_for_tax(
 }
 
 // What one person pays of a per-person tax on a night of their stay, in hundredths.
-pub spec fn owed_by(occupant: Occupant, tax: Tax, night: Int) -> Int {
+pub spec fn owed_by(occupant: Occupant, tax: Tax, day: Int) -> Int {
   claim result >= 0
 
-  if is_within(occupant, tax, night) and tax.levy is :per_person(prices) {
+  if is_within(occupant, tax, day) and tax.levy is :per_person(prices) {
     prices.at(occupant.guest.age).units
   } else {
     0
@@ -151,6 +144,6 @@ pub spec fn owed_by(occupant: Occupant, tax: Tax, night: Int) -> Int {
 }
 
 // Counting this night, they've stayed for no more than the tax's `max_nights`.
-pub spec fn is_within(occupant: Occupant, tax: Tax, night: Int) -> Bool {
-  if tax.max_nights is some(limit) { night - occupant.first_night + 1 <= limit } else { true }
+pub spec fn is_within(occupant: Occupant, tax: Tax, day: Int) -> Bool {
+  if tax.max_nights is some(limit) { day - occupant.first_night + 1 <= limit } else { true }
 }

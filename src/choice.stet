@@ -16,35 +16,41 @@ pub fn best_offer(
   booking: Booking,
   room: Room,
   occupancies: [Frozen<Occupancy>],
-  nights: [RoomCharge],
+  full_charges: [RoomCharge],
 ) -> Offer? {
-  proved require occupancy.are_for(occupancies, booking, room) and nights.size == occupancies.size
-  claim if money.fits(total_with(result, booking, room, nights)) {
-    is_best(result, booking, room, nights)
+  proved require occupancy.are_for(occupancies, booking, room)
+    and full_charges.size == occupancies.size
+  claim if money.fits(total_with(result, booking, room, full_charges)) {
+    is_best(result, booking, room, full_charges)
   }
 
-  spec taxes = personal_taxes(booking, room, nights.size)
+  spec taxes = personal_taxes(booking, room, full_charges.size)
 
   var chosen: Offer? = none
-  var lowest =
-    cost(booking, room, occupancies, nights, offers.discounts_from(none, room.name, nights))
+  var lowest = cost(
+    booking,
+    room,
+    occupancies,
+    full_charges,
+    offers.discounts_from(none, room.name, full_charges),
+  )
   for at, offer in booking.offers {
-    invariant is_cost(lowest, total_with(chosen, booking, room, nights) - taxes)
-    invariant not_below(total_with(none, booking, room, nights) - taxes, lowest)
+    invariant is_cost(lowest, total_with(chosen, booking, room, full_charges) - taxes)
+    invariant not_below(total_with(none, booking, room, full_charges) - taxes, lowest)
     invariant every earlier in 0..at {
-      not_below(total_with(booking.offers[earlier], booking, room, nights) - taxes, lowest)
+      not_below(total_with(booking.offers[earlier], booking, room, full_charges) - taxes, lowest)
     }
 
-    invariant if chosen is some(leader) { is_ahead_of_earlier(leader, booking, room, nights) }
+    invariant if chosen is some(leader) { is_ahead_of_earlier(leader, booking, room, full_charges) }
 
     // A large party's offers may each be for a few of its rooms, so don't add up the others.
-    discounts = offer.discounts(room.name, nights)
+    discounts = offer.discounts(room.name, full_charges)
     if discounts.all(discount => discount is none) {
-      prove discounts == offers.discounts_from(none, room.name, nights)
+      prove discounts == offers.discounts_from(none, room.name, full_charges)
       continue
     }
 
-    offered = cost(booking, room, occupancies, nights, discounts) else continue
+    offered = cost(booking, room, occupancies, full_charges, discounts) else continue
     if lowest is some(least) and least <= offered { continue }
 
     chosen = offer
@@ -60,20 +66,20 @@ fn cost(
   booking: Booking,
   room: Room,
   occupancies: [Frozen<Occupancy>],
-  nights: [RoomCharge],
+  full_charges: [RoomCharge],
   discounts: [Money?],
 ) -> Money? {
   proved require occupancy.are_for(occupancies, booking, room)
-  proved require discounts.size == nights.size == occupancies.size
-  proved require every at, night in nights { (discounts[at] else 0) <= night.amount }
-  claim is_cost(result, cost_of(booking, room, nights, discounts, nights.size))
+  proved require discounts.size == full_charges.size == occupancies.size
+  proved require every at, full in full_charges { (discounts[at] else 0) <= full.amount }
+  claim is_cost(result, cost_of(booking, room, full_charges, discounts, full_charges.size))
 
   arrival = booking.span_of(room).arrival
   var total: Money = 0
-  for index, night in nights {
-    invariant total.units == cost_of(booking, room, nights, discounts, index)
+  for index, full in full_charges {
+    invariant total.units == cost_of(booking, room, full_charges, discounts, index)
 
-    left = night.amount - (discounts[index] else 0)
+    left = full.amount - (discounts[index] else 0)
     total = try total.checked_add(
       try night_cost(booking, room, occupancies[index], arrival + index, left)
     )
@@ -87,11 +93,11 @@ fn night_cost(
   booking: Booking,
   room: Room,
   present: Occupancy,
-  night: DayNumber,
+  day: DayNumber,
   left: Money,
 ) -> Money? {
   proved require present.is_for(room, present.occupants)
-  claim is_cost(result, night_cost_of(booking, room, present.occupants, night, left.units))
+  claim is_cost(result, night_cost_of(booking, room, present.occupants, day, left.units))
 
   var total: Money = try left.checked_add(present.meals?.amount else 0)
   if booking.service is some(terms) {
@@ -102,10 +108,10 @@ fn night_cost(
   for at, tax in booking.visitor_taxes {
     invariant total.units
       == untaxed + booking.visitor_taxes[..at].sum(
-        each => room_tax(each, present.occupants, night, left.units)
+        each => room_tax(each, present.occupants, day, left.units)
       )
 
-    total = try total.checked_add(charges.room_tax_amount(tax, present, night, left))
+    total = try total.checked_add(charges.room_tax_amount(tax, present, day, left))
   }
 
   total
@@ -113,24 +119,29 @@ fn night_cost(
 
 // No offer gives a lower total. One that's chosen is in the list, and gives a lower total than the
 // room has with no offer, or with any that's listed before it.
-pub spec fn is_best(chosen: Offer?, booking: Booking, room: Room, nights: [RoomCharge]) -> Bool {
-  total = total_with(chosen, booking, room, nights)
+pub spec fn is_best(
+  chosen: Offer?,
+  booking: Booking,
+  room: Room,
+  full_charges: [RoomCharge],
+) -> Bool {
+  total = total_with(chosen, booking, room, full_charges)
 
-  (every other in booking.offers { total <= total_with(other, booking, room, nights) })
-    and if chosen is some(offer) { is_ahead_of_earlier(offer, booking, room, nights) }
+  (every other in booking.offers { total <= total_with(other, booking, room, full_charges) })
+    and if chosen is some(offer) { is_ahead_of_earlier(offer, booking, room, full_charges) }
 }
 
 spec fn is_ahead_of_earlier(
   offer: Offer,
   booking: Booking,
   room: Room,
-  nights: [RoomCharge],
+  full_charges: [RoomCharge],
 ) -> Bool {
-  total = total_with(offer, booking, room, nights)
+  total = total_with(offer, booking, room, full_charges)
 
-  total < total_with(none, booking, room, nights) and any at, listed in booking.offers {
+  total < total_with(none, booking, room, full_charges) and any at, listed in booking.offers {
     identical(listed, offer) and every earlier in 0..at {
-      total < total_with(booking.offers[earlier], booking, room, nights)
+      total < total_with(booking.offers[earlier], booking, room, full_charges)
     }
   }
 }

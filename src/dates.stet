@@ -53,6 +53,6 @@ internal spec fn Booking.party_on(self, night: Int) -> [Guest] {
 }
 
 // The day number of the room's night at this position.
-internal spec fn Booking.night_of(self, room: Room, index: Int) -> Int {
+internal spec fn Booking.day_of(self, room: Room, index: Int) -> Int {
   @span_of(room).arrival + index
 }

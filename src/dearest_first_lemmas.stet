@@ -15,23 +15,23 @@ proof fn night_is_no_dearer(
   before: Quote,
   after: Quote,
   room: Size,
-  night: Size,
+  index: Size,
 ) {
   require turns_dearest_first_on(off, on, room) and before.is_for(off) and after.is_for(on)
-  require night < off.span_of(off.rooms[room]).night_count()
+  require index < off.span_of(off.rooms[room]).night_count()
 
-  claim after.rooms[room].nights[night].before_offer
-    <= before.rooms[room].nights[night].before_offer
+  claim after.rooms[room].nights[index].before_offer
+    <= before.rooms[room].nights[index].before_offer
 
   keeps_the_occupants(off, on, room, room)
-  prove before.rooms[room].nights[night].is_for(off, off.rooms[room], night)
-  prove after.rooms[room].nights[night].is_for(on, on.rooms[room], night)
+  prove before.rooms[room].nights[index].is_for(off, off.rooms[room], index)
+  prove after.rooms[room].nights[index].is_for(on, on.rooms[room], index)
   dearest_first_is_cheapest(
     on.rooms[room],
     off.rooms[room],
-    guests_at(off, off.rooms[room], night),
-    after.rooms[room].nights[night].places,
-    before.rooms[room].nights[night].places,
+    guests_at(off, off.rooms[room], index),
+    after.rooms[room].nights[index].places,
+    before.rooms[room].nights[index].places,
   )
 }
 
@@ -165,17 +165,25 @@ proof fn offer_is_the_same(a: Booking, b: Booking, room: Room, one: RoomQuote, o
   claim one.offer == other.offer
   claim one.nights.map(night => night.discount) == other.nights.map(night => night.discount)
 
-  full = one.full_charges()
-  total_is_the_same(a, b, room, full, none)
+  full_charges = one.full_charges()
+  total_is_the_same(a, b, room, full_charges, none)
   prove every offer in a.offers {
-    choice.total_with(offer, a, room, full) == choice.total_with(offer, b, room, full)
+    choice.total_with(offer, a, room, full_charges)
+      == choice.total_with(offer, b, room, full_charges)
   }
 }
 
-proof fn total_is_the_same(a: Booking, b: Booking, room: Room, full: [RoomCharge], offer: Offer?) {
+proof fn total_is_the_same(
+  a: Booking,
+  b: Booking,
+  room: Room,
+  full_charges: [RoomCharge],
+  offer: Offer?,
+) {
   require agree_on(a, b, room)
 
-  claim choice.total_with(offer, a, room, full) == choice.total_with(offer, b, room, full)
+  claim choice.total_with(offer, a, room, full_charges)
+    == choice.total_with(offer, b, room, full_charges)
 }
 
 proof fn night_is_the_same(

@@ -2,34 +2,34 @@
 part of quote
 
 // What the promise about a whole quote says of one night's meals and taxes.
-proof fn covers_night(quote: Quote, booking: Booking, room: Size, night: Size) {
+proof fn covers_night(quote: Quote, booking: Booking, room: Size, index: Size) {
   require quote.is_for(booking) and room < booking.rooms.size
-  require night < booking.span_of(booking.rooms[room]).night_count()
+  require index < booking.span_of(booking.rooms[room]).night_count()
 
   spec booked = booking.rooms[room]
-  spec day = booking.night_of(booked, night)
+  spec day = booking.day_of(booked, index)
   spec occupants = booking.occupants_on(booked, day)
-  claim room < quote.rooms.size and night < quote.rooms[room].nights.size
-  claim charges.is_for_meals(booked, guests_of(occupants), quote.rooms[room].nights[night].meals)
-  claim quote.rooms[room].nights[night].taxes.size == booking.visitor_taxes.size
+  claim room < quote.rooms.size and index < quote.rooms[room].nights.size
+  claim charges.is_for_meals(booked, guests_of(occupants), quote.rooms[room].nights[index].meals)
+  claim quote.rooms[room].nights[index].taxes.size == booking.visitor_taxes.size
   claim every at, tax in booking.visitor_taxes {
-    priced = quote.rooms[room].nights[night]
+    priced = quote.rooms[room].nights[index]
     charges.is_for_tax(tax, occupants, day, priced.room.amount, priced.taxes[at])
   }
 }
 
 // A room's quote has an entry for each of its own nights, and nobody's in it on any other.
-proof fn finds_night(priced: RoomQuote, booking: Booking, room: Room, night: Int) {
+proof fn finds_night(priced: RoomQuote, booking: Booking, room: Room, day: Int) {
   require booking.is_occupied(room) and priced.is_for(booking, room)
 
   spec span = booking.span_of(room)
-  claim if span.includes(night) {
-    priced.on(night) is some(found) and found.is_for(booking, room, night - span.arrival)
+  claim if span.includes(day) {
+    priced.on(day) is some(found) and found.is_for(booking, room, day - span.arrival)
   } else {
-    priced.on(night) is none and booking.occupants_on(room, night).size == 0
+    priced.on(day) is none and booking.occupants_on(room, day).size == 0
   }
 
-  if span.includes(night) {
-    prove priced.nights[night - span.arrival].date.day_number() == night
+  if span.includes(day) {
+    prove priced.nights[day - span.arrival].date.day_number() == day
   }
 }

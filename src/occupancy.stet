@@ -27,8 +27,8 @@ pub data Occupancy {
 // Returns one for each of the room's nights. Nights share one until somebody comes or goes.
 pub fn by_night(room: Room, span: Span, listed: [Occupant]) -> List<Frozen<Occupancy>> {
   proved require span.arrival <= span.departure
-  claim if every night in span.arrival..span.departure {
-    can_add_up(room, guests_of(present_on(listed, night)))
+  claim if every day in span.arrival..span.departure {
+    can_add_up(room, guests_of(present_on(listed, day)))
   } {
     succeeds
   }
@@ -39,26 +39,26 @@ pub fn by_night(room: Room, span: Span, listed: [Occupant]) -> List<Frozen<Occup
     }
   }
 
-  var nights = List<Frozen<Occupancy>>()
-  for night in span.arrival..span.departure {
-    invariant nights.size == night - span.arrival
-    invariant every index, each in nights {
+  var occupancies = List<Frozen<Occupancy>>()
+  for day in span.arrival..span.departure {
+    invariant occupancies.size == day - span.arrival
+    invariant every index, each in occupancies {
       each.is_for(room, present_on(listed, span.arrival + index))
     }
 
-    has_changed = listed.any(each => each.nights.arrival == night or each.nights.departure == night)
-    occupancy = if nights.last() is some(last) and not has_changed {
-      prove present_on(listed, night) == present_on(listed, night - 1)
+    has_changed = listed.any(each => each.nights.arrival == day or each.nights.departure == day)
+    occupancy = if occupancies.last() is some(last) and not has_changed {
+      prove present_on(listed, day) == present_on(listed, day - 1)
       last
     } else {
-      prove listed.filter(each => each.nights.has(night)) == present_on(listed, night)
-      Frozen.of(Occupancy.of(room, listed.filter(each => each.nights.has(night))))
+      prove listed.filter(each => each.nights.has(day)) == present_on(listed, day)
+      Frozen.of(Occupancy.of(room, listed.filter(each => each.nights.has(day))))
     }
 
-    nights.push(occupancy)
+    occupancies.push(occupancy)
   }
 
-  nights
+  occupancies
 }
 
 fn Occupancy.of(room: Room, take occupants: List<Occupant>) -> Occupancy {
@@ -83,10 +83,11 @@ pub spec fn Occupancy.is_for(self, room: Room, occupants: [Occupant]) -> Bool {
     and charges.is_latest(@latest_first_night, occupants)
 }
 
-pub spec fn are_for(nights: [Frozen<Occupancy>], booking: Booking, room: Room) -> Bool {
-  nights.size == booking.span_of(room).night_count() and every index, occupancy in nights {
-    occupancy.is_for(room, booking.occupants_on(room, booking.night_of(room, index)))
-  }
+pub spec fn are_for(occupancies: [Frozen<Occupancy>], booking: Booking, room: Room) -> Bool {
+  occupancies.size == booking.span_of(room).night_count()
+    and every index, occupancy in occupancies {
+      occupancy.is_for(room, booking.occupants_on(room, booking.day_of(room, index)))
+    }
 }
 
 pub spec fn can_add_up(room: Room, guests: [Guest]) -> Bool {

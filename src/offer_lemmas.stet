@@ -5,26 +5,26 @@ part of quote
 proof fn nights_add_up(
   booking: Booking,
   room: Room,
-  full: [RoomCharge],
+  full_charges: [RoomCharge],
   discounts: [Money?],
   nights: [Night],
   count: Int,
 ) {
-  require 0 <= count <= nights.size and nights.size == full.size == discounts.size
+  require 0 <= count <= nights.size and nights.size == full_charges.size == discounts.size
   require every at, night in nights {
     night.is_for(booking, room, at)
-      and night.before_offer == full[at].amount
+      and night.before_offer == full_charges[at].amount
       and night.discount == discounts[at]
   }
 
   decreases count
 
   claim nights[..count].sum(night => night.payment.total.units)
-    == choice.cost_of(booking, room, full, discounts, count)
+    == choice.cost_of(booking, room, full_charges, discounts, count)
       + choice.personal_taxes(booking, room, count)
 
   if count > 0 {
-    nights_add_up(booking, room, full, discounts, nights, count - 1)
+    nights_add_up(booking, room, full_charges, discounts, nights, count - 1)
     night_adds_up(booking, room, count - 1, nights[count - 1])
   }
 }
@@ -33,7 +33,7 @@ proof fn night_adds_up(booking: Booking, room: Room, index: Int, night: Night) {
   require night.is_for(booking, room, index)
 
   spec left = night.room.amount.units
-  spec day = booking.night_of(room, index)
+  spec day = booking.day_of(room, index)
   spec occupants = booking.occupants_on(room, day)
   claim night.payment.total.units
     == choice.night_cost_of(booking, room, occupants, day, left)
@@ -83,12 +83,13 @@ proof fn room_is_no_dearer(
 
   claim after.payment.total <= before.payment.total
 
-  full = before.full_charges()
+  full_charges = before.full_charges()
   prove every at, night in after.nights {
     night.date == before.nights[at].date and night.before_offer == before.nights[at].before_offer
   }
 
   prove every offer in fewer.offers {
-    choice.total_with(offer, fewer, room, full) == choice.total_with(offer, more, room, full)
+    choice.total_with(offer, fewer, room, full_charges)
+      == choice.total_with(offer, more, room, full_charges)
   }
 }

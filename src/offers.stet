@@ -31,29 +31,29 @@ fn is_in_order(first: Date?, last: Date?) -> Bool {
 }
 
 // With no offer, nothing comes off any night.
-pub fn discounts_from(offer: Offer?, room: Str, nights: [RoomCharge]) -> Discounts {
+pub fn discounts_from(offer: Offer?, room: Str, full_charges: [RoomCharge]) -> Discounts {
   claim if offer is some(chosen) {
-    chosen.gives(room, nights, result)
+    chosen.gives(room, full_charges, result)
   } else {
     result.all(discount => discount is none)
   }
 
-  claim result.size == nights.size
-  claim every at, night in nights { (result[at] else 0) <= night.amount }
+  claim result.size == full_charges.size
+  claim every at, full in full_charges { (result[at] else 0) <= full.amount }
 
   if offer is some(chosen) {
-    chosen.discounts(room, nights)
+    chosen.discounts(room, full_charges)
   } else {
-    List.filled(nights.size, none)
+    List.filled(full_charges.size, none)
   }
 }
 
-internal fn Offer.discounts(self, room: Str, nights: [RoomCharge]) -> Discounts {
-  claim @gives(room, nights, result)
+internal fn Offer.discounts(self, room: Str, full_charges: [RoomCharge]) -> Discounts {
+  claim @gives(room, full_charges, result)
 
   // Whatever the deal, the hotel never pays a guest to stay.
-  claim result.size == nights.size
-  claim every at, night in nights { (result[at] else 0) <= night.amount }
+  claim result.size == full_charges.size
+  claim every at, full in full_charges { (result[at] else 0) <= full.amount }
 
   // A free night is never wasted on one that the guest wasn't going to pay for.
   claim if @deal is :free_night(_) {
@@ -62,18 +62,25 @@ internal fn Offer.discounts(self, room: Str, nights: [RoomCharge]) -> Discounts 
     }
   }
 
-  eligible = nights.map(night => if @covers(room, night.date) { some(night.amount) } else { none })
+  eligible =
+    full_charges.map(full => if @covers(room, full.date) { some(full.amount) } else { none })
   match @deal {
     // A night that already costs nothing neither earns a free night nor uses one up.
     :free_night(deal) =>
       deal.discounts(eligible.map(charge => if charge == 0 { none } else { charge }))
     :percent_off(percent) =>
-      eligible.map(charge => charge.map(full => money.percent_of(full, percent)))
+      eligible.map(charge => charge.map(amount => money.percent_of(amount, percent)))
   }
 }
 
-internal spec fn Offer.gives(self, room: Str, nights: [RoomCharge], discounts: [Money?]) -> Bool {
-  eligible = nights.map(night => if @covers(room, night.date) { some(night.amount) } else { none })
+internal spec fn Offer.gives(
+  self,
+  room: Str,
+  full_charges: [RoomCharge],
+  discounts: [Money?],
+) -> Bool {
+  eligible =
+    full_charges.map(full => if @covers(room, full.date) { some(full.amount) } else { none })
   match @deal {
     :free_night(deal) =>
       deal.gives(eligible.map(charge => if (charge else 0) > 0 { charge } else { none }), discounts)
@@ -82,10 +89,11 @@ internal spec fn Offer.gives(self, room: Str, nights: [RoomCharge], discounts: [
 }
 
 spec fn are_percent_off(percent: Percent, eligible: [Money?], discounts: [Money?]) -> Bool {
-  discounts.size == eligible.size and every night, charge in eligible {
+  discounts.size == eligible.size and every index, charge in eligible {
     match charge {
-      some(full) => discounts[night] is some(off) and money.is_percent_of(off, full.units, percent)
-      none => discounts[night] is none
+      some(amount) =>
+        discounts[index] is some(off) and money.is_percent_of(off, amount.units, percent)
+      none => discounts[index] is none
     }
   }
 }
@@ -110,7 +118,7 @@ fn FreeNight.discounts(self, eligible: [Money?]) -> Discounts {
   var discounts: Discounts = List.filled(eligible.size, none)
   for rank in 0..earned {
     invariant discounts.count(discount => discount is not none) == rank
-    invariant every at, night in order { (discounts[night] is not none) == (at < rank) }
+    invariant every at, index in order { (discounts[index] is not none) == (at < rank) }
 
     discounts[order[rank]] = eligible[order[rank]]
   }
@@ -122,8 +130,8 @@ fn FreeNight.discounts(self, eligible: [Money?]) -> Discounts {
 // that at a flat rate "fourth night free" does make the fourth night free.
 fn cheapest_first(eligible: [Money?]) -> List<Int> {
   claim result.size == eligible.count(charge => charge is not none)
-  claim every night in result { 0 <= night < eligible.size and eligible[night] is not none }
-  claim every night, charge in eligible { charge is none or result.has(night) }
+  claim every index in result { 0 <= index < eligible.size and eligible[index] is not none }
+  claim every index, charge in eligible { charge is none or result.has(index) }
   claim every i in 0..result.size {
     every j in 0..i { result[j] != result[i] }
   }
@@ -134,12 +142,12 @@ fn cheapest_first(eligible: [Money?]) -> List<Int> {
     }
   }
 
-  var nights = List<Int>()
-  for night, charge in eligible {
-    if charge is not none { nights.push(night) }
+  var indexes = List<Int>()
+  for index, charge in eligible {
+    if charge is not none { indexes.push(index) }
   }
 
-  nights.sorted_by(night => (eligible[night] else 0, -night))
+  indexes.sorted_by(index => (eligible[index] else 0, -index))
 }
 
 fn FreeNight.earned(self, eligible_nights: Size) -> Size {
@@ -152,17 +160,17 @@ spec fn FreeNight.gives(self, eligible: [Money?], discounts: [Money?]) -> Bool {
 
   discounts.size == eligible.size
     and discounts.count(discount => discount is not none) == min(earned, @at_most else earned)
-    and every night, discount in discounts { discount is none or discount == eligible[night] }
-    and every free_night, free in discounts {
-      every paid_night, paid in eligible {
-        if free is some(removed) and paid is some(kept) and discounts[paid_night] is none {
-          is_free_before(free_night, removed, paid_night, kept)
+    and every index, discount in discounts { discount is none or discount == eligible[index] }
+    and every free_index, free in discounts {
+      every paid_index, paid in eligible {
+        if free is some(removed) and paid is some(kept) and discounts[paid_index] is none {
+          is_free_before(free_index, removed, paid_index, kept)
         }
       }
     }
 }
 
 // The cheaper night is free first, or the later of two that cost the same.
-spec fn is_free_before(night: Int, charge: Money, other_night: Int, other_charge: Money) -> Bool {
-  charge < other_charge or (charge == other_charge and night > other_night)
+spec fn is_free_before(index: Int, charge: Money, other_index: Int, other_charge: Money) -> Bool {
+  charge < other_charge or (charge == other_charge and index > other_index)
 }

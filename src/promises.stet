@@ -42,10 +42,10 @@ spec fn RoomQuote.full_charges(self) -> [RoomCharge] {
 }
 
 pub spec fn Night.is_for(self, booking: Booking, room: Room, index: Int) -> Bool {
-  night = booking.night_of(room, index)
-  occupants = booking.occupants_on(room, night)
+  day = booking.day_of(room, index)
+  occupants = booking.occupants_on(room, day)
 
-  @date.day_number() == night
+  @date.day_number() == day
     and room.nightly_rates.get(index) == @rate
     and @places == occupancy.assign_places(room, guests_of(occupants))
     and occupancy.are_places_for(room, guests_of(occupants), @places)
@@ -58,7 +58,7 @@ pub spec fn Night.is_for(self, booking: Booking, room: Room, index: Int) -> Bool
     and @is_paid_in_full()
     and @taxes.size == booking.visitor_taxes.size
     and every at, tax in booking.visitor_taxes {
-      charges.is_for_tax(tax, occupants, night, @room.amount, @taxes[at])
+      charges.is_for_tax(tax, occupants, day, @room.amount, @taxes[at])
     }
 }
 
@@ -141,48 +141,42 @@ spec fn Night.shows_every_name(self) -> Bool {
 
 // Whichever rooms they're in, each of the party is listed once on each of their nights, and
 // nobody else is.
-pub proof fn each_guest_is_counted_once(booking: Booking, night: Int) {
+pub proof fn each_guest_is_counted_once(booking: Booking, day: Int) {
   claim if Quote.of(booking) succeeds {
-    is_permutation(Quote.of(booking).guests_on(night), booking.party_on(night))
+    is_permutation(Quote.of(booking).guests_on(day), booking.party_on(day))
   }
 
-  if Quote.of(booking) succeeds { lists_the_party(Quote.of(booking), booking, night) }
+  if Quote.of(booking) succeeds { lists_the_party(Quote.of(booking), booking, day) }
 }
 
 // Nobody's missed between their first arrival and their last departure, or counted outside them.
-pub proof fn a_person_is_counted_on_just_their_own_nights(
-  booking: Booking,
-  name: Text,
-  night: Int,
-) {
+pub proof fn a_person_is_counted_on_just_their_own_nights(booking: Booking, name: Text, day: Int) {
   spec person = person_named(name)
   spec has_arrived = any spell in booking.spells() {
-    spell.person == person and spell.nights.arrival <= night
+    spell.person == person and spell.nights.arrival <= day
   }
 
   spec is_yet_to_leave = any spell in booking.spells() {
-    spell.person == person and night < spell.nights.departure
+    spell.person == person and day < spell.nights.departure
   }
 
   claim if Quote.of(booking) succeeds {
-    Quote.of(booking).guests_on(night).count(guest => person_named(guest.name) == person)
+    Quote.of(booking).guests_on(day).count(guest => person_named(guest.name) == person)
       == if has_arrived and is_yet_to_leave { 1 } else { 0 }
   }
 
-  if Quote.of(booking) succeeds { counts_the_spells(Quote.of(booking), booking, person, night) }
+  if Quote.of(booking) succeeds { counts_the_spells(Quote.of(booking), booking, person, day) }
 }
 
 // The guests that the quote lists for the night with this day number, in all of its rooms.
-spec fn Quote.guests_on(self, night: Int) -> [Guest] {
-  @rooms.flat_map(room => room.guests_on(night))
+spec fn Quote.guests_on(self, day: Int) -> [Guest] { @rooms.flat_map(room => room.guests_on(day)) }
+
+spec fn RoomQuote.guests_on(self, day: Int) -> [Guest] {
+  if @on(day) is some(found) { found.places.map(place => place.guest) } else { [] }
 }
 
-spec fn RoomQuote.guests_on(self, night: Int) -> [Guest] {
-  if @on(night) is some(found) { found.places.map(place => place.guest) } else { [] }
-}
-
-spec fn RoomQuote.on(self, night: Int) -> Night? {
-  at = @nights.find_where(each => each.date.day_number() == night) else return none
+spec fn RoomQuote.on(self, day: Int) -> Night? {
+  at = @nights.find_where(each => each.date.day_number() == day) else return none
   @nights[at]
 }
 
@@ -224,22 +218,22 @@ pub proof fn offers_leave_meals_and_personal_taxes_alone(
   a: Booking,
   b: Booking,
   room: Size,
-  night: Size,
+  index: Size,
 ) {
   require identical(b, Booking { ..a, offers: b.offers })
-  require room < a.rooms.size and night < a.span_of(a.rooms[room]).night_count()
+  require room < a.rooms.size and index < a.span_of(a.rooms[room]).night_count()
 
   claim if Quote.of(a) succeeds and Quote.of(b) succeeds {
-    one = Quote.of(a).rooms[room].nights[night]
-    other = Quote.of(b).rooms[room].nights[night]
+    one = Quote.of(a).rooms[room].nights[index]
+    other = Quote.of(b).rooms[room].nights[index]
     one.meals?.amount == other.meals?.amount and every at, tax in a.visitor_taxes {
       if tax.levy is :per_person(_) { one.taxes[at].amount == other.taxes[at].amount }
     }
   }
 
   if Quote.of(a) succeeds and Quote.of(b) succeeds {
-    covers_night(Quote.of(a), a, room, night)
-    covers_night(Quote.of(b), b, room, night)
+    covers_night(Quote.of(a), a, room, index)
+    covers_night(Quote.of(b), b, room, index)
   }
 }
 
@@ -278,18 +272,18 @@ pub proof fn dearest_first_never_raises_a_room_charge(
   off: Booking,
   on: Booking,
   room: Size,
-  night: Size,
+  index: Size,
 ) {
   require turns_dearest_first_on(off, on, room)
-  require night < off.span_of(off.rooms[room]).night_count()
+  require index < off.span_of(off.rooms[room]).night_count()
 
   claim if Quote.of(off) succeeds and Quote.of(on) succeeds {
-    Quote.of(on).rooms[room].nights[night].before_offer
-      <= Quote.of(off).rooms[room].nights[night].before_offer
+    Quote.of(on).rooms[room].nights[index].before_offer
+      <= Quote.of(off).rooms[room].nights[index].before_offer
   }
 
   if Quote.of(off) succeeds and Quote.of(on) succeeds {
-    night_is_no_dearer(off, on, Quote.of(off), Quote.of(on), room, night)
+    night_is_no_dearer(off, on, Quote.of(off), Quote.of(on), room, index)
   }
 }
 
@@ -298,14 +292,14 @@ pub proof fn dearest_first_leaves_meals_and_personal_taxes_alone(
   off: Booking,
   on: Booking,
   room: Size,
-  night: Size,
+  index: Size,
 ) {
   require turns_dearest_first_on(off, on, room)
-  require night < off.span_of(off.rooms[room]).night_count()
+  require index < off.span_of(off.rooms[room]).night_count()
 
   claim if Quote.of(off) succeeds and Quote.of(on) succeeds {
-    before = Quote.of(off).rooms[room].nights[night]
-    after = Quote.of(on).rooms[room].nights[night]
+    before = Quote.of(off).rooms[room].nights[index]
+    after = Quote.of(on).rooms[room].nights[index]
     after.meals == before.meals and every at, tax in off.visitor_taxes {
       if tax.levy is :per_person(_) { after.taxes[at] == before.taxes[at] }
     }
@@ -313,8 +307,8 @@ pub proof fn dearest_first_leaves_meals_and_personal_taxes_alone(
 
   if Quote.of(off) succeeds and Quote.of(on) succeeds {
     keeps_the_occupants(off, on, room, room)
-    covers_night(Quote.of(off), off, room, night)
-    covers_night(Quote.of(on), on, room, night)
+    covers_night(Quote.of(off), off, room, index)
+    covers_night(Quote.of(on), on, room, index)
   }
 }
 

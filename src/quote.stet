@@ -1,4 +1,7 @@
 // Prices a booking, room by room and night by night. `Quote.of` is the library's entry point.
+//
+// In the code that prices a room, `night` is a Night, `index` is its position among the room's
+// nights, `day` is its day number, and `full` is its RoomCharge.
 import json { Json }
 import time { Date, DayNumber }
 import ./ages { AgePrices, Guest }
@@ -112,10 +115,10 @@ fn price_night(
   discount: Money?,
 ) -> Night {
   proved require 0 <= index < room.nightly_rates.size
-  proved require present.is_for(room, booking.occupants_on(room, booking.night_of(room, index)))
+  proved require present.is_for(room, booking.occupants_on(room, booking.day_of(room, index)))
   proved require is_room_charge(
     full,
-    booking.night_of(room, index),
+    booking.day_of(room, index),
     room.nightly_rates[index],
     present,
   )
@@ -173,15 +176,18 @@ fn room_charges(span: Span, rates: [Money], occupancies: [Frozen<Occupancy>]) ->
     }
   }
 
-  var nights = List<RoomCharge>()
+  var full_charges = List<RoomCharge>()
   for index, rate in rates {
     date = Date.from_day_number(span.arrival + index)
-    nights.push(RoomCharge { date, amount: money.add(rate, occupancies[index].extra_charges) })
+    full_charges.push(RoomCharge {
+      date,
+      amount: money.add(rate, occupancies[index].extra_charges),
+    })
   }
 
-  nights
+  full_charges
 }
 
-spec fn is_room_charge(full: RoomCharge, night: Int, rate: Money, present: Occupancy) -> Bool {
-  full.date.day_number() == night and full.amount == rate + present.extra_charges
+spec fn is_room_charge(full: RoomCharge, day: Int, rate: Money, present: Occupancy) -> Bool {
+  full.date.day_number() == day and full.amount == rate + present.extra_charges
 }

@@ -11,71 +11,69 @@ proof fn tax_adds_up_by_person(quote: Quote, booking: Booking, at: Size, prices:
   claim quote.tax_total(at) == stays.sum(stay => tax_for_stay(stay, tax, prices))
 
   span = booking.span()
-  nights = range_list(span.arrival, span.departure)
+  days = range_list(span.arrival, span.departure)
   spells_are_sound(booking)
   tax_adds_up_by_night(quote, booking, at)
-  prove every night in nights {
-    quote.tax_on(at, night) == stays.sum(stay => owed_for(stay, stay.nights.arrival, tax, night))
+  prove every day in days {
+    quote.tax_on(at, day) == stays.sum(stay => owed_for(stay, stay.nights.arrival, tax, day))
   } by {
-    night_adds_up_by_spell(quote, booking, at, night)
-    night_adds_up_by_person(booking.spells(), tax, night)
+    night_adds_up_by_spell(quote, booking, at, day)
+    night_adds_up_by_person(booking.spells(), tax, day)
   }
 
   party.whole_stays_are_listed(booking.spells())
   prove every stay in stays {
-    nights.sum(night => owed_for(stay, stay.nights.arrival, tax, night))
+    days.sum(day => owed_for(stay, stay.nights.arrival, tax, day))
       == tax_for_stay(stay, tax, prices)
   } by {
     stay_adds_up(stay, tax, prices, span.arrival, span.departure)
   }
 
-  regroups_by_stay(stays, nights, tax)
+  regroups_by_stay(stays, days, tax)
   sum_same(
-    nights,
-    night => quote.tax_on(at, night),
-    night => stays.sum(stay => owed_for(stay, stay.nights.arrival, tax, night)),
+    days,
+    day => quote.tax_on(at, day),
+    day => stays.sum(stay => owed_for(stay, stay.nights.arrival, tax, day)),
   )
 
   prove quote.tax_total(at)
-    == stays.sum(stay => nights.sum(night => owed_for(stay, stay.nights.arrival, tax, night)))
+    == stays.sum(stay => days.sum(day => owed_for(stay, stay.nights.arrival, tax, day)))
 }
 
-proof fn regroups_by_stay(stays: [Spell], nights: [Int], tax: Tax) {
-  decreases nights.size
+proof fn regroups_by_stay(stays: [Spell], days: [Int], tax: Tax) {
+  decreases days.size
 
-  claim nights.sum(night => stays.sum(stay => owed_for(stay, stay.nights.arrival, tax, night)))
-    == stays.sum(stay => nights.sum(night => owed_for(stay, stay.nights.arrival, tax, night)))
+  claim days.sum(day => stays.sum(stay => owed_for(stay, stay.nights.arrival, tax, day)))
+    == stays.sum(stay => days.sum(day => owed_for(stay, stay.nights.arrival, tax, day)))
 
-  if nights.size > 0 { regroups_by_stay(stays, nights[..nights.size - 1], tax) }
+  if days.size > 0 { regroups_by_stay(stays, days[..days.size - 1], tax) }
 }
 
-spec fn Quote.tax_on(self, at: Int, night: Int) -> Int {
-  @rooms.sum(room => room.tax_on(at, night))
-}
+spec fn Quote.tax_on(self, at: Int, day: Int) -> Int { @rooms.sum(room => room.tax_on(at, day)) }
 
-spec fn RoomQuote.tax_on(self, at: Int, night: Int) -> Int {
-  if @on(night) is some(found) { found.tax(at) } else { 0 }
+spec fn RoomQuote.tax_on(self, at: Int, day: Int) -> Int {
+  if @on(day) is some(found) { found.tax(at) } else { 0 }
 }
 
 // What's owed on any night for a spell, or for a whole stay.
-spec fn owed_for(spell: Spell, first_night: DayNumber, tax: Tax, night: Int) -> Int {
+spec fn owed_for(spell: Spell, first_night: DayNumber, tax: Tax, day: Int) -> Int {
   occupant = Occupant { guest: spell.guest, nights: spell.nights, first_night }
-  if spell.nights.includes(night) { charges.owed_by(occupant, tax, night) } else { 0 }
+  if spell.nights.includes(day) { charges.owed_by(occupant, tax, day) } else { 0 }
 }
 
-spec fn owed_for_spells(spells: [Spell], all: [Spell], tax: Tax, night: Int) -> Int {
-  spells.sum(spell => owed_for(spell, party.first_night(spell, all), tax, night))
+spec fn owed_for_spells(spells: [Spell], all: [Spell], tax: Tax, day: Int) -> Int {
+  spells.sum(spell => owed_for(spell, party.first_night(spell, all), tax, day))
 }
 
 proof fn tax_adds_up_by_night(quote: Quote, booking: Booking, at: Size) {
   require booking.is_sound() and quote.is_for(booking)
 
   spec span = booking.span()
-  spec nights = range_list(span.arrival, span.departure)
-  claim quote.tax_total(at) == nights.sum(night => quote.tax_on(at, night))
+  spec days = range_list(span.arrival, span.departure)
+  claim quote.tax_total(at) == days.sum(day => quote.tax_on(at, day))
 
   prove every index, priced in quote.rooms {
-    priced.nights.sum(night => night.tax(at)) == nights.sum(night => priced.tax_on(at, night))
+    priced.nights.sum(night => night.tax(at)) == days.sum(day => priced.tax_on(at, day))
   } by {
     own = booking.span_of(booking.rooms[index])
     room_adds_up_by_night(priced, own.arrival, at, span.arrival, span.departure)
@@ -83,10 +81,10 @@ proof fn tax_adds_up_by_night(quote: Quote, booking: Booking, at: Size) {
 
   sum_by_rows_or_columns(
     quote.rooms,
-    nights,
-    (priced, night) => priced.tax_on(at, night),
+    days,
+    (priced, day) => priced.tax_on(at, day),
     priced => priced.nights.sum(night => night.tax(at)),
-    night => quote.tax_on(at, night),
+    day => quote.tax_on(at, day),
   )
 }
 
@@ -95,7 +93,7 @@ proof fn room_adds_up_by_night(priced: RoomQuote, arrival: Int, at: Int, from: I
   require from <= arrival and from <= to
   decreases to - from
 
-  claim range_list(from, to).sum(night => priced.tax_on(at, night))
+  claim range_list(from, to).sum(day => priced.tax_on(at, day))
     == priced.nights[..min(max(to - arrival, 0), priced.nights.size)].sum(night => night.tax(at))
 
   if from < to {
@@ -106,108 +104,105 @@ proof fn room_adds_up_by_night(priced: RoomQuote, arrival: Int, at: Int, from: I
   }
 }
 
-proof fn night_adds_up_by_spell(quote: Quote, booking: Booking, at: Size, night: Int) {
+proof fn night_adds_up_by_spell(quote: Quote, booking: Booking, at: Size, day: Int) {
   require booking.is_sound() and quote.is_for(booking)
   require at < booking.visitor_taxes.size and booking.visitor_taxes[at].levy is :per_person(_)
 
   spec tax = booking.visitor_taxes[at]
   spec all = booking.spells()
-  claim quote.tax_on(at, night) == owed_for_spells(all, all, tax, night)
+  claim quote.tax_on(at, day) == owed_for_spells(all, all, tax, day)
 
   prove every index, room in booking.rooms {
-    quote.rooms[index].tax_on(at, night)
-      == owed_for_spells(booking.spells_of(room), all, tax, night)
+    quote.rooms[index].tax_on(at, day) == owed_for_spells(booking.spells_of(room), all, tax, day)
   } by {
-    finds_night(quote.rooms[index], booking, room, night)
-    occupants_owe_for_spells(booking.spells_of(room), all, tax, night)
+    finds_night(quote.rooms[index], booking, room, day)
+    occupants_owe_for_spells(booking.spells_of(room), all, tax, day)
   }
 
-  rooms_owe_for_spells(booking, tax, night, booking.rooms.size)
+  rooms_owe_for_spells(booking, tax, day, booking.rooms.size)
 }
 
-proof fn occupants_owe_for_spells(spells: [Spell], all: [Spell], tax: Tax, night: Int) {
+proof fn occupants_owe_for_spells(spells: [Spell], all: [Spell], tax: Tax, day: Int) {
   decreases spells.size
 
-  claim party.present_on(party.occupants_for(spells, all), night)
-      .sum(each => charges.owed_by(each, tax, night))
-    == owed_for_spells(spells, all, tax, night)
+  claim party.present_on(party.occupants_for(spells, all), day)
+      .sum(each => charges.owed_by(each, tax, day))
+    == owed_for_spells(spells, all, tax, day)
 
   if spells.size > 0 {
-    occupants_owe_for_spells(spells[..spells.size - 1], all, tax, night)
+    occupants_owe_for_spells(spells[..spells.size - 1], all, tax, day)
   }
 }
 
-proof fn rooms_owe_for_spells(booking: Booking, tax: Tax, night: Int, count: Int) {
+proof fn rooms_owe_for_spells(booking: Booking, tax: Tax, day: Int, count: Int) {
   require 0 <= count <= booking.rooms.size
   decreases count
 
   spec all = booking.spells()
-  claim booking.rooms[..count].sum(
-    room => owed_for_spells(booking.spells_of(room), all, tax, night)
-  )
+  claim booking.rooms[..count].sum(room => owed_for_spells(booking.spells_of(room), all, tax, day))
     == owed_for_spells(
       booking.rooms[..count].flat_map(room => booking.spells_of(room)),
       all,
       tax,
-      night,
+      day,
     )
 
-  if count > 0 { rooms_owe_for_spells(booking, tax, night, count - 1) }
+  if count > 0 { rooms_owe_for_spells(booking, tax, day, count - 1) }
 }
 
 // Each spell is part of one whole stay, and each night of that is in one spell.
-proof fn night_adds_up_by_person(spells: [Spell], tax: Tax, night: Int) {
+proof fn night_adds_up_by_person(spells: [Spell], tax: Tax, day: Int) {
   require party.are_consistent(spells) and party.are_unbroken(spells)
   require every spell in spells { spell.nights.arrival < spell.nights.departure }
 
   spec stays = party.whole_stays(spells)
-  claim owed_for_spells(spells, spells, tax, night)
-    == stays.sum(stay => owed_for(stay, stay.nights.arrival, tax, night))
+  claim owed_for_spells(spells, spells, tax, day)
+    == stays.sum(stay => owed_for(stay, stay.nights.arrival, tax, day))
 
   party.whole_stays_are_listed(spells)
   prove every spell in spells {
-    owed_for(spell, party.first_night(spell, spells), tax, night)
-      == stays.sum(stay => owed_as_part(spell, stay, tax, night))
+    owed_for(spell, party.first_night(spell, spells), tax, day)
+      == stays.sum(stay => owed_as_part(spell, stay, tax, day))
   } by {
-    spell_is_in_one_stay(spells, spell, tax, night)
+    spell_is_in_one_stay(spells, spell, tax, day)
   }
 
   prove every own in spells {
     stay = party.whole_stay(own, spells)
-    owed_for(stay, stay.nights.arrival, tax, night)
-      == spells.sum(spell => owed_as_part(spell, stay, tax, night))
+    owed_for(stay, stay.nights.arrival, tax, day)
+      == spells.sum(spell => owed_as_part(spell, stay, tax, day))
   } by {
-    night_is_in_one_spell(spells, own, tax, night)
+    night_is_in_one_spell(spells, own, tax, day)
   }
 
   sum_by_rows_or_columns(
     spells,
     stays,
-    (spell, stay) => owed_as_part(spell, stay, tax, night),
-    spell => owed_for(spell, party.first_night(spell, spells), tax, night),
-    stay => owed_for(stay, stay.nights.arrival, tax, night),
+    (spell, stay) => owed_as_part(spell, stay, tax, day),
+    spell => owed_for(spell, party.first_night(spell, spells), tax, day),
+    stay => owed_for(stay, stay.nights.arrival, tax, day),
   )
 }
 
-spec fn owed_as_part(spell: Spell, stay: Spell, tax: Tax, night: Int) -> Int {
-  if spell.person == stay.person and spell.nights.includes(night) {
-    owed_for(stay, stay.nights.arrival, tax, night)
+spec fn owed_as_part(spell: Spell, stay: Spell, tax: Tax, day: Int) -> Int {
+  if spell.person == stay.person and spell.nights.includes(day) {
+    owed_for(stay, stay.nights.arrival, tax, day)
   } else {
     0
   }
 }
 
-proof fn spell_is_in_one_stay(spells: [Spell], own: Spell, tax: Tax, night: Int) {
+proof fn spell_is_in_one_stay(spells: [Spell], own: Spell, tax: Tax, day: Int) {
   require party.are_consistent(spells) and spells.has(own)
   require every spell in spells { spell.nights.arrival < spell.nights.departure }
 
   spec stays = party.whole_stays(spells)
-  spec owed = owed_for(own, party.first_night(own, spells), tax, night)
-  claim stays.sum(stay => owed_as_part(own, stay, tax, night)) == owed
+  spec owed = owed_for(own, party.first_night(own, spells), tax, day)
+  claim stays.sum(stay => owed_as_part(own, stay, tax, day)) == owed
 
   party.has_one_whole_stay(spells, own)
   prove every spell in spells {
-    owed_as_part(own, party.whole_stay(spell, spells), tax, night)
+    owed_as_part(own, party.whole_stay(spell, spells), tax, day)
       == if spell.person == own.person { owed } else { 0 }
   } by {
     if spell.person == own.person { party.spells_agree(spells, spell, own) }
@@ -216,23 +211,23 @@ proof fn spell_is_in_one_stay(spells: [Spell], own: Spell, tax: Tax, night: Int)
   sum_of_matches(
     stays,
     stay => stay.person == own.person,
-    stay => owed_as_part(own, stay, tax, night),
+    stay => owed_as_part(own, stay, tax, day),
     owed,
   )
 }
 
-proof fn night_is_in_one_spell(spells: [Spell], own: Spell, tax: Tax, night: Int) {
+proof fn night_is_in_one_spell(spells: [Spell], own: Spell, tax: Tax, day: Int) {
   require party.are_consistent(spells) and party.are_unbroken(spells) and spells.has(own)
 
   spec stay = party.whole_stay(own, spells)
-  spec owed = owed_for(stay, stay.nights.arrival, tax, night)
-  claim spells.sum(spell => owed_as_part(spell, stay, tax, night)) == owed
+  spec owed = owed_for(stay, stay.nights.arrival, tax, day)
+  claim spells.sum(spell => owed_as_part(spell, stay, tax, day)) == owed
 
-  party.has_one_spell_a_night(spells, own.person, night)
+  party.has_one_spell_a_night(spells, own.person, day)
   sum_of_matches(
     spells,
-    spell => spell.person == own.person and spell.nights.includes(night),
-    spell => owed_as_part(spell, stay, tax, night),
+    spell => spell.person == own.person and spell.nights.includes(day),
+    spell => owed_as_part(spell, stay, tax, day),
     owed,
   )
 }
@@ -257,7 +252,7 @@ proof fn stay_adds_up(stay: Spell, tax: Tax, prices: AgePrices, from: Int, to: I
   decreases to - from
 
   spec stayed = max(min(to, stay.nights.departure) - stay.nights.arrival, 0)
-  claim range_list(from, to).sum(night => owed_for(stay, stay.nights.arrival, tax, night))
+  claim range_list(from, to).sum(day => owed_for(stay, stay.nights.arrival, tax, day))
     == prices.at(stay.guest.age).units * taxed_nights(tax, stayed)
 
   if from < to { stay_adds_up(stay, tax, prices, from, to - 1) }

@@ -5,6 +5,7 @@ pub module
 
 import ./src/ages
 import ./src/booking
+import ./src/guest
 import ./src/money
 import ./src/occupancy
 import ./src/offers
@@ -19,7 +20,7 @@ pub type MealPlan = booking.MealPlan
 pub type Service = booking.Service
 pub type Tax = booking.Tax
 pub type Levy = booking.Levy
-pub type Guest = ages.Guest
+pub type Guest = guest.Guest
 pub type AgePrices = ages.AgePrices
 pub type ChildPrice = ages.ChildPrice
 pub type Offer = offers.Offer
@@ -41,7 +42,7 @@ pub type Hundredths = money.Hundredths
 pub type Percent = money.Percent
 pub type TenThousandths = money.TenThousandths
 pub type Due = money.Due
-pub type Age = ages.Age
+pub type Age = guest.Age
 pub type Count = booking.Count
 pub type Positive = offers.Positive
 

@@ -1,23 +1,8 @@
 // Prices that depend on a guest's age. Extra places, meals and per-person taxes each have their
 // own, since a hotel and a town seldom agree on when a child starts to pay.
 import json { Json }
-import time { Date }
+import ./guest { Age, Guest }
 import ./money { Money }
-
-// In whole years, on the day of the person's first arrival.
-pub type Age = Int where it >= 0, "can't be negative"
-
-// A greater age is a slip, such as a year of birth. It's a Problem and not part of Age, so that the
-// refusal can name the guest, and a children's price can still go past it.
-pub const max_guest_age = 130
-
-// Listings with the same name are one person, who moves from one to the next.
-pub data Guest is Json {
-  name: Text,
-  age: Age,
-  arrival: Date? = none,  // None means the room's, here and for the departure.
-  departure: Date? = none,
-}
 
 // The price for each guest and night.
 pub data AgePrices is Json { adult: Money, children: List<ChildPrice> = [] }

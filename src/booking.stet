@@ -1,7 +1,8 @@
 // What the reservations desk supplies.
 import json { Json }
 import time { Date }
-import ./ages { AgePrices, Guest, max_guest_age }
+import ./ages { AgePrices }
+import ./guest { Guest, max_guest_age }
 import ./money { Due, Money, Percent }
 import ./names { can_be_seen, is_blank }
 import ./offers { Offer }

@@ -1,8 +1,9 @@
 // What's charged for a night beside the room itself. The `for_` functions give the lines of a
 // quote. Offers are compared by the `_amount` functions that those call, which allocate no names.
 import time { DayNumber }
-import ./ages { AgePrices, Guest }
+import ./ages { AgePrices }
 import ./booking { Room, Service, Tax }
+import ./guest { Guest }
 import ./money { Charge, Money }
 import ./occupancy { Occupancy }
 import ./party { Occupant, guests_of }

@@ -1,6 +1,6 @@
 // Which of several offers a room gets.
-import ./ages { Guest }
 import ./booking { Service }
+import ./guest { Guest }
 import ./offers { FreeNight }
 import ./quote { Quote }
 import ./samples {

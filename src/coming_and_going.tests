@@ -1,6 +1,7 @@
 // Stays in which rooms and guests have dates of their own.
-import ./ages { AgePrices, ChildPrice, Guest }
+import ./ages { AgePrices, ChildPrice }
 import ./booking { Booking, MealPlan, Room, Tax }
+import ./guest { Guest }
 import ./money { Money }
 import ./problem { Problem }
 import ./quote { Quote, RoomQuote }

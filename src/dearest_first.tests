@@ -1,6 +1,7 @@
 // Rooms that give their included places to the dearest guests.
-import ./ages { AgePrices, ChildPrice, Guest }
+import ./ages { AgePrices, ChildPrice }
 import ./booking { Booking, MealPlan, Room, Service, Tax }
+import ./guest { Guest }
 import ./money { Money }
 import ./quote { Quote }
 import ./samples {

@@ -1,7 +1,8 @@
 // These tests run the real main on a simulated machine.
 import server/scenarios { CommandResult, run_command, start_command }
-import ./ages { ChildPrice, Guest }
+import ./ages { ChildPrice }
 import ./booking { MealPlan, Room, Tax }
+import ./guest { Guest }
 import ./offers { Offer }
 import ./plans { Plan }
 import ./samples { ann, breakfast, garden, july, percent_off, room_at, stay_in }

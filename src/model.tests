@@ -1,8 +1,9 @@
 // Compares the library with a slow, plain model on generated bookings. The model counts in whole
 // cents, sorts nothing, and calls none of the library's functions.
 import time { Date }
-import ./ages { AgePrices, Guest }
+import ./ages { AgePrices }
 import ./booking { Booking, Room }
+import ./guest { Guest }
 import ./money { Due, Payment, Percent }
 import ./offers { Offer }
 import ./plans { Plan, Rivals }

@@ -2,9 +2,10 @@
 // what the others pay.
 import json { Json }
 import time { DayNumber }
-import ./ages { AgePrices, Guest }
+import ./ages { AgePrices }
 import ./booking { Booking, Room }
 import ./charges
+import ./guest { Guest }
 import ./money { Charge, Money }
 import ./party { Occupant, guests_of, present_on }
 import ./span { Span }

@@ -1,7 +1,7 @@
 // The people who are staying, and when. Someone who moves is listed once for each spell.
 import time { DayNumber }
 import unicode
-import ./ages { Age, Guest }
+import ./guest { Age, Guest }
 import ./problem { Problem }
 import ./span { Span, any_includes }
 

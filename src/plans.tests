@@ -1,7 +1,8 @@
 // Sound bookings for the tests to generate. A test takes a Plan, and calls its `booking`.
 import time { Date }
-import ./ages { AgePrices, ChildPrice, Guest }
+import ./ages { AgePrices, ChildPrice }
 import ./booking { Booking, MealPlan, Room, Service, Tax }
+import ./guest { Guest }
 import ./money { Due, Money, Percent }
 import ./offers { FreeNight, Offer }
 import ./samples { breakfast, july, percent_off, room_at, stay_in }

@@ -1,6 +1,6 @@
 // Why a booking can't be quoted. A `night` is the earliest that's at fault for that room or guest.
 import time { Date }
-import ./ages { max_guest_age }
+import ./guest { max_guest_age }
 
 pub type Problem =
   | no_nights(arrival: Date, departure: Date)

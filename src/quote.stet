@@ -4,10 +4,11 @@
 // nights, `day` is its day number, and `full` is its RoomCharge.
 import json { Json }
 import time { Date, DayNumber }
-import ./ages { AgePrices, Guest }
+import ./ages { AgePrices }
 import ./booking { Booking, Room, Tax }
 import ./charges
 import ./choice
+import ./guest { Guest }
 import ./money { Charge, Money, Payment }
 import ./names { can_be_seen }
 import ./occupancy { Occupancy, Place, is_adult }

@@ -1,8 +1,8 @@
 // Mistypes the dates and ages of small bookings, and compares what's refused with a plain model
 // that looks at one night at a time.
 import time { Date }
-import ./ages { Guest }
 import ./booking { Booking, Room }
+import ./guest { Guest }
 import ./problem { Problem }
 import ./quote { Quote }
 import ./samples { july, room_at }

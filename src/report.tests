@@ -1,7 +1,7 @@
 // These tests read the printed table as the desk would, by where each cell stands on its line.
 import time { Date }
-import ./ages { Guest }
 import ./booking { Booking, Room, Tax }
+import ./guest { Guest }
 import ./plans { Plan }
 import ./samples { by_age, fourth_night_free, room_at, stay_in }
 

@@ -1,7 +1,8 @@
 // Small bookings for the tests to start from, and short ways to read what they're quoted.
 import time { Date }
-import ./ages { AgePrices, ChildPrice, Guest }
+import ./ages { AgePrices, ChildPrice }
 import ./booking { Booking, MealPlan, Room }
+import ./guest { Guest }
 import ./money { Money, Percent }
 import ./offers { FreeNight, Offer }
 import ./problem { Problem }

@@ -19,8 +19,9 @@ proof fn night_lists_only_booked_guests(night: Night, booking: Booking, room: Ro
 
   claim every place in night.places { is_booked_in(room, place.guest) }
 
-  occupants = booking.occupants_of(room)
-  prove every occupant in occupants { is_booked_in(room, occupant.guest) }
+  prove every occupant in booking.occupants_of(room) {
+    is_booked_in(room, Guest { name: occupant.name, age: occupant.age })
+  }
 
   present = guests_of(booking.occupants_on(room, booking.day_of(room, index)))
   prove every place in night.places { present.has(place.guest) }

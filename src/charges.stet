@@ -84,7 +84,7 @@ fn personal_tax_amount(tax: Tax, prices: AgePrices, present: Occupancy, day: Day
   if has_stopped(tax, present.latest_first_night, day) { return 0 }
 
   money.sum(present.occupants.map(each => {
-    if has_stopped(tax, each.first_night, day) { 0 } else { prices.at(each.guest.age) }
+    if has_stopped(tax, each.first_night, day) { 0 } else { prices.at(each.age) }
   }))
 }
 
@@ -138,7 +138,7 @@ pub spec fn owed_by(occupant: Occupant, tax: Tax, day: Int) -> Int {
   claim result >= 0
 
   if is_within(occupant, tax, day) and tax.levy is :per_person(prices) {
-    prices.at(occupant.guest.age).units
+    prices.at(occupant.age).units
   } else {
     0
   }

@@ -126,9 +126,9 @@ fn validate_spells(room: Str, span: Span, spells: [Spell]) {
 
   if spells.is_empty() { fail Problem.no_guests(room) }
   for spell in spells {
-    if spell.nights.night_count() < 1 { fail Problem.guest_without_nights(spell.guest.name, room) }
+    if spell.nights.night_count() < 1 { fail Problem.guest_without_nights(spell.name, room) }
     if spell.nights.first_night_outside(span) is some(night) {
-      fail Problem.guest_outside_room(spell.guest.name, room, night)
+      fail Problem.guest_outside_room(spell.name, room, night)
     }
   }
 

@@ -37,7 +37,7 @@ proof fn rooms_hold_the_spells(booking: Booking, day: Int, count: Int) {
 
   spec spells = booking.rooms[..count].flat_map(room => booking.spells_of(room))
   claim booking.rooms[..count].flat_map(room => guests_of(booking.occupants_on(room, day)))
-    == spells.filter(spell => spell.nights.includes(day)).map(spell => spell.guest)
+    == spells.filter(spell => spell.nights.includes(day)).map(spell => spell.as_guest())
 
   if count > 0 {
     rooms_hold_the_spells(booking, day, count - 1)
@@ -60,12 +60,12 @@ proof fn counts_the_spells(quote: Quote, booking: Booking, person: Text, day: In
 }
 
 proof fn counts_by_name(spells: [Spell], person: Text, day: Int) {
-  require every spell in spells { spell.person == person_named(spell.guest.name) }
+  require every spell in spells { spell.person == person_named(spell.name) }
   decreases spells.size
 
   claim spells
       .filter(spell => spell.nights.includes(day))
-      .map(spell => spell.guest)
+      .map(spell => spell.as_guest())
       .count(guest => person_named(guest.name) == person)
     == spells.count(spell => spell.person == person and spell.nights.includes(day))
 
@@ -76,12 +76,12 @@ proof fn spells_are_sound(booking: Booking) {
   require booking.is_sound()
 
   claim every spell in booking.spells() {
-    spell.person == person_named(spell.guest.name) and spell.nights.fits_in(booking.span())
+    spell.person == person_named(spell.name) and spell.nights.fits_in(booking.span())
   }
 
   prove every room in booking.rooms {
     every spell in booking.spells_of(room) {
-      spell.person == person_named(spell.guest.name) and spell.nights.fits_in(booking.span())
+      spell.person == person_named(spell.name) and spell.nights.fits_in(booking.span())
     }
   }
 }

@@ -10,7 +10,8 @@ import ./money { Charge, Money }
 import ./party { Occupant, guests_of, present_on }
 import ./span { Span }
 
-// A guest's place in a room, and what they pay that night on top of the rate.
+// A guest's place in a room, and what they pay that night on top of the rate. The guest has no
+// dates here.
 pub data Place is Json { guest: Guest, is_included: Bool, extra_charge: Money }
 
 // Who's in a room on a night, and what follows from that alone.
@@ -66,7 +67,7 @@ fn Occupancy.of(room: Room, take occupants: List<Occupant>) -> Occupancy {
   claim if can_add_up(room, guests_of(occupants)) { succeeds }
   claim if succeeds { result.is_for(room, occupants) }
 
-  guests = occupants.map(each => each.guest)
+  guests = occupants.map(each => Guest { name: each.name, age: each.age })
   places = assign_places(room, guests)
   proof extras_are_at_most_full_price(room, guests, places)
   extra_charges = money.sum(places.map(place => place.extra_charge))

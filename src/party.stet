@@ -1,4 +1,9 @@
-// The people who are staying, and when. Someone who moves is listed once for each spell.
+// The people who are staying, and when. On the way from a booking to its quote, someone is:
+// - a Guest in a Room, which is one listing as the desk typed it
+// - a Spell, which is that listing with its dates filled in
+// - a Person, who has all of the spells with their name, in any rooms
+// - an Occupant, which is a spell that's ready to price, since the person's first night is known
+// - a Guest in a Place, which is just the name and age that the quote shows.
 import time { DayNumber }
 import unicode
 import ./guest { Age, Guest }
@@ -7,22 +12,22 @@ import ./span { Span, any_includes }
 
 part party_lemmas
 
-// One listing of a guest in a room, with its dates filled in. Those are in `nights`, and not in
-// `guest`, who's as the quote shows them. A person's spells all have the same `person`.
-pub data Spell { person: Text, guest: Guest, nights: Span }
+// `name` is as it was typed in this listing. `person` is the same for each way of typing it.
+pub data Spell { person: Text, name: Text, age: Age, nights: Span }
 
 pub fn Spell.of(listed: Guest, room: Span) -> Spell {
   claim result == spell_for(listed, room)
 
   Spell {
     person: unicode.name_key(listed.name),
-    guest: Guest { name: listed.name, age: listed.age },
+    name: listed.name,
+    age: listed.age,
     nights: room.with_dates(listed.arrival, listed.departure),
   }
 }
 
-// A spell, as it's priced. A tax's `max_nights` counts from the person's first night in any room.
-pub data Occupant { guest: Guest, nights: Span, first_night: DayNumber }
+// A tax's `max_nights` counts from `first_night`, which is the person's first in any room.
+pub data Occupant { name: Text, age: Age, nights: Span, first_night: DayNumber }
 
 // The people that some spells add up to.
 pub type Party { people: Map<Text, Person>, pub readonly spells: ProofOnly<List<Spell>> }
@@ -31,8 +36,12 @@ pub type Party { people: Map<Text, Person>, pub readonly spells: ProofOnly<List<
   }
   claim every key, person in @people { person.comes_from(@spells, key) }
 
-// `stay` runs from their first arrival to their last departure.
-data Person { name: Text, age: Age, spells: List<Span>, stay: Span }
+data Person {
+  name: Text,
+  age: Age,
+  spans: List<Span>,  // The nights of each of their spells.
+  stay: Span,         // From their first arrival to their last departure.
+}
 
 pub fn Party.new() -> Party {
   claim result.spells.size == 0
@@ -65,9 +74,9 @@ fn Party.add(edit self, spell: Spell) {
     person.add(spell)
   } else {
     @people[spell.person] = Person {
-      name: spell.guest.name,
-      age: spell.guest.age,
-      spells: [spell.nights],
+      name: spell.name,
+      age: spell.age,
+      spans: [spell.nights],
       stay: spell.nights,
     }
   }
@@ -76,14 +85,13 @@ fn Party.add(edit self, spell: Spell) {
 }
 
 fn Person.add(edit self, spell: Spell) {
-  guest = spell.guest
-  if @spells.any(other => other.overlaps(spell.nights)) {
-    fail Problem.guest_listed_twice(guest.name)
+  if @spans.any(other => other.overlaps(spell.nights)) {
+    fail Problem.guest_listed_twice(spell.name)
   }
 
-  if @age != guest.age { fail Problem.ages_differ(guest.name, @age, guest.age) }
+  if @age != spell.age { fail Problem.ages_differ(spell.name, @age, spell.age) }
 
-  @spells.push(spell.nights)
+  @spans.push(spell.nights)
   @stay = Span {
     arrival: min(@stay.arrival, spell.nights.arrival),
     departure: max(@stay.departure, spell.nights.departure),
@@ -96,10 +104,10 @@ pub fn Party.validate_stays(self) {
 
   for key, person in @people {
     invariant every done, other in @people {
-      _rest.has(done) or other.stay.is_covered_by(other.spells)
+      _rest.has(done) or other.stay.is_covered_by(other.spans)
     }
 
-    if person.stay.first_gap(person.spells) is some(night) {
+    if person.stay.first_gap(person.spans) is some(night) {
       proof gap_is_a_break(self, key, night.day_number())
       fail Problem.guest_without_room(person.name, night)
     }
@@ -112,7 +120,12 @@ pub fn Party.occupants(self, spells: [Spell]) -> List<Occupant> {
 
   spells.map(spell => {
     person = @people.get(spell.person) else panic("each spell was added to the party")
-    Occupant { guest: spell.guest, nights: spell.nights, first_night: person.stay.arrival }
+    Occupant {
+      name: spell.name,
+      age: spell.age,
+      nights: spell.nights,
+      first_night: person.stay.arrival,
+    }
   })
 }
 
@@ -127,7 +140,8 @@ pub spec fn person_named(name: Text) -> Text {
 pub spec fn spell_for(listed: Guest, room: Span) -> Spell {
   Spell {
     person: person_named(listed.name),
-    guest: Guest { name: listed.name, age: listed.age },
+    name: listed.name,
+    age: listed.age,
     nights: Span {
       arrival: if listed.arrival is some(date) { date.day_number() } else { room.arrival },
       departure: if listed.departure is some(date) { date.day_number() } else { room.departure },
@@ -144,7 +158,7 @@ pub spec fn are_consistent(spells: [Spell]) -> Bool {
 
 pub spec fn agree(a: Spell, b: Spell) -> Bool {
   if a.person == b.person {
-    a.guest.age == b.guest.age
+    a.age == b.age
       and (a.nights.departure <= b.nights.arrival or b.nights.departure <= a.nights.arrival)
   }
 }
@@ -200,16 +214,20 @@ pub spec fn last_departure(own: Spell, spells: [Spell]) -> DayNumber {
   if last.person == own.person { max(latest, last.nights.departure) } else { latest }
 }
 
-// One for each person, from their first arrival to their last departure.
-pub spec fn whole_stays(spells: [Spell]) -> [Spell] {
+// A person's nights in all of their rooms, from their first arrival to their last departure.
+pub spec data WholeStay { person: Text, age: Age, nights: Span }
+
+// One for each person.
+pub spec fn whole_stays(spells: [Spell]) -> [WholeStay] {
   spells
     .filter(spell => spell.nights.arrival == first_night(spell, spells))
     .map(first => whole_stay(first, spells))
 }
 
-pub spec fn whole_stay(own: Spell, spells: [Spell]) -> Spell {
-  Spell {
-    ..own,
+pub spec fn whole_stay(own: Spell, spells: [Spell]) -> WholeStay {
+  WholeStay {
+    person: own.person,
+    age: own.age,
     nights: Span { arrival: first_night(own, spells), departure: last_departure(own, spells) },
   }
 }
@@ -217,7 +235,8 @@ pub spec fn whole_stay(own: Spell, spells: [Spell]) -> Spell {
 // `all` has the spells of every room.
 pub spec fn occupants_for(in_room: [Spell], all: [Spell]) -> [Occupant] {
   in_room.map(spell => Occupant {
-    guest: spell.guest,
+    name: spell.name,
+    age: spell.age,
     nights: spell.nights,
     first_night: first_night(spell, all),
   })
@@ -227,4 +246,7 @@ pub spec fn present_on(listed: [Occupant], night: Int) -> [Occupant] {
   listed.filter(occupant => occupant.nights.includes(night))
 }
 
-pub spec fn guests_of(occupants: [Occupant]) -> [Guest] { occupants.map(each => each.guest) }
+// The occupants as a quote shows them, with no dates.
+pub spec fn guests_of(occupants: [Occupant]) -> [Guest] {
+  occupants.map(each => Guest { name: each.name, age: each.age })
+}

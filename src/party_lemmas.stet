@@ -2,13 +2,13 @@
 part of party
 
 spec fn Person.has(self, spell: Spell) -> Bool {
-  @age == spell.guest.age and @spells.has(spell.nights) and spell.nights.fits_in(@stay)
+  @age == spell.age and @spans.has(spell.nights) and spell.nights.fits_in(@stay)
 }
 
 spec fn Person.comes_from(self, spells: [Spell], key: Str) -> Bool {
-  (any nights in @spells { nights.arrival == @stay.arrival })
-    and (any nights in @spells { nights.departure == @stay.departure })
-    and every nights in @spells { is_listed(spells, key, nights) }
+  (any nights in @spans { nights.arrival == @stay.arrival })
+    and (any nights in @spans { nights.departure == @stay.departure })
+    and every nights in @spans { is_listed(spells, key, nights) }
 }
 
 spec fn is_listed(spells: [Spell], person: Str, nights: Span) -> Bool {
@@ -18,7 +18,7 @@ spec fn is_listed(spells: [Spell], person: Str, nights: Span) -> Bool {
 proof fn gap_is_a_break(party: Party, key: Text, night: Int) {
   require party.people.has(key)
   require party.people[key].stay.includes(night)
-    and not any_includes(party.people[key].spells, night)
+    and not any_includes(party.people[key].spans, night)
 
   claim not are_unbroken(party.spells)
 }
@@ -35,11 +35,14 @@ internal proof fn has_one_spell_a_night(spells: [Spell], person: Text, night: In
   }
 }
 
+// The spell's guest, as a quote shows them.
+internal spec fn Spell.as_guest(self) -> Guest { Guest { name: @name, age: @age } }
+
 internal proof fn present_guests(in_room: [Spell], all: [Spell], night: Int) {
   decreases in_room.size
 
   claim guests_of(present_on(occupants_for(in_room, all), night))
-    == in_room.filter(spell => spell.nights.includes(night)).map(spell => spell.guest)
+    == in_room.filter(spell => spell.nights.includes(night)).map(spell => spell.as_guest())
 
   if in_room.size > 0 { present_guests(in_room[..in_room.size - 1], all, night) }
 }
@@ -47,7 +50,7 @@ internal proof fn present_guests(in_room: [Spell], all: [Spell], night: Int) {
 internal proof fn spells_agree(spells: [Spell], a: Spell, b: Spell) {
   require are_consistent(spells) and spells.has(a) and spells.has(b) and a.person == b.person
 
-  claim a.guest.age == b.guest.age
+  claim a.age == b.age
   claim whole_stay(a, spells).nights == whole_stay(b, spells).nights
 }
 

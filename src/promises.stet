@@ -196,8 +196,8 @@ pub proof fn a_personal_tax_depends_on_the_people_alone(booking: Booking, at: Si
   }
 }
 
-spec fn tax_for_stay(stay: Spell, tax: Tax, prices: AgePrices) -> Int {
-  prices.at(stay.guest.age).units * taxed_nights(tax, stay.nights.departure - stay.nights.arrival)
+spec fn tax_for_stay(stay: WholeStay, tax: Tax, prices: AgePrices) -> Int {
+  prices.at(stay.age).units * taxed_nights(tax, stay.nights.departure - stay.nights.arrival)
 }
 
 spec fn taxed_nights(tax: Tax, nights: Int) -> Int {

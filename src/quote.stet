@@ -13,7 +13,7 @@ import ./money { Charge, Money, Payment }
 import ./names { can_be_seen }
 import ./occupancy { Occupancy, Place, is_adult }
 import ./offers { Offer, RoomCharge }
-import ./party { Occupant, Spell, guests_of, person_named }
+import ./party { Occupant, Spell, WholeStay, guests_of, person_named }
 import ./problem { Problem }
 import ./span { Span }
 

@@ -15,7 +15,7 @@ proof fn tax_adds_up_by_person(quote: Quote, booking: Booking, at: Size, prices:
   spells_are_sound(booking)
   tax_adds_up_by_night(quote, booking, at)
   prove every day in days {
-    quote.tax_on(at, day) == stays.sum(stay => owed_for(stay, stay.nights.arrival, tax, day))
+    quote.tax_on(at, day) == stays.sum(stay => owed_for_stay(stay, tax, day))
   } by {
     night_adds_up_by_spell(quote, booking, at, day)
     night_adds_up_by_person(booking.spells(), tax, day)
@@ -23,8 +23,7 @@ proof fn tax_adds_up_by_person(quote: Quote, booking: Booking, at: Size, prices:
 
   party.whole_stays_are_listed(booking.spells())
   prove every stay in stays {
-    days.sum(day => owed_for(stay, stay.nights.arrival, tax, day))
-      == tax_for_stay(stay, tax, prices)
+    days.sum(day => owed_for_stay(stay, tax, day)) == tax_for_stay(stay, tax, prices)
   } by {
     stay_adds_up(stay, tax, prices, span.arrival, span.departure)
   }
@@ -33,18 +32,17 @@ proof fn tax_adds_up_by_person(quote: Quote, booking: Booking, at: Size, prices:
   sum_same(
     days,
     day => quote.tax_on(at, day),
-    day => stays.sum(stay => owed_for(stay, stay.nights.arrival, tax, day)),
+    day => stays.sum(stay => owed_for_stay(stay, tax, day)),
   )
 
-  prove quote.tax_total(at)
-    == stays.sum(stay => days.sum(day => owed_for(stay, stay.nights.arrival, tax, day)))
+  prove quote.tax_total(at) == stays.sum(stay => days.sum(day => owed_for_stay(stay, tax, day)))
 }
 
-proof fn regroups_by_stay(stays: [Spell], days: [Int], tax: Tax) {
+proof fn regroups_by_stay(stays: [WholeStay], days: [Int], tax: Tax) {
   decreases days.size
 
-  claim days.sum(day => stays.sum(stay => owed_for(stay, stay.nights.arrival, tax, day)))
-    == stays.sum(stay => days.sum(day => owed_for(stay, stay.nights.arrival, tax, day)))
+  claim days.sum(day => stays.sum(stay => owed_for_stay(stay, tax, day)))
+    == stays.sum(stay => days.sum(day => owed_for_stay(stay, tax, day)))
 
   if days.size > 0 { regroups_by_stay(stays, days[..days.size - 1], tax) }
 }
@@ -55,14 +53,21 @@ spec fn RoomQuote.tax_on(self, at: Int, day: Int) -> Int {
   if @on(day) is some(found) { found.tax(at) } else { 0 }
 }
 
-// What's owed on any night for a spell, or for a whole stay.
-spec fn owed_for(spell: Spell, first_night: DayNumber, tax: Tax, day: Int) -> Int {
-  occupant = Occupant { guest: spell.guest, nights: spell.nights, first_night }
+// What's owed on any night for a spell. `all` has the spells of every room.
+spec fn owed_for_spell(spell: Spell, all: [Spell], tax: Tax, day: Int) -> Int {
+  first_night = party.first_night(spell, all)
+  occupant = Occupant { name: spell.name, age: spell.age, nights: spell.nights, first_night }
   if spell.nights.includes(day) { charges.owed_by(occupant, tax, day) } else { 0 }
 }
 
+spec fn owed_for_stay(stay: WholeStay, tax: Tax, day: Int) -> Int {
+  :per_person(prices) = tax.levy else return 0
+  is_taxed = if tax.max_nights is some(limit) { day - stay.nights.arrival < limit } else { true }
+  if stay.nights.includes(day) and is_taxed { prices.at(stay.age).units } else { 0 }
+}
+
 spec fn owed_for_spells(spells: [Spell], all: [Spell], tax: Tax, day: Int) -> Int {
-  spells.sum(spell => owed_for(spell, party.first_night(spell, all), tax, day))
+  spells.sum(spell => owed_for_spell(spell, all, tax, day))
 }
 
 proof fn tax_adds_up_by_night(quote: Quote, booking: Booking, at: Size) {
@@ -157,11 +162,11 @@ proof fn night_adds_up_by_person(spells: [Spell], tax: Tax, day: Int) {
 
   spec stays = party.whole_stays(spells)
   claim owed_for_spells(spells, spells, tax, day)
-    == stays.sum(stay => owed_for(stay, stay.nights.arrival, tax, day))
+    == stays.sum(stay => owed_for_stay(stay, tax, day))
 
   party.whole_stays_are_listed(spells)
   prove every spell in spells {
-    owed_for(spell, party.first_night(spell, spells), tax, day)
+    owed_for_spell(spell, spells, tax, day)
       == stays.sum(stay => owed_as_part(spell, stay, tax, day))
   } by {
     spell_is_in_one_stay(spells, spell, tax, day)
@@ -169,8 +174,7 @@ proof fn night_adds_up_by_person(spells: [Spell], tax: Tax, day: Int) {
 
   prove every own in spells {
     stay = party.whole_stay(own, spells)
-    owed_for(stay, stay.nights.arrival, tax, day)
-      == spells.sum(spell => owed_as_part(spell, stay, tax, day))
+    owed_for_stay(stay, tax, day) == spells.sum(spell => owed_as_part(spell, stay, tax, day))
   } by {
     night_is_in_one_spell(spells, own, tax, day)
   }
@@ -179,14 +183,14 @@ proof fn night_adds_up_by_person(spells: [Spell], tax: Tax, day: Int) {
     spells,
     stays,
     (spell, stay) => owed_as_part(spell, stay, tax, day),
-    spell => owed_for(spell, party.first_night(spell, spells), tax, day),
-    stay => owed_for(stay, stay.nights.arrival, tax, day),
+    spell => owed_for_spell(spell, spells, tax, day),
+    stay => owed_for_stay(stay, tax, day),
   )
 }
 
-spec fn owed_as_part(spell: Spell, stay: Spell, tax: Tax, day: Int) -> Int {
+spec fn owed_as_part(spell: Spell, stay: WholeStay, tax: Tax, day: Int) -> Int {
   if spell.person == stay.person and spell.nights.includes(day) {
-    owed_for(stay, stay.nights.arrival, tax, day)
+    owed_for_stay(stay, tax, day)
   } else {
     0
   }
@@ -197,7 +201,7 @@ proof fn spell_is_in_one_stay(spells: [Spell], own: Spell, tax: Tax, day: Int) {
   require every spell in spells { spell.nights.arrival < spell.nights.departure }
 
   spec stays = party.whole_stays(spells)
-  spec owed = owed_for(own, party.first_night(own, spells), tax, day)
+  spec owed = owed_for_spell(own, spells, tax, day)
   claim stays.sum(stay => owed_as_part(own, stay, tax, day)) == owed
 
   party.has_one_whole_stay(spells, own)
@@ -220,7 +224,7 @@ proof fn night_is_in_one_spell(spells: [Spell], own: Spell, tax: Tax, day: Int) 
   require party.are_consistent(spells) and party.are_unbroken(spells) and spells.has(own)
 
   spec stay = party.whole_stay(own, spells)
-  spec owed = owed_for(stay, stay.nights.arrival, tax, day)
+  spec owed = owed_for_stay(stay, tax, day)
   claim spells.sum(spell => owed_as_part(spell, stay, tax, day)) == owed
 
   party.has_one_spell_a_night(spells, own.person, day)
@@ -232,28 +236,28 @@ proof fn night_is_in_one_spell(spells: [Spell], own: Spell, tax: Tax, day: Int) 
   )
 }
 
-proof fn sum_of_matches(
-  spells: [Spell],
-  matches: fn(Spell) -> Bool,
-  term: fn(Spell) -> Int,
+proof fn sum_of_matches<T: Exact>(
+  items: [T],
+  matches: fn(T) -> Bool,
+  term: fn(T) -> Int,
   amount: Int,
 ) {
-  require every spell in spells {
-    term(spell) == if matches(spell) { amount } else { 0 }
+  require every item in items {
+    term(item) == if matches(item) { amount } else { 0 }
   }
 
-  claim spells.sum(term) == spells.count(matches) * amount
+  claim items.sum(term) == items.count(matches) * amount
 }
 
-proof fn stay_adds_up(stay: Spell, tax: Tax, prices: AgePrices, from: Int, to: Int) {
+proof fn stay_adds_up(stay: WholeStay, tax: Tax, prices: AgePrices, from: Int, to: Int) {
   require tax.levy == :per_person(prices)
     and from <= stay.nights.arrival <= stay.nights.departure
     and from <= to
   decreases to - from
 
   spec stayed = max(min(to, stay.nights.departure) - stay.nights.arrival, 0)
-  claim range_list(from, to).sum(day => owed_for(stay, stay.nights.arrival, tax, day))
-    == prices.at(stay.guest.age).units * taxed_nights(tax, stayed)
+  claim range_list(from, to).sum(day => owed_for_stay(stay, tax, day))
+    == prices.at(stay.age).units * taxed_nights(tax, stayed)
 
   if from < to { stay_adds_up(stay, tax, prices, from, to - 1) }
 }

@@ -115,13 +115,15 @@ pub fn assign_places(room: Room, guests: [Guest]) -> List<Place> {
     places.push(Place { guest, is_included, extra_charge })
   }
 
+  // Only `dearest_first` takes the queue out of order of age. Guests of the same age have the same
+  // price, so they're still as they were listed, and this sort has to be stable to keep them so.
   if room.dearest_first { places.sort_by(place => -place.guest.age) }
   places
 }
 
 // The order in which the guests take the included places. Going by age puts adults before children,
 // wherever the hotel draws that line. Going by price alone wouldn't, since a cot may cost more than
-// an extra adult.
+// an extra adult. Ties have to keep their order, since the one who's listed first gets the place.
 fn queue_for_places(room: Room, guests: [Guest]) -> List<Guest> {
   if not room.dearest_first { return guests.sorted_by(guest => -guest.age) }
 

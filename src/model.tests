@@ -1,14 +1,14 @@
 // Compares the library with a slow, plain model on generated bookings. The model counts in whole
 // cents, sorts nothing, and calls none of the library's functions.
 import time { Date }
-import ./ages { AgePrices }
-import ./booking { Booking, Room }
+import ./ages { AgePrices, ChildPrice }
+import ./booking { Booking, Room, Tax }
 import ./guest { Guest }
 import ./money { Due, Payment, Percent }
 import ./offers { Offer }
 import ./plans { Plan, Rivals }
 import ./quote { Night, Quote, RoomQuote }
-import ./samples { room_at }
+import ./samples { ann, garden, july, leo, one_free_in, room_at, rosa }
 
 data PlainRoom { name: Text, offer: Text?, nights: List<PlainNight>, totals: Totals }
 
@@ -28,15 +28,22 @@ data PlainPlace { name: Text, age: Int, extra: Int? }
 data Line { name: Text, cents: Int, due: Due }
 data Totals { prepaid: Int, on_arrival: Int, total: Int }
 
+// The price that the guest will outgrow first, or the adult price if they've outgrown them all.
 fn cents_at(prices: AgePrices, age: Int) -> Int {
-  for birthday in age + 1..=20 {
-    for band in prices.children {
-      if band.under == birthday { return band.price.units }
-    }
+  var cents = prices.adult.units, outgrown_at: Int? = none
+  for band in prices.children {
+    if age >= band.under { continue }
+    if outgrown_at is some(sooner) and sooner < band.under { continue }
+
+    cents = band.price.units
+    outgrown_at = band.under
   }
 
-  prices.adult.units
+  cents
 }
+
+// None means that there's no limit.
+fn up_to(count: Int, limit: Int?) -> Int { min(count, limit else count) }
 
 fn share(cents: Int, percent: Percent) -> Int { (cents * percent.units + 500_000) / 1_000_000 }
 
@@ -110,7 +117,7 @@ fn model_discounts(offer: Offer, room: Room, dates: [Date], full: [Int]) -> List
     :percent_off(percent) => for night in eligible {
       discounts[night] = share(full[night], percent)
     }
-    :free_night(deal) => for _ in 0..min(eligible.size / deal.one_in, deal.at_most else 99) {
+    :free_night(deal) => for _ in 0..up_to(eligible.size / deal.one_in, deal.at_most) {
       var cheapest = 0
       for at, night in eligible {
         if full[night] <= full[eligible[cheapest]] { cheapest = at }
@@ -138,7 +145,7 @@ fn model_bill(stay: Booking, room: Room, there: [(Guest, Int)], left: Int) -> Li
   }
 
   for tax in stay.visitor_taxes {
-    taxed = there.filter(((_, earlier)) => earlier < (tax.max_nights else 99))
+    taxed = there.filter(((_, earlier)) => not (tax.max_nights is some(limit) and earlier >= limit))
     cents = match tax.levy {
       :percent_of_room(percent) => if taxed.is_empty() { 0 } else { share(left, percent) }
       :per_person(prices) => taxed.sum(((guest, _)) => cents_at(prices, guest.age))
@@ -251,6 +258,20 @@ test "of offers that are worth nearly the same, the model's is chosen" (rivals: 
   expect_as_modeled(rivals.booking())
 }
 
+test "the model holds for ages and stays beyond those that are generated" {
+  var room = garden([ann, rosa, leo], [100; 120])
+  room.extra_guest.children.push(ChildPrice { under: 65, price: 20 })
+  stay = Booking {
+    arrival: july(1),
+    departure: Date { year: 2027, month: 10, day: 29 },
+    rooms: [Room { ..room, included_places: 0 }],
+    visitor_taxes: [Tax { name: "City tax", levy: :per_person(AgePrices { adult: 2 }) }],
+  }
+
+  expect_as_modeled(stay)
+  expect_as_modeled(Booking { ..stay, offers: [one_free_in(1)] })
+}
+
 test "adding an offer never raises the total of a room or of the stay" (
   plan: Plan,
   rivals: Rivals,
@@ -271,7 +292,10 @@ test "the order of the guests and the rooms doesn't change the price" (plan: Pla
   expect Quote.of(Booking { ..stay, rooms }).payment == Quote.of(stay).payment
 }
 
-test "offers never raise what's prepaid or what's due on arrival" (plan: Plan) {
+// One more offer can raise either of them, as a test in choice.tests shows.
+test "neither what's prepaid nor what's due on arrival is higher than with no offers at all" (
+  plan: Plan,
+) {
   stay = plan.booking()
   offered = Quote.of(stay).payment
   plain = Quote.of(Booking { ..stay, offers: [] }).payment
@@ -321,9 +345,8 @@ test "each person has one run of nights, and pays per-person tax for it in whate
   together = Quote.of(in_one_room(stay))
   for at, tax in stay.visitor_taxes {
     :per_person(prices) = tax.levy else continue
-    owed = people.map(((_, age), dates) => {
-      cents_at(prices, age) * min(dates.size, tax.max_nights else 99)
-    })
+    owed =
+      people.map(((_, age), dates) => { cents_at(prices, age) * up_to(dates.size, tax.max_nights) })
 
     expect tax_total(quoted, at) == owed.sum() == tax_total(together, at)
   }

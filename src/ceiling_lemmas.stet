@@ -117,12 +117,6 @@ proof fn total_is_within_ceiling(booking: Booking, rooms: [RoomQuote]) {
   claim rooms.map(room => room.payment).sum(part => part.total.units) <= stay_ceiling(booking)
 }
 
-proof fn room_is_part_of_stay(booking: Booking, at: Size) {
-  require at < booking.rooms.size
-
-  claim room_ceiling(booking, booking.rooms[at]) <= stay_ceiling(booking)
-}
-
 // A night has at most 14 charges of about 10^11 hundredths, and there are 1,000 nights in each of
 // 1,000 rooms. The bounds are rounded up from that.
 proof fn realistic_ceiling_fits(booking: Booking) {

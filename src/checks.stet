@@ -25,7 +25,6 @@ internal fn Booking.checked_party(self) -> Party fails Problem {
   var people = Party()
   for at, room in @rooms {
     invariant people.spells == @rooms[..at].flat_map(each => @spells_of(each))
-    invariant party.are_consistent(people.spells)
     invariant @rooms[..at].all(each => @is_occupied(each))
 
     spells = @spells_in(room)

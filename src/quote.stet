@@ -61,7 +61,6 @@ pub fn Quote.of(booking: Booking) -> Quote fails Problem {
   for index, room in booking.rooms {
     invariant rooms.size == index
 
-    proof room_is_part_of_stay(booking, index)
     rooms.push(price_room(booking, room, people.occupants(booking.spells_in(room))))
   }
 

@@ -14,6 +14,19 @@ proof fn lists_only_booked_guests(quote: Quote, booking: Booking) {
   }
 }
 
+proof fn shows_only_checked_names(quote: Quote, booking: Booking) {
+  require booking.is_sound() and quote.is_for(booking)
+
+  claim every room in quote.rooms { room.shows_every_name() }
+
+  // Without this step, the claim takes a much longer search.
+  prove every at, room in booking.rooms {
+    every index, night in quote.rooms[at].nights { night.shows_every_name() }
+  } by {
+    night_lists_only_booked_guests(night, booking, room, index)
+  }
+}
+
 proof fn night_lists_only_booked_guests(night: Night, booking: Booking, room: Room, index: Int) {
   require night.is_for(booking, room, index)
 

@@ -124,7 +124,7 @@ pub proof fn every_name_in_a_quote_can_be_seen(booking: Booking) {
     every room in Quote.of(booking).rooms { room.shows_every_name() }
   }
 
-  if Quote.of(booking) succeeds { lists_only_booked_guests(Quote.of(booking), booking) }
+  if Quote.of(booking) succeeds { shows_only_checked_names(Quote.of(booking), booking) }
 }
 
 spec fn RoomQuote.shows_every_name(self) -> Bool {
